@@ -1,0 +1,92 @@
+// The file of pages, which moves from one checkpoint to the next as a whole, or not at all.
+//
+// A changed page is first written to the file `staging`, which a crash discards. A checkpoint syncs
+// that file and renames it to `checkpoint`, and only then copies its pages into `pages`. After a
+// crash, the copy is made again.
+import bytes { Anywhere, Bytes }
+import io
+import ./block { Damaged, block_size }
+import ./queue { PageNumber }
+
+pub type PageFile { folder: Path, file: io.File, staging: Staging? = none }
+
+// `positions` says where each staged page is in the file. Position 0 is kept for the manifest.
+type Staging { file: io.File, positions: Map<PageNumber, Size> = Map() }
+
+// The first block of a checkpoint. `kept_bytes` is the size that `pages` had before it.
+data Manifest { kept_bytes: Size, page_count: Size }
+
+Manifest is Bytes { is_saved = true }
+
+// Makes the file with these pages. It fails with `exists` if there is one.
+pub fn create(folder: Path, blocks: [u8]) { io.save_new("{folder}/pages", blocks) }
+
+// Opens the file as of its last checkpoint. The caller has to hold the folder's lock.
+pub fn PageFile.open(folder: Path) -> PageFile {
+  pages = PageFile { folder, file: io.open_to_write("{folder}/pages", create: false) }
+  io.remove("{folder}/staging", durable: false)
+  if io.exists("{folder}/checkpoint") {
+    // The run that renamed it may have been killed before the new name was durable.
+    io.sync(folder)
+    pages.finish_checkpoint()
+  }
+
+  pages
+}
+
+// Returns the latest value of a page, whether or not it has been through a checkpoint.
+pub fn PageFile.read<T: Bytes<Anywhere> + Owned>(self, number: PageNumber) -> T {
+  value = if @staging is some(staging) and staging.positions.get(number) is some(position) {
+    block.read<T>(staging.file, position, number)
+  } else {
+    block.read<T>(@file, number, number)
+  }
+
+  value else fail Damaged { problem: "page {number} can't be read" }
+}
+
+// Sets a page's value, which lasts only if a checkpoint follows.
+pub fn PageFile.stage<T: Bytes<Anywhere>>(edit self, number: PageNumber, value: T) {
+  if @staging is none {
+    @staging = Staging { file: io.create_new("{@folder}/staging", replacing: "{@folder}/pages") }
+  }
+
+  edit staging = @staging else panic("it was just made")
+  next_position = staging.positions.size + 1
+  block.write(staging.file, staging.positions.get_or_insert(number, next_position), number, value)
+}
+
+// Makes every staged page durable, all at once.
+pub fn PageFile.checkpoint(edit self) {
+  // No page is overwritten until all of the new ones are safely on disk under their final name.
+  claim before io.rename(_, _, _) { io.File.sync returned _ }
+  claim before PageFile.finish_checkpoint(_) { io.rename returned _ }
+
+  Staging { file, positions } = @staging.take() else return
+  block.write(file, 0, 0, Manifest { kept_bytes: @file.size(), page_count: positions.size })
+  file.sync()
+  file.close()
+  io.rename("{@folder}/staging", "{@folder}/checkpoint")
+  @finish_checkpoint()
+}
+
+fn PageFile.finish_checkpoint(self) {
+  // The checkpoint is kept until its pages are safely in place.
+  claim before io.remove(_, _) { io.File.sync returned _ }
+
+  checkpoint = io.open("{@folder}/checkpoint")
+  manifest = block.read<Manifest>(checkpoint, 0, 0) else fail damaged_checkpoint()
+
+  // If an earlier try failed to sync, a disk may lose the blocks that it added to the file, even if
+  // they're written again. Cutting them off first gets new ones.
+  @file.resize(manifest.kept_bytes)
+  for position in 1..=manifest.page_count {
+    page = block.read_intact(checkpoint, position) else fail damaged_checkpoint()
+    @file.write_at(Int(block.number_of(page)) * block_size, page)
+  }
+
+  @file.sync()
+  io.remove("{@folder}/checkpoint")
+}
+
+fn damaged_checkpoint() -> Damaged { Damaged { problem: "its checkpoint can't be read" } }

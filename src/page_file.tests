@@ -1,0 +1,84 @@
+import system { FakeDisk }
+
+with Fs, Disk, FileInfo, FileControl = FakeDisk.new()
+
+data Sample is Bytes { version: Int }
+
+// Makes a file of two pages, which are both at version 0.
+fn new_file() -> PageFile {
+  io.make_folders("book")
+  create("book", block.encode(0, Sample { version: 0 }) + block.encode(1, Sample { version: 0 }))
+  PageFile.open("book")
+}
+
+fn PageFile.versions(self, count: PageNumber) -> List<Int> {
+  List.filled_by(count, number => @read<Sample>(u32(number)).version)
+}
+
+// Rewrites both pages and adds a third.
+fn PageFile.upgrade(edit self) {
+  for number in [u32(1), 2, 0] { @stage(number, Sample { version: 1 }) }
+  @checkpoint()
+}
+
+test "a staged page reads back, and is gone after a reopen" {
+  var pages = new_file()
+  pages.stage(1, Sample { version: 4 })
+  pages.stage(1, Sample { version: 5 })
+  expect pages.versions(2) == [0, 5]
+  expect PageFile.open("book").versions(2) == [0, 0]
+}
+
+test "a checkpoint is whole or absent, wherever the power fails" {
+  var pages = new_file()
+  Disk.garbles_torn_writes = true
+  changes = each(0..=20)
+  Disk.power_loss_after = changes
+  is_done = {
+    pages.upgrade()
+    true
+  } catch _ {
+    false
+  }
+
+  if changes == 20 { expect is_done }  // So no step was left out.
+  Disk.restart(each(0..8))
+
+  recovered = PageFile.open("book")
+  if is_done or recovered.versions(1) == [1] {
+    expect recovered.versions(3) == [1, 1, 1]
+  } else {
+    expect recovered.versions(2) == [0, 0]
+  }
+
+  expect io.list_names("book") == ["pages"]
+}
+
+test "a checkpoint whose copy failed to sync is finished by the next run, and lasts" {
+  var pages = new_file()
+  Disk.syncs_before_failure = each(0..6)
+  pages.upgrade() catch _ {}
+  Disk.syncs_before_failure = none
+
+  is_upgraded = PageFile.open("book").versions(1) == [1]
+  Disk.restart(0)
+  recovered = PageFile.open("book")
+  if is_upgraded {
+    expect recovered.versions(3) == [1, 1, 1]
+  } else {
+    expect recovered.versions(2) == [0, 0]
+  }
+}
+
+test "a changed byte is noticed" {
+  pages = new_file()
+  at = each(0, 4, 8, 12, 100, block_size - 1)
+  Fs.files["book/pages"][block_size + at] ^= 1
+  expect pages.read<Sample>(1) fails Damaged { problem: "page 1 can't be read" }
+}
+
+test "a page in the wrong place, or past the end, is noticed" {
+  pages = new_file()
+  io.open_to_write("book/pages").write_at(block_size, block.encode(0, Sample { version: 0 }))
+  expect pages.read<Sample>(each(1, 2)) fails Damaged { .. }
+}
