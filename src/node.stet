@@ -7,6 +7,8 @@ pub type Node<V> { pub readonly keys: List<Int> = [], pub readonly values: List<
 
 pub Node<V: Bytes<For>> is Bytes
 
+pub fn Node.new<V>() -> Node<V> { Node {} }
+
 // The number of keys that are at most `key`.
 pub fn Node.count_up_to(self, key: Int) -> Size {
   claim result <= @keys.size

@@ -1,0 +1,37 @@
+import ./block
+import ./queue { Lot }
+
+const largest = Int.max_value()
+const last_page = u32.max_value()
+
+fn full_node<V: Copy + Owned>(size: Capacity, value: V) -> Node<V> {
+  var node = Node<V>()
+  for i in 0..size { _ = node.put(largest - i, value) }
+  node
+}
+
+test "a full page of the largest numbers fits in a block" {
+  capacities = Capacities {}
+  level = Level { price: largest, quantity: i128.max_value(), first: last_page, last: last_page }
+  placed = Placed {
+    side: :sell,
+    price: largest,
+    quantity: largest,
+    canceled: largest,
+    page: last_page,
+  }
+
+  trade = Match { buyer: largest, seller: largest, price: largest, quantity: largest }
+  lots = List.filled(capacities.queue, Lot { id: largest, quantity: largest })
+  pages: List<Page> = [
+    :branch(full_node(capacities.branch, last_page)),
+    :levels(full_node(capacities.leaf, level)),
+    :index(full_node(capacities.leaf, placed)),
+    :matches(full_node(capacities.leaf, trade)),
+    :queue(Queue { lots, previous: last_page, next: last_page }),
+  ]
+
+  for page in pages {
+    expect block.encode(last_page, page).size == block.block_size
+  }
+}
