@@ -1,0 +1,117 @@
+// The book: two ladders of waiting offers, an index of every offer, and the history of matches.
+// Its changes are durable only after a checkpoint. If one fails, the Book must be dropped.
+import ./ladder { Ladder, waiting_on }
+import ./offers { Amount, Match, Offer, OfferId, Side, opposite }
+import ./page { Capacities, Level, Placed }
+import ./pager { CacheSize, Pager }
+import ./queue { Lot }
+import ./tree { Tree, empty_root }
+
+pub type Book {
+  pager: Pager,
+  buys: Ladder,
+  sells: Ladder,
+  index: Tree<Placed>,
+  history: Tree<Match>,
+  pub readonly match_count: Int,
+}
+
+// What has become of an offer.
+pub data Standing { offer: Offer, matched: Amount, canceled: Amount, waiting: Amount }
+
+// Matches are numbered from 1. These are the ones above `after`, up to and including `last`.
+pub data MatchRange { after: Int, last: Int }
+
+pub type Outcome =
+  | placed(Standing, MatchRange)
+  | repeated(Standing)  // The same offer was placed before.
+  | id_taken(OfferId)   // A different offer has this id.
+
+// Makes an empty book in a folder. The four roots are pages 1 to 4.
+pub fn create(folder: Path) {
+  roots = [empty_root<Level>(), empty_root<Level>(), empty_root<Placed>(), empty_root<Match>()]
+  pager.create(folder, roots)
+}
+
+pub fn Book.open(folder: Path, cache_size: CacheSize, capacities: Capacities) -> Book {
+  var pages = Pager.open(folder, cache_size)
+  history = Tree<Match> { root: 4, capacities }
+  match_count = history.last_key(edit pages) else 0
+  Book {
+    pager: pages,
+    buys: Ladder { side: :buy, levels: Tree { root: 1, capacities } },
+    sells: Ladder { side: :sell, levels: Tree { root: 2, capacities } },
+    index: Tree { root: 3, capacities },
+    history,
+    match_count,
+  }
+}
+
+pub fn Book.checkpoint(edit self) { @pager.checkpoint() }
+
+// Matches an offer as far as its price allows, and queues the rest.
+pub fn Book.place(edit self, offer: Offer) -> Outcome {
+  if @standing(offer.id) is some(earlier) {
+    return if earlier.offer == offer { :repeated(earlier) } else { :id_taken(offer.id) }
+  }
+
+  after = @match_count
+  waiting = @trade(offer)
+  var placed = Placed { side: offer.side, price: offer.price, quantity: offer.quantity, page: none }
+  if waiting > 0 {
+    lot = Lot { id: offer.id, quantity: waiting }
+    placed.page = @ladder(offer.side).join(edit @pager, offer.price, lot)
+  }
+
+  @index.put(edit @pager, offer.id, placed)
+  standing = Standing { offer, matched: offer.quantity - waiting, canceled: 0, waiting }
+  :placed(standing, MatchRange { after, last: @match_count })
+}
+
+// Takes the best opposing offers, a page at a time, and returns the quantity that's left.
+fn Book.trade(edit self, offer: Offer) -> Amount {
+  opposing = @ladder(opposite(offer.side))
+  var left: Amount = offer.quantity
+  while left > 0 and opposing.best(edit @pager) is some(level) and offer.accepts(level.price) {
+    for lot in opposing.fill(edit @pager, level, left) {
+      @record(offer.match_with(lot.id, level.price, lot.quantity))
+      left -= lot.quantity
+    }
+  }
+
+  left
+}
+
+fn Book.record(edit self, made: Match) {
+  @match_count += 1
+  @history.put(edit @pager, @match_count, made)
+}
+
+pub fn Book.standing(edit self, id: OfferId) -> Standing? {
+  placed = try @index.get(edit @pager, id)
+  waiting = if placed.page is some(page) { waiting_on(edit @pager, page, id) else 0 } else { 0 }
+  Standing {
+    offer: Offer { id, side: placed.side, price: placed.price, quantity: placed.quantity },
+    matched: placed.quantity - placed.canceled - waiting,
+    canceled: placed.canceled,
+    waiting,
+  }
+}
+
+// Visits one side's price levels, best first.
+pub fn Book.each_level<E>(edit self, side: Side, visit: fn(Level) fails E) {
+  @ladder(side).levels.each(edit @pager, (_, level) => visit(level))
+}
+
+// Visits matches in order, each with its number.
+pub fn Book.each_match<E>(edit self, range: MatchRange, visit: fn(Int, Match) fails E) {
+  if range.after >= range.last { return }
+  @history.each_between(edit @pager, range.after + 1, range.last, visit)
+}
+
+fn Book.ladder(self, side: Side) -> Ladder {
+  match side {
+    :buy => @buys
+    :sell => @sells
+  }
+}

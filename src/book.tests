@@ -1,0 +1,132 @@
+import io
+import random
+import system { FakeDisk }
+import ./model { Model }
+
+with Fs, Disk, FileInfo, FileControl = FakeDisk.new()
+
+const tiny = Capacities { branch: 3, leaf: 3, queue: 2 }
+
+fn new_book(cache_size: CacheSize = 6) -> Book {
+  io.make_folders("book")
+  create("book")
+  Book.open("book", cache_size, tiny)
+}
+
+fn buy(id: OfferId, price: Int, quantity: Int) -> Offer {
+  Offer { id, side: :buy, price, quantity }
+}
+
+fn sell(id: OfferId, price: Int, quantity: Int) -> Offer {
+  Offer { id, side: :sell, price, quantity }
+}
+
+fn Book.place_all(edit self, offers: [Offer]) {
+  for offer in offers { expect @place(offer) is :placed(_, _) }
+}
+
+fn Book.levels(edit self, side: Side) -> List<(Int, i128)> {
+  var levels = List<(Int, i128)>()
+  @each_level(side, level => levels.push((level.price, level.quantity)))
+  levels
+}
+
+fn Book.matches(edit self) -> List<Match> {
+  var matches = List<Match>()
+  @each_match(MatchRange { after: 0, last: @match_count }, (number, made) => {
+    matches.push(made)
+    expect number == matches.size
+  })
+
+  matches
+}
+
+fn Book.expect_same_as(edit self, model: Model) {
+  expect @matches() == model.matches
+  for side in Side.all { expect @levels(side) == model.levels(side) }
+  for entry in model.entries {
+    expect @standing(entry.offer.id) == Standing {
+      offer: entry.offer,
+      matched: entry.matched,
+      canceled: entry.canceled,
+      waiting: entry.waiting,
+    }
+  }
+}
+
+test "better prices match first, then earlier offers, and the remainder waits" {
+  var book = new_book()
+  book.place_all([
+    sell(9, 101, 2),
+    sell(8, 100, 2),
+    sell(7, 100, 2),
+    sell(6, 103, 2),
+    buy(1, 102, 7),
+  ])
+  expect book.matches().map(made => (made.seller, made.price)) == [(8, 100), (7, 100), (9, 101)]
+  expect book.levels(:buy) == [(102, 1)] and book.levels(:sell) == [(103, 2)]
+}
+
+test "an offer that's sent again changes nothing" {
+  var book = new_book()
+  book.place_all([sell(1, 100, 9), buy(2, 100, 4)])
+  expect book.place(buy(2, 100, 4))
+    == :repeated(Standing { offer: buy(2, 100, 4), matched: 4, canceled: 0, waiting: 0 })
+  expect book.place(each(buy(2, 100, 5), buy(2, 101, 4), sell(2, 100, 4))) == :id_taken(2)
+  expect book.match_count == 1 and book.levels(:sell) == [(100, 5)]
+}
+
+test "one offer consumes more pages than the cache holds, and they are reused" {
+  var book = new_book()
+  book.place_all(List.filled_by(60, id => sell(id, 100 + id % 3, 2)))
+  book.place_all([buy(60, 102, 119)])
+  expect book.match_count == 60 and book.levels(:sell) == [(102, 1)]
+  expect book.standing(59)?.waiting == 1
+
+  // A finished offer stays finished when its page goes to other offers.
+  book.place_all(List.filled_by(60, id => sell(100 + id, 100, 2)))
+  for id in 0..59 { expect book.standing(id)?.matched == 2 }
+}
+
+test "the largest prices and quantities add up exactly" {
+  var book = new_book()
+  most = Int.max_value()
+  book.place_all([buy(most, most, most), buy(1, most, most), buy(2, most, most), buy(3, 0, 1)])
+  book.place_all([sell(4, 0, 1), sell(5, 0, most)])
+  expect book.levels(:buy) == [(most, i128(most) * 2 - 1), (0, 1)]
+}
+
+test "the book agrees with the model" (seed: u64) {
+  var book = new_book(), model = Model {}, rng = random.new(seed)
+  price_count = 1 + rng.below(16)
+  for step in 1..=150 {
+    // Most offers are small and away from the other side, so that queues grow for a few to sweep.
+    side = Side.all[rng.below(2)]
+    is_sweep = rng.below(12) == 0
+    is_low = (side == :buy) != is_sweep
+    price = rng.below(price_count) + if is_low { 0 } else { price_count - 1 }
+    offer = Offer {
+      id: rng.below(400),
+      side,
+      price,
+      quantity: 1 + rng.below(if is_sweep { 40 } else { 4 }),
+    }
+
+    after = model.matches.size
+    is_new = model.find(offer.id) is none
+    model.place(offer)
+    outcome = book.place(offer)
+    expect is_new == (outcome is :placed(_, _))
+    if outcome is :placed(standing, range) {
+      expect range == MatchRange { after, last: model.matches.size }
+      expect book.standing(offer.id) == standing
+    }
+
+    if step % 50 == 0 {
+      book.checkpoint()
+      book = Book.open("book", 6, tiny)
+    }
+
+    if step % 25 == 0 { book.expect_same_as(model) }
+  }
+}

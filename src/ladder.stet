@@ -1,0 +1,76 @@
+// One side of the book: a tree of price levels, best first, each with a linked queue of pages.
+// No level and no queue page is ever left empty.
+import io
+import ./block { Damaged }
+import ./offers { OfferId, Price, Quantity, Side, rank }
+import ./page { Level }
+import ./pager { Pager, wrong_kind }
+import ./queue { Lot, PageNumber, Queue, total }
+import ./tree { Tree }
+
+pub data Ladder { side: Side, levels: Tree<Level> }
+
+pub fn Ladder.best(self, edit pager: Pager) -> Level? { @levels.first(edit pager) }
+
+// Puts a lot at the back of a price's queue, and returns the page that it's on.
+pub fn Ladder.join(self, edit pager: Pager, price: Price, lot: Lot) -> PageNumber {
+  key = rank(@side, price)
+  var level = @levels.get(edit pager, key) else {
+    page = pager.allocate(:queue(Queue { lots: [] }))
+    Level { price, quantity: 0, first: page, last: page }
+  }
+
+  if change_queue(edit pager, level.last).lots.size >= @levels.capacities.queue {
+    page = pager.allocate(:queue(Queue { lots: [], previous: level.last }))
+    change_queue(edit pager, level.last).next = page
+    level.last = page
+  }
+
+  change_queue(edit pager, level.last).lots.push(lot)
+  level.quantity += lot.quantity
+  @levels.put(edit pager, key, level)
+  level.last
+}
+
+// Takes up to `wanted` from a level's first page, and returns what each offer gave.
+pub fn Ladder.fill(self, edit pager: Pager, level: Level, wanted: Quantity) -> List<Lot> {
+  claim if succeeds { total(result) <= wanted }
+
+  lots = change_queue(edit pager, level.first).fill(wanted)
+  @settle(edit pager, level, level.first, lots.sum(lot => lot.quantity))
+  lots
+}
+
+// Updates a level after `removed` has left one of its pages, which is unlinked if it's now empty.
+fn Ladder.settle(self, edit pager: Pager, take level: Level, page: PageNumber, removed: Int) {
+  key = rank(@side, level.price)
+  level.quantity -= removed
+  edit queue = change_queue(edit pager, page)
+  if queue.lots.is_empty() {
+    (previous, next) = (queue.previous, queue.next)
+    pager.free(page)
+    match (previous, next) {
+      (none, none) => return @levels.remove(edit pager, key)
+      (none, some(after)) => level.first = after
+      (some(before), none) => level.last = before
+      (some(_), some(_)) => {}
+    }
+
+    if previous is some(before) { change_queue(edit pager, before).next = next }
+    if next is some(after) { change_queue(edit pager, after).previous = previous }
+  }
+
+  @levels.put(edit pager, key, level)
+}
+
+// The quantity that an offer has on a page, which needn't be a queue page any more.
+pub fn waiting_on(edit pager: Pager, page: PageNumber, id: OfferId) -> Quantity? {
+  pager.read(page, contents => {
+    :queue(queue) = contents else return none
+    queue.lots.first_where(lot => lot.id == id)?.quantity
+  })
+}
+
+fn change_queue(edit pager: Pager, page: PageNumber) -> edit Queue fails Damaged | io.Error {
+  if edit pager.change(page) is :queue(queue) { queue } else { fail wrong_kind(page) }
+}

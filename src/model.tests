@@ -1,0 +1,66 @@
+// A slow, plain book for tests to compare with. It follows SPEC.md, and calls none of the engine.
+import ./offers { Match, Offer, Side }
+
+pub data Entry { offer: Offer, matched: Int = 0, canceled: Int = 0, waiting: Int }
+
+// The entries are in order of arrival.
+pub data Model { entries: List<Entry> = [], matches: List<Match> = [] }
+
+pub fn Model.find(self, id: Int) -> Entry? {
+  try @entries.first_where(entry => entry.offer.id == id)
+}
+
+// Places an offer, unless its id is taken.
+pub fn Model.place(edit self, offer: Offer) {
+  if @find(offer.id) is not none { return }
+  var incoming = Entry { offer, waiting: offer.quantity }
+  while incoming.waiting > 0 and @best_partner(offer) is some(at) {
+    edit partner = @entries[at]
+    quantity = min(incoming.waiting, partner.waiting)
+    (partner.waiting, partner.matched) = (partner.waiting - quantity, partner.matched + quantity)
+    (incoming.waiting, incoming.matched) =
+      (incoming.waiting - quantity, incoming.matched + quantity)
+
+    (buy, sell) = if offer.side == :buy { (offer, partner.offer) } else { (partner.offer, offer) }
+    @matches.push(Match { buyer: buy.id, seller: sell.id, price: partner.offer.price, quantity })
+  }
+
+  @entries.push(incoming)
+}
+
+fn Model.best_partner(self, offer: Offer) -> Size? {
+  var best: Size? = none
+  for at, entry in @entries {
+    if entry.waiting == 0 or entry.offer.side == offer.side { continue }
+    price = entry.offer.price
+    is_better = match offer.side {
+      :buy => if best is some(other) {
+        price < @entries[other].offer.price
+      } else {
+        price <= offer.price
+      }
+      :sell => if best is some(other) {
+        price > @entries[other].offer.price
+      } else {
+        price >= offer.price
+      }
+    }
+
+    if is_better { best = at }
+  }
+
+  best
+}
+
+// The price and the waiting quantity of each level, best first.
+pub fn Model.levels(self, side: Side) -> List<(Int, i128)> {
+  var totals = Map<Int, i128>()
+  for entry in @entries {
+    if entry.offer.side == side and entry.waiting > 0 {
+      totals.get_or_insert(entry.offer.price, 0) += entry.waiting
+    }
+  }
+
+  prices = totals.keys().sorted()
+  (if side == :buy { prices.reversed() } else { prices }).map(price => (price, totals[price]))
+}
