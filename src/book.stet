@@ -22,10 +22,14 @@ pub data Standing { offer: Offer, matched: Amount, canceled: Amount, waiting: Am
 // Matches are numbered from 1. These are the ones above `after`, up to and including `last`.
 pub data MatchRange { after: Int, last: Int }
 
+pub type Change = place(Offer) | cancel(OfferId)
+
 pub type Outcome =
   | placed(Standing, MatchRange)
-  | repeated(Standing)  // The same offer was placed before.
-  | id_taken(OfferId)   // A different offer has this id.
+  | canceled(Standing)
+  | unchanged(Standing)  // The same offer was placed before, or there was nothing left to cancel.
+  | id_taken(OfferId)    // A different offer has this id.
+  | unknown_id(OfferId)
 
 // Makes an empty book in a folder. The four roots are pages 1 to 4.
 pub fn create(folder: Path) {
@@ -49,10 +53,17 @@ pub fn Book.open(folder: Path, cache_size: CacheSize, capacities: Capacities) ->
 
 pub fn Book.checkpoint(edit self) { @pager.checkpoint() }
 
+pub fn Book.apply(edit self, change: Change) -> Outcome {
+  match change {
+    :place(offer) => @place(offer)
+    :cancel(id) => @cancel(id)
+  }
+}
+
 // Matches an offer as far as its price allows, and queues the rest.
-pub fn Book.place(edit self, offer: Offer) -> Outcome {
+fn Book.place(edit self, offer: Offer) -> Outcome {
   if @standing(offer.id) is some(earlier) {
-    return if earlier.offer == offer { :repeated(earlier) } else { :id_taken(offer.id) }
+    return if earlier.offer == offer { :unchanged(earlier) } else { :id_taken(offer.id) }
   }
 
   after = @match_count
@@ -87,8 +98,25 @@ fn Book.record(edit self, made: Match) {
   @history.put(edit @pager, @match_count, made)
 }
 
+// Cancels whatever an offer still has waiting.
+fn Book.cancel(edit self, id: OfferId) -> Outcome {
+  var placed = @index.get(edit @pager, id) else return :unknown_id(id)
+  standing = @standing_of(id, placed)
+  if standing.waiting == 0 { return :unchanged(standing) }
+
+  page = placed.page else panic("an offer that's waiting has a page")
+  @ladder(placed.side).withdraw(edit @pager, placed.price, page, id)
+  placed.canceled = standing.waiting
+  placed.page = none
+  @index.put(edit @pager, id, placed)
+  :canceled(Standing { ..standing, canceled: standing.waiting, waiting: 0 })
+}
+
 pub fn Book.standing(edit self, id: OfferId) -> Standing? {
-  placed = try @index.get(edit @pager, id)
+  @standing_of(id, try @index.get(edit @pager, id))
+}
+
+fn Book.standing_of(edit self, id: OfferId, placed: Placed) -> Standing {
   waiting = if placed.page is some(page) { waiting_on(edit @pager, page, id) else 0 } else { 0 }
   Standing {
     offer: Offer { id, side: placed.side, price: placed.price, quantity: placed.quantity },

@@ -71,7 +71,7 @@ test "an offer that's sent again changes nothing" {
   var book = new_book()
   book.place_all([sell(1, 100, 9), buy(2, 100, 4)])
   expect book.place(buy(2, 100, 4))
-    == :repeated(Standing { offer: buy(2, 100, 4), matched: 4, canceled: 0, waiting: 0 })
+    == :unchanged(Standing { offer: buy(2, 100, 4), matched: 4, canceled: 0, waiting: 0 })
   expect book.place(each(buy(2, 100, 5), buy(2, 101, 4), sell(2, 100, 4))) == :id_taken(2)
   expect book.match_count == 1 and book.levels(:sell) == [(100, 5)]
 }
@@ -86,6 +86,33 @@ test "one offer consumes more pages than the cache holds, and they are reused" {
   // A finished offer stays finished when its page goes to other offers.
   book.place_all(List.filled_by(60, id => sell(100 + id, 100, 2)))
   for id in 0..59 { expect book.standing(id)?.matched == 2 }
+}
+
+test "a cancel at any place in a queue keeps the others in order" {
+  var book = new_book()
+  book.place_all(List.filled_by(6, id => sell(id, 100, 1)))
+
+  // Every set of the six offers, which are on three pages.
+  chosen = each(0..64)
+  for id in 0..6 {
+    if (chosen >> id) % 2 == 1 { expect book.cancel(id) is :canceled(_) }
+  }
+
+  book.place_all([sell(6, 100, 1), buy(7, 100, 9)])
+  expect book.matches().map(made => made.seller)
+    == [0, 1, 2, 3, 4, 5, 6].filter(id => (chosen >> id) % 2 == 0)
+}
+
+test "a cancel takes only what is waiting, and only once" {
+  var book = new_book()
+  book.place_all([sell(1, 100, 9), buy(2, 100, 4)])
+  standing = Standing { offer: sell(1, 100, 9), matched: 4, canceled: 5, waiting: 0 }
+  expect book.cancel(1) == :canceled(standing)
+  expect book.cancel(1) == :unchanged(standing)
+  expect book.place(sell(1, 100, 9)) == :unchanged(standing)
+  expect book.cancel(2) is :unchanged(Standing { matched: 4, canceled: 0, .. })
+  expect book.cancel(3) == :unknown_id(3)
+  expect book.levels(:sell).is_empty()
 }
 
 test "the largest prices and quantities add up exactly" {
@@ -120,6 +147,13 @@ test "the book agrees with the model" (seed: u64) {
     if outcome is :placed(standing, range) {
       expect range == MatchRange { after, last: model.matches.size }
       expect book.standing(offer.id) == standing
+    }
+
+    if rng.below(3) == 0 {
+      id = model.entries[rng.below(model.entries.size)].offer.id
+      was_waiting = model.find(id)?.waiting != 0
+      model.cancel(id)
+      expect was_waiting == (book.cancel(id) is :canceled(_))
     }
 
     if step % 50 == 0 {

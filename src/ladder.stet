@@ -41,6 +41,14 @@ pub fn Ladder.fill(self, edit pager: Pager, level: Level, wanted: Quantity) -> L
   lots
 }
 
+// Takes an offer out of the queue page that it's waiting on.
+pub fn Ladder.withdraw(self, edit pager: Pager, price: Price, page: PageNumber, id: OfferId) {
+  level = @levels.get(edit pager, rank(@side, price))
+    else fail Damaged { problem: "offer {id} waits at a price that has no level" }
+  quantity = change_queue(edit pager, page).withdraw(id) else panic("the caller found it there")
+  @settle(edit pager, level, page, quantity)
+}
+
 // Updates a level after `removed` has left one of its pages, which is unlinked if it's now empty.
 fn Ladder.settle(self, edit pager: Pager, take level: Level, page: PageNumber, removed: Int) {
   key = rank(@side, level.price)

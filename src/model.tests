@@ -28,6 +28,12 @@ pub fn Model.place(edit self, offer: Offer) {
   @entries.push(incoming)
 }
 
+pub fn Model.cancel(edit self, id: Int) {
+  edit entry = @entries.first_where(each => each.offer.id == id) else return
+  entry.canceled += entry.waiting
+  entry.waiting = 0
+}
+
 fn Model.best_partner(self, offer: Offer) -> Size? {
   var best: Size? = none
   for at, entry in @entries {
