@@ -1,5 +1,7 @@
 // The book: two ladders of waiting offers, an index of every offer, and the history of matches.
 // Its changes are durable only after a checkpoint. If one fails, the Book must be dropped.
+part audit
+
 import ./ladder { Ladder, waiting_on }
 import ./offers { Amount, Match, Offer, OfferId, Side, opposite }
 import ./page { Capacities, Level, Placed }

@@ -41,7 +41,18 @@ fn Book.matches(edit self) -> List<Match> {
   matches
 }
 
+fn totals_of(model: Model, side: Side) -> Totals {
+  entries = model.entries.filter(entry => entry.offer.side == side)
+  Totals {
+    offered: entries.sum(entry => entry.offer.quantity),
+    matched: entries.sum(entry => entry.matched),
+    canceled: entries.sum(entry => entry.canceled),
+    waiting: entries.sum(entry => entry.waiting),
+  }
+}
+
 fn Book.expect_same_as(edit self, model: Model) {
+  expect @audit() == Summary { buys: totals_of(model, :buy), sells: totals_of(model, :sell) }
   expect @matches() == model.matches
   for side in Side.all { expect @levels(side) == model.levels(side) }
   for entry in model.entries {
@@ -163,4 +174,55 @@ test "the book agrees with the model" (seed: u64) {
 
     if step % 25 == 0 { book.expect_same_as(model) }
   }
+}
+
+table Flaw          | problem: Str {
+  leaked_page       | "nothing leads to page"
+  page_in_two_uses  | "a link to page"
+  broken_back_link  | "is wrongly linked"
+  wrong_level_total | "doesn't agree with its queue"
+  stale_index       | "the index doesn't lead to offer 1"
+  repeated_match    | "the quantities of offer 0 don't add up"
+  skipped_match     | "match 2 is missing"
+  misplaced_key     | "is out of order in its tree"
+  crossed_prices    | "should have matched"
+}
+
+test "the audit finds each kind of flaw" {
+  var book = new_book()
+  book.place_all([sell(0, 100, 2), sell(1, 100, 2), sell(2, 100, 2), buy(3, 100, 1)])
+  expect book.audit() succeeds
+  level = try book.sells.best(edit book.pager)
+  placed = try book.index.get(edit book.pager, 1)
+  made = book.matches()[0]
+
+  flaw = each(Flaw.all)
+  match flaw {
+    :leaked_page => _ = book.pager.allocate(:free(none))
+    :page_in_two_uses => book.buys.levels.put(edit book.pager, -100, Level { ..level, first: 1 })
+    :broken_back_link => if edit book.pager.change(level.last) is :queue(queue) {
+      queue.previous = none
+    }
+    :wrong_level_total =>
+      book.sells.levels.put(edit book.pager, 100, Level { ..level, quantity: 6 })
+    :stale_index => book.index.put(edit book.pager, 1, Placed { ..placed, page: level.last })
+    :repeated_match => book.record(made)
+    :skipped_match => book.history.put(edit book.pager, 3, made)
+    :misplaced_key => if edit book.pager.change(book.index.root) is :branch(branch) {
+      _ = branch.put(9, branch.remove_at(1))
+    }
+    :crossed_prices => {
+      page = book.buys.join(edit book.pager, 100, Lot { id: 4, quantity: 1 })
+      book.index.put(edit book.pager, 4, Placed { side: :buy, price: 100, quantity: 1, page })
+    }
+  }
+
+  problem = {
+    _ = book.audit()
+    ""
+  } catch Damaged(damage) {
+    damage.problem
+  }
+
+  expect problem.contains(flaw.problem)
 }

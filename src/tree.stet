@@ -82,6 +82,40 @@ pub fn Tree.remove(self, edit pager: Pager, key: Int) {
   }
 }
 
+// Visits every page, and fails if one is empty or has a key that a search wouldn't find there.
+pub fn Tree.verify<V, E>(self, edit pager: Pager, visit: fn(PageNumber) fails E) {
+  var pages: List<(PageNumber, Int, Int)> = [(@root, Int.min_value(), Int.max_value())]
+  while pages.pop() is some((number, low, high)) {
+    visit(number)
+    is_in_order = pager.read(number, page => {
+      :branch(branch) = page else {
+        leaf = V.leaf_in(page) else fail wrong_kind(number)
+        return (number == @root and leaf.keys.is_empty()) or has_keys_between(leaf, low, high)
+      }
+
+      for at, child in branch.values {
+        pages.push(
+          (
+            child,
+            branch.keys[at],
+            if branch.keys.get(at + 1) is some(next) { next - 1 } else { high },
+          )
+        )
+      }
+
+      has_keys_between(branch, low, high)
+    })
+
+    if not is_in_order {
+      fail Damaged { problem: "page {number} is out of order in its tree" }
+    }
+  }
+}
+
+fn has_keys_between<T>(node: Node<T>, low: Int, high: Int) -> Bool {
+  not node.keys.is_empty() and node.keys.all(key => low <= key <= high)
+}
+
 fn Tree.read_leaf<V, R: Owned>(self, edit pager: Pager, key: Int, look: fn(Node<V>) -> R?) -> R? {
   var number = @root
   while route(edit pager, number, key) is some(step) { number = step.child }

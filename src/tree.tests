@@ -33,6 +33,7 @@ test "a tree agrees with a map as it grows and shrinks" (seed: u64, capacity: Sm
       _ = model.swap_remove(key)
     }
 
+    tree.verify(edit pager, _ => {})
     keys = model.keys().sorted()
     probe = rng.below(44) - 22
     expect tree.get(edit pager, probe) == model.get(probe)

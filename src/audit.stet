@@ -1,0 +1,126 @@
+// Reads a whole book, and checks that its parts agree with each other.
+part of book
+
+import ./block { Damaged }
+import ./offers { rank }
+import ./page { header_page }
+import ./pager { wrong_kind }
+import ./queue { PageNumber }
+
+pub data Totals { offered: i128 = 0, matched: i128 = 0, canceled: i128 = 0, waiting: i128 = 0 }
+pub data Summary { buys: Totals = Totals {}, sells: Totals = Totals {} }
+
+type Audit {
+  summary: Summary = Summary {},
+  is_reached: List<Bool>,
+  // What the history and the queues hold for each offer.
+  found: Map<OfferId, i128> = Map(),
+}
+
+// Each total is added up from its own source: matched from the history, waiting from the queues,
+// and the others from the index. It fails with `Damaged` unless they balance for every offer.
+pub fn Book.audit(edit self) -> Summary {
+  var audit = Audit { is_reached: List.filled(@pager.header.page_count, false) }
+  audit.reach(header_page)
+  for side in Side.all { @audit_ladder(edit audit, side) }
+  @audit_history(edit audit)
+  @audit_index(edit audit)
+  @audit_free_pages(edit audit)
+  if audit.is_reached.find(false) is some(number) { fail damaged("nothing leads to page {number}") }
+  if @buys.best(edit @pager) is some(bid)
+      and @sells.best(edit @pager) is some(ask)
+      and bid.price >= ask.price {
+    fail damaged("offers that should have matched are waiting")
+  }
+
+  audit.summary
+}
+
+fn Book.audit_ladder(edit self, edit audit: Audit, side: Side) {
+  levels = @ladder(side).levels
+  levels.verify(edit @pager, number => audit.reach(number))
+  var rows = List<(Int, Level)>()
+  levels.each(edit @pager, (key, level) => rows.push((key, level)))
+  for (key, level) in rows {
+    if key != rank(side, level.price) or level.quantity != @audit_queue(edit audit, side, level) {
+      fail damaged("the {side.name} level at {level.price} doesn't agree with its queue")
+    }
+
+    audit.totals(side).waiting += level.quantity
+  }
+}
+
+// Returns the quantity that's in a level's queue.
+fn Book.audit_queue(edit self, edit audit: Audit, side: Side, level: Level) -> i128 {
+  var quantity = i128(0), previous: PageNumber? = none, next: PageNumber? = level.first
+  while next is some(number) {
+    audit.reach(number)
+    :queue(queue) = @pager.read(number, page => copy page) else fail wrong_kind(number)
+    is_linked = queue.previous == previous and (queue.next is none) == (number == level.last)
+    if not is_linked or queue.lots.is_empty() { fail damaged("page {number} is wrongly linked") }
+
+    for lot in queue.lots {
+      is_indexed = @index.get(edit @pager, lot.id) is some(placed)
+        and (placed.side, placed.price, placed.page) == (side, level.price, some(number))
+      if not is_indexed { fail damaged("the index doesn't lead to offer {lot.id}") }
+      audit.found.get_or_insert(lot.id, 0) += lot.quantity
+      quantity += lot.quantity
+    }
+
+    (previous, next) = (number, queue.next)
+  }
+
+  quantity
+}
+
+fn Book.audit_history(edit self, edit audit: Audit) {
+  @history.verify(edit @pager, number => audit.reach(number))
+  var expected = 1
+  @history.each(edit @pager, (number, made) => {
+    if number != expected { fail damaged("match {expected} is missing") }
+    expected += 1
+    for (side, id) in [(Side.buy, made.buyer), (Side.sell, made.seller)] {
+      audit.found.get_or_insert(id, 0) += made.quantity
+      audit.totals(side).matched += made.quantity
+    }
+  })
+}
+
+fn Book.audit_index(edit self, edit audit: Audit) {
+  @index.verify(edit @pager, number => audit.reach(number))
+  @index.each(edit @pager, (key, placed) => {
+    id = OfferId.of(key) else fail damaged("the index has a negative id")
+    if (audit.found.swap_remove(id) else 0) + placed.canceled != placed.quantity {
+      fail damaged("the quantities of offer {id} don't add up")
+    }
+
+    audit.totals(placed.side).offered += placed.quantity
+    audit.totals(placed.side).canceled += placed.canceled
+  })
+
+  for id, _ in audit.found { fail damaged("the index doesn't lead to offer {id}") }
+}
+
+fn Book.audit_free_pages(edit self, edit audit: Audit) {
+  var next = @pager.header.first_free
+  while next is some(number) {
+    audit.reach(number)
+    :free(after) = @pager.read(number, page => copy page) else fail wrong_kind(number)
+    next = after
+  }
+}
+
+fn Audit.reach(edit self, number: PageNumber) {
+  if number >= @is_reached.size or replace(edit @is_reached[number], true) {
+    fail damaged("a link to page {number} is wrong")
+  }
+}
+
+fn Audit.totals(self, side: Side) -> edit Totals {
+  match side {
+    :buy => @summary.buys
+    :sell => @summary.sells
+  }
+}
+
+fn damaged(take problem: Text) -> Damaged { Damaged { problem } }
