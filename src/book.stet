@@ -33,6 +33,13 @@ pub type Outcome =
   | id_taken(OfferId)    // A different offer has this id.
   | unknown_id(OfferId)
 
+pub fn Outcome.has_changed_book(self) -> Bool {
+  match self {
+    :placed(_, _) | :canceled(_) => true
+    :unchanged(_) | :id_taken(_) | :unknown_id(_) => false
+  }
+}
+
 // Makes an empty book in a folder. The four roots are pages 1 to 4.
 pub fn create(folder: Path) {
   roots = [empty_root<Level>(), empty_root<Level>(), empty_root<Placed>(), empty_root<Match>()]
@@ -54,6 +61,9 @@ pub fn Book.open(folder: Path, cache_size: CacheSize, capacities: Capacities) ->
 }
 
 pub fn Book.checkpoint(edit self) { @pager.checkpoint() }
+
+// The number of checkpoints so far.
+pub fn Book.generation(self) -> Int { @pager.header.generation }
 
 pub fn Book.apply(edit self, change: Change) -> Outcome {
   match change {

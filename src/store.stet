@@ -1,0 +1,125 @@
+// A book whose changes are durable. The book is always its last checkpoint plus its log.
+//
+// If any call fails, the Store must be dropped, since its memory may be ahead of its files. The
+// next open recovers from the log.
+import io
+import ./block { Damaged }
+import ./book { Book, Change, MatchRange, Outcome, Standing, Summary }
+import ./log
+import ./offers { Match, OfferId, Side }
+import ./page { Capacities, Level }
+import ./pager { CacheSize }
+
+// `log_blocks` is the size of log at which a checkpoint is due, so it bounds the work of a
+// recovery.
+pub data Tuning {
+  cache_size: CacheSize = 16_384,
+  log_blocks: Size = 4096,
+  capacities: Capacities = Capacities {},
+}
+
+pub type Store {
+  folder: Path,
+  tuning: Tuning,
+  book: Book,
+  writer: log.Writer? = none,
+  lock: io.Lock,
+}
+
+const lock_wait = 10s
+
+// Makes an empty book, and its folder. It fails with `exists` if there's a book there.
+pub fn create(folder: Path) {
+  io.make_folders(folder)
+  _lock = io.lock("{folder}/", lock_wait)
+
+  // A new book mustn't recover from what another has left.
+  for name in io.list_names(folder) {
+    if name is "log" | "staging" | "checkpoint" { fail io.error("{folder}/{name}", :exists) }
+  }
+
+  book.create(folder)
+}
+
+// Opens a book for this run alone, and recovers it if the last run didn't close it.
+pub fn Store.open(folder: Path, tuning: Tuning) -> Store {
+  // Recovery works out the logged matches again, but never announces them.
+  claim never uses Stdout
+
+  lock = io.lock("{folder}/", lock_wait)
+  var store = Store {
+    folder,
+    tuning,
+    book: Book.open(folder, tuning.cache_size, tuning.capacities),
+    lock,
+  }
+
+  if log.exists(folder) {
+    log.replay(folder, store.book.generation(), change => {
+      if not store.book.apply(change).has_changed_book() {
+        fail Damaged { problem: "its log doesn't follow from its pages" }
+      }
+    })
+
+    // The log may not have reached the disk, so this has to come before anything is shown.
+    store.checkpoint()
+  }
+
+  store
+}
+
+// Applies changes in order, and returns their outcomes once they're durable.
+pub fn Store.commit(edit self, changes: [Change]) -> List<Outcome> {
+  claim if succeeds { result.size == changes.size }
+  claim if succeeds and result.any(outcome => outcome.has_changed_book()) {
+    log.Writer.commit returned _
+  }
+
+  // The log gets exactly the changes that took effect.
+  var outcomes = List<Outcome>(), effective = List<Change>()
+  for change in changes {
+    outcome = @book.apply(change)
+    if outcome.has_changed_book() { effective.push(change) }
+    outcomes.push(outcome)
+  }
+
+  if not effective.is_empty() {
+    var writer = @writer.take() else log.Writer.create(@folder, @book.generation())
+    writer.commit(effective)
+    @writer = writer
+  }
+
+  outcomes
+}
+
+pub fn Store.checkpoint_if_due(edit self) {
+  if @writer is some(writer) and writer.block_count >= @tuning.log_blocks { @checkpoint() }
+}
+
+// Leaves the whole book in its pages, so that the next run has nothing to recover.
+pub fn Store.close(take self) {
+  if @writer is not none { @checkpoint() }
+}
+
+fn Store.checkpoint(edit self) {
+  // The log is kept until the pages have all that's in it.
+  claim before log.remove(_) { Book.checkpoint returned _ }
+
+  @book.checkpoint()
+  @writer = none
+  log.remove(@folder)
+}
+
+// The book is private, so that nothing can change it without going through the log.
+
+pub fn Store.match_count(self) -> Int { @book.match_count }
+pub fn Store.standing(edit self, id: OfferId) -> Standing? { @book.standing(id) }
+pub fn Store.audit(edit self) -> Summary { @book.audit() }
+
+pub fn Store.each_level<E>(edit self, side: Side, visit: fn(Level) fails E) {
+  @book.each_level(side, visit)
+}
+
+pub fn Store.each_match<E>(edit self, range: MatchRange, visit: fn(Int, Match) fails E) {
+  @book.each_match(range, visit)
+}
