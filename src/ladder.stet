@@ -50,9 +50,9 @@ pub fn Ladder.withdraw(self, edit pager: Pager, price: Price, page: PageNumber, 
 }
 
 // Updates a level after `removed` has left one of its pages, which is unlinked if it's now empty.
-fn Ladder.settle(self, edit pager: Pager, take level: Level, page: PageNumber, removed: Int) {
-  key = rank(@side, level.price)
-  level.quantity -= removed
+fn Ladder.settle(self, edit pager: Pager, was: Level, page: PageNumber, removed: Int) {
+  key = rank(@side, was.price)
+  var level = Level { ..was, quantity: was.quantity - removed }
   edit queue = change_queue(edit pager, page)
   if queue.lots.is_empty() {
     (previous, next) = (queue.previous, queue.next)

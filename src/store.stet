@@ -26,19 +26,30 @@ pub type Store {
   lock: io.Lock,
 }
 
+// Why a book can't be made or opened.
+pub table Unavailable | message: Str {
+  missing             | "there's no book there, so create one first"
+  exists              | "there's already a book there"
+  in_use              | "the book is in use by another run"
+}
+
 const lock_wait = 10s
 
-// Makes an empty book, and its folder. It fails with `exists` if there's a book there.
+// Makes an empty book, and its folder.
 pub fn create(folder: Path) {
   io.make_folders(folder)
-  _lock = io.lock("{folder}/", lock_wait)
+  _lock = lock_folder(folder)
 
-  // A new book mustn't recover from what another has left.
-  for name in io.list_names(folder) {
-    if name is "log" | "staging" | "checkpoint" { fail io.error("{folder}/{name}", :exists) }
+  // Any of these counts, since a new book mustn't recover from what another has left.
+  if io.list_names(folder).any(name => name is "pages" | "log" | "staging" | "checkpoint") {
+    fail Unavailable.exists
   }
 
   book.create(folder)
+}
+
+fn lock_folder(folder: Path) -> io.Lock {
+  io.lock("{folder}/", lock_wait) catch io.Error { reason: :busy, .. } { fail Unavailable.in_use }
 }
 
 // Opens a book for this run alone, and recovers it if the last run didn't close it.
@@ -46,7 +57,8 @@ pub fn Store.open(folder: Path, tuning: Tuning) -> Store {
   // Recovery works out the logged matches again, but never announces them.
   claim never uses Stdout
 
-  lock = io.lock("{folder}/", lock_wait)
+  if not io.exists("{folder}/pages") { fail Unavailable.missing }
+  lock = lock_folder(folder)
   var store = Store {
     folder,
     tuning,

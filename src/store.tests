@@ -143,7 +143,7 @@ test "a closed book is one file, and isn't made again" {
   create("book")
   expect run_commits() == (commits.size, true)
   expect io.list_names("book") == ["pages"]
-  expect create("book") fails io.Error { reason: :exists, .. }
+  expect create("book") fails Unavailable.exists
   expect_recovery(commits.size)
 }
 
@@ -151,5 +151,5 @@ test "a new book doesn't adopt another's log" {
   create("book")
   _ = Store.open("book", tiny).commit(first_commits(1))
   io.remove("book/pages")
-  expect create("book") fails io.Error { reason: :exists, .. }
+  expect create("book") fails Unavailable.exists
 }
