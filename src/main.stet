@@ -24,6 +24,7 @@ type Command =
   | levels  // print the quantity at each price
   | matches(after: Amount?)  // print the matches, or those after this number
   | check  // verify the whole book, and print its totals
+  | run  // take these commands from standard input, one on each line
 
 table Exit    | code: u8 {
   done        | 0
@@ -55,7 +56,7 @@ fn main_with(tuning: Tuning) -> u8 {
 
 // Returns whether every request was accepted.
 fn perform(folder: Path, command: Command, tuning: Tuning) -> Bool {
-  request: Request = match command {
+  request: Request? = match command {
     :create => {
       store.create(folder)
       return true
@@ -67,12 +68,14 @@ fn perform(folder: Path, command: Command, tuning: Tuning) -> Bool {
     :levels => :query(:levels)
     :matches(after) => :query(:matches(after else 0))
     :check => :query(:check)
+    :run => none
   }
 
   var session = Session.open(folder, tuning)
   match request {
-    :change(change) => session.change([change])
-    :query(query) => session.answer(query)
+    some(:change(change)) => session.change([change])
+    some(:query(query)) => session.answer(query)
+    none => session.run()
   }
 
   session.close()

@@ -1,6 +1,7 @@
 // These tests run the real main on a simulated machine.
 import server/scenarios {
-  CommandResult, check_all_or_nothing, check_concurrent, read_file_bytes, run_command, write_file,
+  CommandResult, check_all_or_nothing, check_concurrent, read_file_bytes, run_command,
+  start_command, becomes_true, power_loss, write_file,
 }
 import ./page { Capacities }
 
@@ -122,4 +123,83 @@ test "whatever fails, a cancel happens completely or not at all" with scenarios 
 
 test "whatever fails, a book is made completely or not at all" with scenarios {
   scenarios.run(main, autostart: false, () => check_all_or_nothing("b create", reads: reads))
+}
+
+test "a run answers each line in order, and goes on past a refusal" with scenarios {
+  with_book(() => {
+    input =
+      "buy 5 100 3\n\nlevels\r\nbuy 6 100 0\ncancel 2\ncancel 9\nmatches 1\nshow 5\nbuy 7 100 2"
+    expect run_command("b run", input) == CommandResult {
+      exit_code: 1,
+      stdout: """
+        match 1 buyer=5 seller=1 price=100 quantity=2
+        match 2 buyer=5 seller=2 price=100 quantity=1
+        placed 5 buy price=100 offered=3 matched=3 canceled=0 waiting=0
+        level sell price=100 quantity=3
+        level sell price=101 quantity=2
+        end
+        refused line 4: a quantity is a whole number from 1 to 9223372036854775807
+        canceled 2 sell price=100 offered=2 matched=1 canceled=1 waiting=0
+        refused 9: no offer has this id
+        match 2 buyer=5 seller=2 price=100 quantity=1
+        end
+        offer 5 buy price=100 offered=3 matched=3 canceled=0 waiting=0
+        refused line 9: the input ended in the middle of it
+
+        """,
+    }
+  })
+}
+
+test "a run answers as input arrives, keeps others out, and may be killed" with scenarios {
+  with_book(() => {
+    process = start_command("b run")
+    process.type_text("buy 5 10")
+    expect not becomes_true(1s, () => process.stdout() != "")
+    process.type_text("0 3\n")
+    expect becomes_true(1s, () => process.stdout().contains("placed 5 buy price=100"))
+    expect run_command("b levels")
+      == CommandResult { exit_code: 2, stderr: "offers: the book is in use by another run\n" }
+
+    if each(true, false) { process.signal(:kill) } else { power_loss() }
+    expect output_of("b run", "buy 5 100 3\nbuy 6 100 1\n") == """
+      unchanged 5 buy price=100 offered=3 matched=3 canceled=0 waiting=0
+      match 3 buyer=6 seller=2 price=100 quantity=1
+      placed 6 buy price=100 offered=1 matched=1 canceled=0 waiting=0
+
+      """
+  })
+}
+
+fn match_lines(output: Str) -> List<Str> {
+  output.lines().filter(line => line.starts_with("match "))
+}
+
+test "whatever fails, sending it all again repeats no match and costs no offer its place"
+    with scenarios {
+  with_book(() => {
+    // Each `show` ends a commit, and the second commit brings on a checkpoint.
+    input = "sell 5 100 2\nbuy 6 100 3\nshow 1\ncancel 3\nshow 1\nsell 7 100 1\nbuy 8 101 5\n"
+    first = simulate(() => run_command("b run", input)).stdout
+    second = output_of("b run", input)
+    power_loss()
+
+    history = output_of("b matches")
+    expect history == """
+      match 1 buyer=6 seller=1 price=100 quantity=2
+      match 2 buyer=6 seller=2 price=100 quantity=1
+      match 3 buyer=8 seller=2 price=100 quantity=1
+      match 4 buyer=8 seller=5 price=100 quantity=2
+      match 5 buyer=8 seller=7 price=100 quantity=1
+      match 6 buyer=8 seller=4 price=101 quantity=1
+
+      """
+    announced = match_lines(first) + match_lines(second)
+    expect announced == history.lines().filter(line => announced.has(line))
+    expect output_of("b check") == """
+      total buy offered=8 matched=8 canceled=0 waiting=0
+      total sell offered=11 matched=8 canceled=2 waiting=1
+
+      """
+  })
 }

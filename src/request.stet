@@ -1,8 +1,46 @@
 // What a caller can ask of a book.
 import ./book { Change }
-import ./offers { OfferId }
+import ./offers { Offer, OfferId, Quantity, Side }
 
 pub type Request = change(Change) | query(Query)
 
 // A request that leaves the book as it is.
 pub type Query = show(OfferId) | levels | matches(after: Int) | check
+
+// What's wrong with a line of input.
+pub table BadLine  | message: Str {
+  unknown_request  | "expected buy, sell, cancel, show, levels, matches or check, and its operands"
+  bad_id           | "an id is a whole number from 0 to 9223372036854775807"
+  bad_price        | "a price is a whole number from 0 to 9223372036854775807"
+  bad_quantity     | "a quantity is a whole number from 1 to 9223372036854775807"
+  bad_match_number | "a match's number is a whole number from 0 to 9223372036854775807"
+  unfinished       | "the input ended in the middle of it"
+}
+
+// Reads a request that's worded as on the command line.
+pub fn parse(line: [u8]) -> Request {
+  match line.words().list() {
+    ["buy", id, price, quantity] => parse_offer(:buy, id, price, quantity)
+    ["sell", id, price, quantity] => parse_offer(:sell, id, price, quantity)
+    ["cancel", id] => :change(:cancel(parse_id(id)))
+    ["show", id] => :query(:show(parse_id(id)))
+    ["levels"] => :query(:levels)
+    ["matches"] => :query(:matches(0))
+    ["matches", after] =>
+      :query(:matches(after.parse_digits(10) else fail BadLine.bad_match_number))
+    ["check"] => :query(:check)
+    else => fail BadLine.unknown_request
+  }
+}
+
+fn parse_offer(side: Side, id: [u8], price: [u8], quantity: [u8]) -> Request {
+  :change(:place(Offer {
+    id: parse_id(id),
+    side,
+    price: price.parse_digits(10) else fail BadLine.bad_price,
+    quantity: parse_quantity(quantity) else fail BadLine.bad_quantity,
+  }))
+}
+
+fn parse_id(word: [u8]) -> OfferId { word.parse_digits(10) else fail BadLine.bad_id }
+fn parse_quantity(word: [u8]) -> Quantity? { Quantity.of(try word.parse_digits(10)) }

@@ -2,7 +2,7 @@
 import io
 import ./book { Change, MatchRange, Outcome, Standing, Totals }
 import ./offers { OfferId, Side }
-import ./request { Query }
+import ./request { BadLine, Query }
 import ./store { Store, Tuning }
 
 pub type Session { store: Store, output: Output = Output {}, has_refused: Bool = false }
@@ -17,6 +17,52 @@ pub fn Session.close(take self) -> Bool {
   not @has_refused
 }
 
+// Answers each line of standard input, in order. The changes that arrive together share a commit,
+// and all of them are answered before it waits for more.
+pub fn Session.run(edit self) {
+  var unread = List<u8>(), line_number = 0
+  while io.read_stdin_chunk() is some(chunk) {
+    last_break = chunk.find_last('\n') else {
+      unread.extend(chunk)
+      continue
+    }
+
+    unread.extend(chunk[..last_break])
+    @run_lines(unread, edit line_number)
+    unread = copy chunk[last_break + 1..]
+  }
+
+  // Its writer may have died, and "buy 1 100 2" may be the start of "buy 1 100 25".
+  if not unread.trim().is_empty() { @refuse_line(line_number + 1, :unfinished) }
+}
+
+fn Session.run_lines(edit self, lines: [u8], edit line_number: Int) {
+  var changes = List<Change>()
+  for line in lines.split('\n') {
+    line_number += 1
+    if line.trim().is_empty() { continue }
+    parsed = request.parse(line) catch problem {
+      @change(replace(edit changes, []))
+      @refuse_line(line_number, problem)
+      continue
+    }
+
+    match parsed {
+      :change(change) => changes.push(change)
+      :query(query) => {
+        @change(replace(edit changes, []))
+        @print_answer(query)
+
+        // Otherwise a caller couldn't tell when it has all of a list.
+        if query is :levels | :matches(_) { @output.line("end") }
+        @output.flush()
+      }
+    }
+  }
+
+  @change(changes)
+}
+
 // Makes changes in one commit, and then announces what each did.
 pub fn Session.change(edit self, changes: [Change]) {
   // Nothing is announced until the commit is over.
@@ -28,6 +74,11 @@ pub fn Session.change(edit self, changes: [Change]) {
 }
 
 pub fn Session.answer(edit self, query: Query) {
+  @print_answer(query)
+  @output.flush()
+}
+
+fn Session.print_answer(edit self, query: Query) {
   match query {
     :show(id) => if @store.standing(id) is some(standing) {
       @print_standing("offer", standing)
@@ -46,8 +97,6 @@ pub fn Session.answer(edit self, query: Query) {
       @print_totals(:sell, summary.sells)
     }
   }
-
-  @output.flush()
 }
 
 fn Session.announce(edit self, outcome: Outcome) {
@@ -88,6 +137,11 @@ fn quantities_text(totals: Totals) -> Text {
 }
 
 fn Session.refuse_unknown(edit self, id: OfferId) { @refuse("{id}: no offer has this id") }
+
+fn Session.refuse_line(edit self, number: Int, problem: BadLine) {
+  @refuse("line {number}: {problem.message}")
+  @output.flush()
+}
 
 fn Session.refuse(edit self, reason: Str) {
   @has_refused = true

@@ -1,0 +1,21 @@
+test "an offer reads back from its line" (offer: Offer) {
+  line = "{offer.side.name} {offer.id} {offer.price} {offer.quantity}"
+  expect parse(line) == :change(:place(offer))
+}
+
+test "the other requests, with any spacing" {
+  expect parse(" cancel \t 7\r") == :change(:cancel(7))
+  expect parse("show 0") == :query(:show(0))
+  expect parse("levels") == :query(:levels)
+  expect parse("matches") == :query(:matches(0))
+  expect parse("matches 12") == :query(:matches(12))
+  expect parse("check") == :query(:check)
+}
+
+test "each kind of bad line" {
+  expect parse(each("bid 1 2 3", "buy 1 2", "buy 1 2 3 4", "levels 1")) fails :unknown_request
+  expect parse(each("buy -1 2 3", "cancel x", "show 9223372036854775808")) fails :bad_id
+  expect parse("sell 1 2.50 3") fails :bad_price
+  expect parse("sell 1 2 0") fails :bad_quantity
+  expect parse("matches -1") fails :bad_match_number
+}
