@@ -16,7 +16,11 @@ pub type Book {
   index: Tree<Placed>,
   history: Tree<Match>,
   pub readonly match_count: Int,
+  // The matches that `record` has put in the history since the book was opened.
+  recorded: ProofOnly<List<Match>> = proof_only([]),
 }
+
+spec fn volume(matches: [Match]) -> Int { matches.sum(made => made.quantity) }
 
 // What has become of an offer.
 pub data Standing { offer: Offer, matched: Amount, canceled: Amount, waiting: Amount }
@@ -74,6 +78,27 @@ pub fn Book.apply(edit self, change: Change) -> Outcome {
 
 // Matches an offer as far as its price allows, and queues the rest.
 fn Book.place(edit self, offer: Offer) -> Outcome {
+  // What's recorded as matched and what's queued add up to the offer, and the answer says so.
+  claim if succeeds and result is :placed(standing, _) {
+    standing.offer == offer
+      and standing.matched == volume(@recorded) - volume(old @recorded)
+      and standing.matched + standing.waiting == offer.quantity
+      and standing.canceled == 0
+      and (standing.waiting == 0 or Ladder.join returned _)
+  }
+
+  claim before Ladder.join(_, _, price, lot) {
+    price == offer.price and lot.id == offer.id and not Ladder.join called
+  }
+
+  claim if succeeds and result is :placed(standing, _) {
+    every Ladder.join(_, _, _, lot) returned _ { lot.quantity == standing.waiting }
+  }
+
+  // An offer whose id is in the index is never matched or queued again.
+  claim before Book.trade(_, _) { Book.standing(id: offer.id) returned none }
+  claim before Ladder.join(_, _, _, _) { Book.standing(id: offer.id) returned none }
+
   if @standing(offer.id) is some(earlier) {
     return if earlier.offer == offer { :unchanged(earlier) } else { :id_taken(offer.id) }
   }
@@ -93,10 +118,26 @@ fn Book.place(edit self, offer: Offer) -> Outcome {
 
 // Takes the best opposing offers, a page at a time, and returns the quantity that's left.
 fn Book.trade(edit self, offer: Offer) -> Amount {
+  claim if succeeds {
+    volume(@recorded) - volume(old @recorded) + result == offer.quantity
+  }
+
+  // An incoming buyer never pays more than they posted, and a seller never gets less.
+  claim before Book.record(_, made) {
+    match offer.side {
+      :buy => made.buyer == offer.id and made.price <= offer.price
+      :sell => made.seller == offer.id and made.price >= offer.price
+    }
+  }
+
   opposing = @ladder(opposite(offer.side))
   var left: Amount = offer.quantity
   while left > 0 and opposing.best(edit @pager) is some(level) and offer.accepts(level.price) {
+    invariant volume(@recorded) - volume(old @recorded) + left == offer.quantity
+
     for lot in opposing.fill(edit @pager, level, left) {
+      invariant volume(@recorded) - volume(old @recorded) + left == offer.quantity
+
       @record(offer.match_with(lot.id, level.price, lot.quantity))
       left -= lot.quantity
     }
@@ -108,6 +149,7 @@ fn Book.trade(edit self, offer: Offer) -> Amount {
 fn Book.record(edit self, made: Match) {
   @match_count += 1
   @history.put(edit @pager, @match_count, made)
+  @recorded = proof_only(@recorded + [made])
 }
 
 // Cancels whatever an offer still has waiting.

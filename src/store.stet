@@ -83,13 +83,23 @@ pub fn Store.open(folder: Path, tuning: Tuning) -> Store {
 // Applies changes in order, and returns their outcomes once they're durable.
 pub fn Store.commit(edit self, changes: [Change]) -> List<Outcome> {
   claim if succeeds { result.size == changes.size }
-  claim if succeeds and result.any(outcome => outcome.has_changed_book()) {
-    log.Writer.commit returned _
+
+  // Each change that took effect was in a commit to the log.
+  claim if succeeds {
+    every i in 0..changes.size {
+      if result[i].has_changed_book() {
+        any log.Writer.commit(_, logged) returned _ { logged.has(changes[i]) }
+      }
+    }
   }
 
-  // The log gets exactly the changes that took effect.
   var outcomes = List<Outcome>(), effective = List<Change>()
-  for change in changes {
+  for at, change in changes {
+    invariant outcomes.size == at
+    invariant every i in 0..at {
+      if outcomes[i].has_changed_book() { effective.has(changes[i]) }
+    }
+
     outcome = @book.apply(change)
     if outcome.has_changed_book() { effective.push(change) }
     outcomes.push(outcome)
