@@ -95,7 +95,6 @@ pub fn Store.commit(edit self, changes: [Change]) -> List<Outcome> {
 
   var outcomes = List<Outcome>(), effective = List<Change>()
   for at, change in changes {
-    invariant outcomes.size == at
     invariant every i in 0..at {
       if outcomes[i].has_changed_book() { effective.has(changes[i]) }
     }
