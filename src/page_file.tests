@@ -82,3 +82,39 @@ test "a page in the wrong place, or past the end, is noticed" {
   io.open_to_write("book/pages").write_at(block_size, block.encode(0, Sample { version: 0 }))
   expect pages.read<Sample>(each(1, 2)) fails Damaged { .. }
 }
+
+// Leaves the files as a kill would, just after a checkpoint's rename and before its folder's sync.
+fn leave_unfinished_checkpoint() {
+  var pages = new_file()
+  for number in [u32(1), 2, 0] { pages.stage(number, Sample { version: 1 }) }
+  staging = pages.staging.take() else panic("pages were staged")
+  block.write(staging.file, 0, 0, Manifest { kept_bytes: 2 * block_size, page_count: 3 })
+  staging.file.sync()
+  io.rename("book/staging", "book/checkpoint", durable: false)
+}
+
+test "a power cut during the recovery from a kill leaves a checkpoint whole or absent" {
+  leave_unfinished_checkpoint()
+  changes = each(0..=12)
+  Disk.power_loss_after = changes
+  is_done = {
+    _ = PageFile.open("book")
+    true
+  } catch _ {
+    false
+  }
+
+  if changes == 12 { expect is_done }
+  Disk.restart(each(0..8))
+
+  recovered = PageFile.open("book")
+  expect recovered.versions(2) == [0, 0] or recovered.versions(3) == [1, 1, 1]
+}
+
+test "a damaged checkpoint is reported, and kept" {
+  leave_unfinished_checkpoint()
+  position = each(0..4)
+  Fs.files["book/checkpoint"][position * block_size + 20] ^= 1
+  expect PageFile.open("book") fails Damaged { problem: "its checkpoint can't be read" }
+  expect io.exists("book/checkpoint")
+}

@@ -153,3 +153,11 @@ test "a new book doesn't adopt another's log" {
   io.remove("book/pages")
   expect create("book") fails Unavailable.exists
 }
+
+test "a log that doesn't follow from the pages is reported, and kept" {
+  create("book")
+  var writer = log.Writer.create("book", 0)
+  writer.commit([:cancel(1)])
+  expect Store.open("book", tiny) fails Damaged { problem: "its log doesn't follow from its pages" }
+  expect log.exists("book")
+}

@@ -1,6 +1,7 @@
 import random
 import system { FakeDisk }
 import ./offers { Match }
+import ./page { Level }
 import ./pager as pagers
 
 with Fs, Disk, FileInfo, FileControl = FakeDisk.new()
@@ -65,4 +66,11 @@ test "the lowest and highest keys work like any others" {
   for key in keys { tree.put(edit pager, key, row(0)) }
   tree.each(edit pager, (key, _) => seen.push(key))
   expect seen == keys.sorted()
+}
+
+test "another tree's page is reported as damage" {
+  var pager = new_pager(8)
+  levels = Tree<Level> { root: 1, capacities: Capacities {} }
+  expect levels.first(edit pager) fails Damaged { problem: "page 1 is of the wrong kind" }
+  expect levels.remove(edit pager, 0) fails Damaged { problem: "page 1 is of the wrong kind" }
 }
