@@ -84,10 +84,10 @@ pub fn Store.open(folder: Path, tuning: Tuning) -> Store {
 pub fn Store.commit(edit self, changes: [Change]) -> List<Outcome> {
   claim if succeeds { result.size == changes.size }
 
-  // Each change that took effect was in a commit to the log.
+  // Each change that's answered as placed or canceled was in a commit to the log.
   claim if succeeds {
     every i in 0..changes.size {
-      if result[i].has_changed_book() {
+      if result[i] is :placed(_, _) | :canceled(_) {
         any log.Writer.commit(_, logged) returned _ { logged.has(changes[i]) }
       }
     }
