@@ -18,3 +18,20 @@
 5. A kill never repeats a match that was announced, even if I send my offer again.
 6. A kill never costs an offer its place, or leaves an offer half matched, however many pages it
    consumes.
+
+## Other rules
+- An offer that's sent again is `unchanged` only if its side, price and quantity are the same.
+  Otherwise it's refused, even if the first has been filled or canceled.
+- Canceling an offer that has nothing waiting is `unchanged`. Canceling an unknown id is refused and
+  isn't remembered, so it doesn't stop a later offer with that id.
+- An offer can't be edited. Cancel it and place another, which joins the back of the queue.
+- A price may be 0. Offers have no owners, so nothing stops someone from matching their own.
+- `run` skips blank lines, and goes on after a line that it refuses. It refuses a last line that has
+  no line end, since that may have been cut short.
+- Each request in `run` is all or nothing, but a crash may keep just the first few of those that
+  arrived together.
+- One command has a book at a time, and `run` has it until its input ends. Another waits for up to
+  10 seconds, and then gives up.
+- Any command may have to recover the book, so each needs permission to write it, and after a crash,
+  room on the disk for a checkpoint.
+- Freed pages are reused, but the file never shrinks. Each price that has offers takes at least 4 KB.
