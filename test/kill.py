@@ -1,7 +1,8 @@
 #!/usr/bin/env python3
-"""Kills the built program again and again, and resumes from the first line that it hadn't answered.
+"""Kills the built program again and again, and follows README.md's steps after each kill.
 
-The matches have to be those of a plain book that was never interrupted, and none may come twice.
+The caller has to see the matches of a plain book that was never interrupted, in order and once each.
+At the end, every offer that still waits has to be in the place that it has in the plain book.
 """
 import heapq
 import os
@@ -27,15 +28,19 @@ def make_requests(rng):
     return requests
 
 
-def plain_matches(requests):
-    matches, waiting, queues = [], {}, {"buy": [], "sell": []}
-    for arrival, (kind, offer, *terms) in enumerate(requests):
-        if kind == "cancel":
-            waiting[offer] = 0
-            continue
-        price, waiting[offer] = terms
-        is_buy = kind == "buy"
-        opposing = queues["sell" if is_buy else "buy"]
+class PlainBook:
+    def __init__(self):
+        self.matches, self.waiting, self.queues = [], {}, {"buy": [], "sell": []}
+
+    def cancel(self, offer):
+        if offer in self.waiting:
+            self.waiting[offer] = 0
+
+    def place(self, side, offer, price, offered):
+        waiting, is_buy = self.waiting, side == "buy"
+        arrival = len(waiting)
+        waiting[offer] = offered
+        opposing = self.queues["sell" if is_buy else "buy"]
         while waiting[offer] and opposing:
             _, _, other, other_price = opposing[0]
             if other_price > price if is_buy else other_price < price:
@@ -48,51 +53,89 @@ def plain_matches(requests):
             if quantity:
                 buyer, seller = (offer, other) if is_buy else (other, offer)
                 terms = f"buyer={buyer} seller={seller} price={other_price} quantity={quantity}"
-                matches.append(f"match {len(matches) + 1} {terms}")
+                self.matches.append(f"match {len(self.matches) + 1} {terms}")
         if waiting[offer]:
-            heapq.heappush(queues[kind], (-price if is_buy else price, arrival, offer, price))
-    return matches
+            heapq.heappush(self.queues[side], (-price if is_buy else price, arrival, offer, price))
+
+    def total_waiting(self, side):
+        return sum(self.waiting[offer] for _, _, offer, _ in self.queues[side])
 
 
-def run_until_killed(lines, seconds):
-    """Returns the whole lines that a run printed, and whether it was killed."""
-    with open("in", "w") as requests:
-        requests.writelines(lines)
-    with open("in") as requests, open("out", "w") as answers:
-        process = subprocess.Popen(COMMAND + ["run"], stdin=requests, stdout=answers)
-        try:
-            process.wait(seconds)
-        except subprocess.TimeoutExpired:
-            process.kill()
-        assert process.wait() in (0, -9), process.returncode
-    with open("out") as answers:
-        return answers.read().split("\n")[:-1], process.returncode != 0
+class Caller:
+    """Runs the program, and keeps all that it's told."""
+
+    def __init__(self):
+        self.matches, self.answers, self.kills = [], [], 0
+
+    def run(self, *arguments, lines=(), seconds=None):
+        """Returns whether the command ended before it had to be killed."""
+        with open("in", "w") as requests:
+            requests.writelines(lines)
+        with open("in") as requests, open("out", "w") as output:
+            command = COMMAND + [str(argument) for argument in arguments]
+            process = subprocess.Popen(command, stdin=requests, stdout=output)
+            try:
+                process.wait(seconds)
+            except subprocess.TimeoutExpired:
+                process.kill()
+            process.wait()
+        with open("out") as output:
+            whole_lines = output.read().split("\n")[:-1]
+        for line in whole_lines:
+            (self.matches if line.startswith("match ") else self.answers).append(line)
+
+        if process.returncode == -9:
+            self.kills += 1
+            return False
+        assert process.returncode == 0, process.returncode
+        return True
+
+    def send_through_kills(self, lines, rng):
+        # The waits follow the machine's speed, so that kills come during both runs and recoveries.
+        run_patience = recovery_patience = 0.02
+        while (answered := len(self.answers)) < len(lines):
+            has_ended = self.run(
+                "run", lines=lines[answered:], seconds=rng.uniform(0.2, 1) * run_patience
+            )
+            run_patience *= 0.7 if len(self.answers) > answered else 1.3
+            while not has_ended:
+                last_seen = self.matches[-1].split()[1] if self.matches else 0
+                has_ended = self.run(
+                    "matches", last_seen, seconds=rng.uniform(0.2, 1) * recovery_patience
+                )
+                recovery_patience *= 0.7 if has_ended else 1.3
 
 
 def main():
     rng = random.Random(1)
     requests = make_requests(rng)
-    lines = [" ".join(map(str, request)) + "\n" for request in requests]
-    subprocess.run(COMMAND + ["create"], check=True)
+    plain, caller = PlainBook(), Caller()
+    for kind, offer, *terms in requests:
+        if kind == "cancel":
+            plain.cancel(offer)
+        else:
+            plain.place(kind, offer, *terms)
 
-    announced, answered, kills, patience = [], 0, 0, 0.02
-    while answered < len(lines):
-        output, was_killed = run_until_killed(lines[answered:], rng.uniform(0.2, 1) * patience)
-        matches = [line for line in output if line.startswith("match ")]
-        announced += matches
-        answered += len(output) - len(matches)
-        kills += was_killed
+    caller.run("create")
+    caller.send_through_kills([" ".join(map(str, request)) + "\n" for request in requests], rng)
+    assert caller.kills >= 5, f"only {caller.kills} runs were killed"
+    assert caller.matches == plain.matches, "the caller didn't see each match once, in order"
+    answered_ids = [int(answer.split()[1]) for answer in caller.answers]
+    assert answered_ids == [request[1] for request in requests], "an answer is missing or repeated"
+    subprocess.run(COMMAND + ["check"], check=True)
 
-        # The wait follows the machine's speed, so that some kills come during recovery.
-        patience *= 0.7 if output else 1.3
+    # An offer that takes a whole side lists the offers there in order, with what each had left.
+    for side, opposite, offer, price in [("buy", "sell", 1, 1000), ("sell", "buy", 2, 0)]:
+        quantity = plain.total_waiting(opposite)
+        assert quantity > 1000, f"too little waits to {opposite}"
+        plain.place(side, offer, price, quantity)
+        caller.run(side, offer, price, quantity)
+        assert caller.matches == plain.matches, f"an offer to {opposite} lost its place"
 
     history = subprocess.check_output(COMMAND + ["matches"], text=True).splitlines()
-    assert history == plain_matches(requests), "the history isn't that of an unbroken run"
-    assert len(set(announced)) == len(announced), "a match was announced twice"
-    assert set(announced) <= set(history), "an announced match was lost"
-    assert kills >= 5, f"only {kills} runs were killed"
-    subprocess.run(COMMAND + ["check"], check=True)
-    print(f"{kills} kills, {len(history)} matches, {len(announced)} of them announced")
+    assert history == plain.matches, "the history isn't that of an unbroken run"
+    assert subprocess.check_output(COMMAND + ["levels"]) == b"", "something else was waiting"
+    print(f"{caller.kills} kills, {len(history)} matches")
 
 
 main()
