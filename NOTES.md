@@ -23,7 +23,8 @@
 - An offer that's sent again is `unchanged` only if its side, price and quantity are the same.
   Otherwise it's refused, even if the first has been filled or canceled.
 - Canceling an offer that has nothing waiting is `unchanged`. Canceling an unknown id is refused and
-  isn't remembered, so it doesn't stop a later offer with that id.
+  isn't remembered, so it doesn't stop a later offer with that id. `run` prints that refusal before
+  it commits such an offer, so that a caller never has to send the cancel again once it would succeed.
 - An offer can't be edited. Cancel it and place another, which joins the back of the queue.
 - A price may be 0. Offers have no owners, so nothing stops someone from matching their own.
 - `run` skips blank lines, and goes on after a line that it refuses. It refuses a last line that has

@@ -203,3 +203,43 @@ test "whatever fails, sending it all again repeats no match and costs no offer i
       """
   })
 }
+
+// The lines that a caller can rely on, which leaves out a last one that has no line end.
+fn whole_lines(output: Str) -> List<Text> {
+  output[..(output.find_last('\n') else 0)].lines().map(line => copy line)
+}
+
+// Sends requests to a run that may fail in any way, and then follows README.md's steps. Returns the
+// matches that the caller has seen.
+fn send_through_a_fault(requests: [Str]) -> List<Text> {
+  first = whole_lines(simulate(() => run_command("b run", requests.join("\n") + "\n")).stdout)
+  seen = first.filter(line => line.starts_with("match "))
+  missed = whole_lines(output_of("b matches {seen.size}"))
+
+  unanswered = requests[first.size - seen.size..]
+  second = run_command("b run", unanswered.join("\n") + "\n")
+  expect (second.exit_code, second.stderr) == (Int(second.stdout.contains("refused ")), "")
+  seen + missed + whole_lines(second.stdout).filter(line => line.starts_with("match "))
+}
+
+test "whatever fails, a caller who follows the README sees each match once" with scenarios {
+  with_book(() => {
+    requests = ["sell 5 100 2", "buy 6 100 3", "show 1", "cancel 3", "sell 7 100 1", "buy 8 101 5"]
+    expect send_through_a_fault(requests) == [
+      "match 1 buyer=6 seller=1 price=100 quantity=2",
+      "match 2 buyer=6 seller=2 price=100 quantity=1",
+      "match 3 buyer=8 seller=2 price=100 quantity=1",
+      "match 4 buyer=8 seller=5 price=100 quantity=2",
+      "match 5 buyer=8 seller=7 price=100 quantity=1",
+      "match 6 buyer=8 seller=4 price=101 quantity=1",
+    ]
+  })
+}
+
+test "whatever fails, a cancel that came before its offer doesn't cancel it" with scenarios {
+  with_book(() => {
+    expect send_through_a_fault(["cancel 5", "sell 5 100 2"]).is_empty()
+    expect output_of("b show 5")
+      == "offer 5 sell price=100 offered=2 matched=0 canceled=0 waiting=2\n"
+  })
+}

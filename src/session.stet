@@ -37,20 +37,23 @@ pub fn Session.run(edit self) {
 }
 
 fn Session.run_lines(edit self, lines: [u8], edit line_number: Int) {
-  var changes = List<Change>()
+  var batch = Batch {}
   for line in lines.split('\n') {
     line_number += 1
     if line.trim().is_empty() { continue }
     parsed = request.parse(line) catch problem {
-      @change(replace(edit changes, []))
+      @change(batch.take_changes())
       @refuse_line(line_number, problem)
       continue
     }
 
     match parsed {
-      :change(change) => changes.push(change)
+      :change(change) => {
+        if not batch.can_add(change) { @change(batch.take_changes()) }
+        batch.add(change)
+      }
       :query(query) => {
-        @change(replace(edit changes, []))
+        @change(batch.take_changes())
         @print_answer(query)
 
         // Otherwise a caller couldn't tell when it has all of a list.
@@ -60,8 +63,25 @@ fn Session.run_lines(edit self, lines: [u8], edit line_number: Int) {
     }
   }
 
-  @change(changes)
+  @change(batch.changes)
 }
+
+// The changes that will share a commit, and the ids that they cancel.
+type Batch { changes: List<Change> = [], canceled_ids: Set<OfferId> = Set() }
+
+// A caller sends a batch again if a crash comes between its commit and its answers. A cancel that
+// was refused, because its offer came later in the batch, would then succeed. So such an offer has
+// to wait until the cancel has been answered.
+fn Batch.can_add(self, change: Change) -> Bool {
+  not (change is :place(offer) and @canceled_ids.has(offer.id))
+}
+
+fn Batch.add(edit self, change: Change) {
+  if change is :cancel(id) { @canceled_ids.add(id) }
+  @changes.push(change)
+}
+
+fn Batch.take_changes(edit self) -> List<Change> { replace(edit self, Batch {}).changes }
 
 // Makes changes in one commit, and then announces what each did.
 pub fn Session.change(edit self, changes: [Change]) {
