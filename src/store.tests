@@ -1,5 +1,6 @@
+import random
 import system { FakeDisk }
-import ./model { Model }
+import ./model { Entry, Model }
 import ./offers { Offer }
 
 with Fs, Disk, FileInfo, FileControl = FakeDisk.new()
@@ -27,29 +28,39 @@ const commits: List<List<Change>> = [
   [sell(9, 101, 2), buy(10, 99, 1)],
 ]
 
+fn apply(edit model: Model, change: Change) {
+  match change {
+    :place(offer) => model.place(offer)
+    :cancel(id) => model.cancel(id)
+  }
+}
+
 fn model_of(changes: [Change]) -> Model {
   var model = Model {}
-  for change in changes {
-    match change {
-      :place(offer) => model.place(offer)
-      :cancel(id) => model.cancel(id)
-    }
-  }
-
+  for change in changes { apply(edit model, change) }
   model
 }
 
+// All that was offered and canceled. Each change that has an effect adds to it.
+fn progress_of(model: Model) -> i128 {
+  model.entries.sum(entry => entry.offer.quantity + entry.canceled)
+}
+
+fn Store.progress(edit self) -> i128 {
+  Summary { buys, sells } = @audit()
+  buys.offered + buys.canceled + sells.offered + sells.canceled
+}
+
 fn Store.agrees_with(edit self, model: Model) -> Bool {
-  _ = @audit()
-  var matches = List<Match>()
-  @each_match(MatchRange { after: 0, last: @match_count() }, (_, made) => matches.push(made))
-  for id in 0..=11 {
-    expected = model.find(id).map(entry => (entry.matched, entry.canceled, entry.waiting))
-    if @standing(id).map(found => (found.matched, found.canceled, found.waiting)) != expected {
-      return false
-    }
+  // This rules out an offer that the model doesn't have.
+  if @progress() != progress_of(model) { return false }
+  for entry in model.entries {
+    Entry { offer, matched, canceled, waiting } = entry
+    if @standing(offer.id) != (Standing { offer, matched, canceled, waiting }) { return false }
   }
 
+  var matches = List<Match>()
+  @each_match(MatchRange { after: 0, last: @match_count() }, (_, made) => matches.push(made))
   matches == model.matches
 }
 
@@ -137,6 +148,161 @@ test "a power cut at any step of a recovery loses nothing" {
   if step == disk_steps { expect is_open }
   Disk.restart(each(0..3))
   expect_recovery(3)
+}
+
+// Offers that mostly wait, a few that sweep, cancels and repeats. An offer's id is its position.
+fn random_history(edit rng: random.Rng, size: Size) -> List<Change> {
+  var history = List<Change>()
+  for id in 0..size {
+    history.push(match rng.below(20) {
+      0 if id > 0 => history[rng.below(id)]
+      1..=3 => :cancel(rng.below(id + 1))
+      4 => buy(id, 104, 1 + rng.below(20))
+      5 => sell(id, 96, 1 + rng.below(20))
+      6..=12 => buy(id, 100 - rng.below(5), 1 + rng.below(6))
+      else => sell(id, 100 + rng.below(5), 1 + rng.below(6))
+    })
+  }
+
+  history
+}
+
+// Sends a history to the book through any number of crashes. `model` is what the book must hold.
+type Caller {
+  history: List<Change>,
+  tuning: Tuning,
+  model: Model = Model {},
+  acknowledged: Size = 0,
+  sent: Size = 0,
+}
+
+// Commits the next changes that haven't been acknowledged.
+fn Caller.send(edit self, edit store: Store, count: Size) {
+  @sent = min(@acknowledged + count, @history.size)
+  changes = copy @history[@acknowledged..@sent]
+  _ = store.commit(changes)
+  for change in changes { apply(edit @model, change) }
+  @acknowledged = @sent
+  store.checkpoint_if_due()
+}
+
+// Expects all that was acknowledged, and then only the first few of the changes that weren't.
+fn Caller.expect_recovery(edit self) {
+  var store = Store.open("book", @tuning)
+  progress = store.progress()
+  for change in @history[@acknowledged..@sent] {
+    if progress_of(@model) < progress { apply(edit @model, change) }
+  }
+
+  @sent = @acknowledged
+  expect store.agrees_with(@model)
+}
+
+// Sends the rest, and then sweeps both sides, to show each offer in the place that it would have
+// had with no crash.
+fn Caller.expect_unbroken_ending(self) {
+  end = @history.size
+  sweeps = [buy(end, 999, 1 << 20), :cancel(end), sell(end + 1, 0, 1 << 20)]
+  var store = Store.open("book", @tuning)
+  expect store.agrees_with(@model)
+  _ = store.commit(@history[@acknowledged..] + sweeps)
+  expect store.agrees_with(model_of(@history + sweeps))
+}
+
+// A `failed_call` may also be one that opens or reads.
+type Fault = power_cut | failed_change | failed_call | failed_sync
+
+// Runs `work` with a fault after `step` steps of its kind, and returns whether it finished. `seed`
+// chooses which unsynced writes a power cut keeps.
+fn with_fault(
+  fault: Fault,
+  step: Int,
+  seed: Int,
+  work: fn() fails io.Error | Damaged | Unavailable,
+) -> Bool {
+  Disk.garbles_torn_writes = true
+  match fault {
+    :power_cut => Disk.power_loss_after = step
+    :failed_change => Disk.failing_changes = [step]
+    :failed_call => Disk.failing_calls = [step]
+    :failed_sync => Disk.syncs_before_failure = step
+  }
+
+  has_finished = {
+    work()
+    true
+  } catch io.Error(_) {
+    false
+  }
+
+  (Disk.failing_changes, Disk.failing_calls, Disk.syncs_before_failure) = ([], [], none)
+  if fault == :power_cut { Disk.restart(seed) }
+  has_finished
+}
+
+test "a fault at any step of a commit of several log blocks keeps its first changes, in order" {
+  set_time_limit(120s)
+  create("book")
+  var rng = random.new(1)
+  var caller = Caller { history: random_history(edit rng, 250), tuning: Tuning {} }
+  var store = Store.open("book", caller.tuning)
+  caller.send(edit store, 10)
+
+  // The steps are three writes and a sync.
+  fault = each(Fault.power_cut, :failed_change)
+  step = each(0..=4)
+  seed = if fault == :power_cut { each(0..24) } else { 0 }
+  has_finished = with_fault(fault, step, seed, () => caller.send(edit store, 240))
+  expect has_finished == (step == 4)
+  _ = take store
+
+  caller.expect_recovery()
+  Disk.restart(0)
+  caller.expect_unbroken_ending()
+}
+
+test "any history, through any series of faults, ends as it would have with none" (seed: u64) {
+  set_time_limit(120s)
+  create("book")
+  var rng = random.new(seed)
+  tuning = Tuning {
+    cache_size: [8, 40, 1000][rng.below(3)],
+    log_blocks: 1 + rng.below(8),
+    capacities: Capacities { branch: 8, leaf: 3 + rng.below(20), queue: 2 + rng.below(3) },
+  }
+
+  var caller = Caller { history: random_history(edit rng, 800), tuning }
+  for _ in 0..6 {
+    // Some commits take several blocks of the log.
+    sizes = List.filled_by(4, _ => if rng.below(4) == 0 {
+      110 + rng.below(130)
+    } else {
+      1 + rng.below(8)
+    })
+
+    var store = Store.open("book", tuning)
+    expect store.progress() == progress_of(caller.model)
+    caller.send(edit store, rng.below(3))
+    with_random_fault(edit rng, () => for size in sizes { caller.send(edit store, size) })
+    _ = take store
+
+    for _ in 0..rng.below(3) {
+      with_random_fault(edit rng, () => { _ = Store.open("book", tuning) })
+    }
+
+    caller.expect_recovery()
+    if rng.below(2) == 0 { Disk.restart(rng.below(1000)) }
+  }
+
+  caller.expect_unbroken_ending()
+}
+
+fn with_random_fault(edit rng: random.Rng, work: fn() fails io.Error | Damaged | Unavailable) {
+  // A commit may take a few steps or hundreds, so the step is drawn at every scale.
+  fault = if rng.below(2) == 0 { Fault.power_cut } else { Fault.all[rng.below(4)] }
+  step = rng.below(if fault == :failed_sync { 8 } else { 4 << rng.below(7) })
+  _ = with_fault(fault, step, rng.below(1000), work)
+  if rng.below(2) == 0 { Disk.drop_cache() }
 }
 
 test "a closed book is one file, and isn't made again" {
