@@ -17,6 +17,11 @@ pub data Damaged { problem: Text }
 
 // Writes `value` as the block at `position` in a file.
 pub fn write<T: Bytes<Anywhere>>(file: io.File, position: Size, number: u32, value: T) {
+  claim if succeeds { io.File.write_at returned _ }
+  claim before io.File.write_at(to, at, data) {
+    to.name == file.name and at == position * block_size and data == encode(number, value)
+  }
+
   file.write_at(position * block_size, encode(number, value))
 }
 
@@ -36,6 +41,9 @@ pub fn read<T: Bytes<Anywhere> + Owned>(file: io.File, position: Size, number: u
 pub fn number_of(block: [u8]) -> u32 { block.load_le32(number_at) }
 
 pub fn encode<T: Bytes<Anywhere>>(number: u32, value: T) -> List<u8> {
+  // It's exactly one block, so writing it leaves its neighbors alone.
+  claim result.size == block_size
+
   var block = List<u8>()
   block.reserve(block_size)
   block.grow_to(value_at, 0)

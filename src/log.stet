@@ -18,10 +18,22 @@ data Record { generation: Int, commit_start: Size, changes: List<Change> }
 
 Record is Bytes { is_saved = true }
 
-pub type Writer { file: io.File, generation: Int, pub readonly block_count: Size = 0 }
+pub type Writer {
+  file: io.File,
+  pub readonly generation: Int,
+  pub readonly block_count: Size = 0,
+  // The changes in the blocks that have been written, from the first block to the last.
+  written: ProofOnly<List<Change>> = proof_only([]),
+}
 
 pub fn Writer.create(folder: Path, generation: Int) -> Writer {
+  // The log's name is on the disk before anything is committed to it.
+  claim if succeeds {
+    after io.create_new(_, _) returned _ { io.sync(folder) returned _ }
+  }
+
   claim if succeeds { io.sync returned _ }
+  claim if succeeds { result.generation == generation and result.block_count == 0 }
 
   file = io.create_new("{folder}/log", replacing: "{folder}/pages")
   io.sync(folder)
@@ -30,17 +42,50 @@ pub fn Writer.create(folder: Path, generation: Int) -> Writer {
 
 // Adds changes to the log, and returns once they're on the disk.
 pub fn Writer.commit(edit self, changes: [Change]) {
-  claim if succeeds { io.File.sync returned _ }
+  // The blocks that it adds hold just these changes, in order.
+  claim if succeeds { @written == old @written + changes }
+  claim before Writer.append(_, record) {
+    record.generation == old @generation and record.commit_start == old @block_count
+  }
+
+  claim never uses files except [Writer.append, io.File.sync]
+
+  // The log is synced after the last of them.
+  claim if succeeds {
+    any io.File.sync(file) returned _ { file.name == @file.name }
+  }
+
   claim before io.File.write_at(_, _, _) { not io.File.sync called }
 
   commit_start = @block_count
   for part in changes.chunks(changes_per_block) {
-    record = Record { generation: @generation, commit_start, changes: part }
-    block.write(@file, @block_count, u32(@block_count), record)
-    @block_count += 1
+    invariant @written + _rest.remaining().flat_map(rest => rest) == old @written + changes
+
+    @append(Record { generation: @generation, commit_start, changes: part })
   }
 
   @file.sync()
+}
+
+fn Writer.append(edit self, record: Record) {
+  // `written` grows by what's really written, in the block after the last.
+  claim if succeeds {
+    block.write.calls.size == 1
+      and block.write returned _
+      and @block_count == old @block_count + 1
+      and @written == old @written + record.changes
+  }
+
+  claim before block.write<Record>(file, position, number, value) {
+    file.name == old @file.name
+      and position == old @block_count
+      and number == position
+      and value == record
+  }
+
+  block.write(@file, @block_count, u32(@block_count), record)
+  @block_count += 1
+  @written = proof_only(@written + record.changes)
 }
 
 pub fn exists(folder: Path) -> Bool { io.exists("{folder}/log") }
