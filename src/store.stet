@@ -80,6 +80,18 @@ pub fn Store.open(folder: Path, tuning: Tuning) -> Store {
   store
 }
 
+// The changes whose outcomes say that they were placed or canceled, in order.
+spec fn took_effect(changes: [Change], outcomes: [Outcome]) -> [Change] {
+  outcome = outcomes.last() else return []
+  at = outcomes.size - 1
+  earlier = took_effect(changes, outcomes[..at])
+  if outcome is :placed(_, _) | :canceled(_) and changes.get(at) is some(change) {
+    earlier + [change]
+  } else {
+    earlier
+  }
+}
+
 // Applies changes in order, and returns their outcomes once they're durable.
 pub fn Store.commit(edit self, changes: [Change]) -> List<Outcome> {
   claim if succeeds { result.size == changes.size }
@@ -93,11 +105,28 @@ pub fn Store.commit(edit self, changes: [Change]) -> List<Outcome> {
     }
   }
 
+  // The book gets each change once, in order, and the answers are the book's.
+  claim before Book.apply(_, change) { changes.get(Book.apply.calls.size) == change }
+  claim if succeeds {
+    Book.apply.calls.size == changes.size
+      and every i in 0..changes.size { Book.apply.calls[i].result == result[i] }
+  }
+
+  // The log gets just the changes that took effect, once each and in that same order.
+  claim log.Writer.commit.calls.size <= 1
+  claim if succeeds {
+    every log.Writer.commit(_, logged) returned _ { logged == took_effect(changes, result) }
+  }
+
   var outcomes = List<Outcome>(), effective = List<Change>()
   for at, change in changes {
     invariant every i in 0..at {
       if outcomes[i].has_changed_book() { effective.has(changes[i]) }
     }
+
+    invariant outcomes.size == at and effective == took_effect(changes, outcomes)
+    invariant Book.apply.calls.size == at
+    invariant every i in 0..at { Book.apply.calls[i].result == outcomes[i] }
 
     outcome = @book.apply(change)
     if outcome.has_changed_book() { effective.push(change) }
