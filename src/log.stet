@@ -93,9 +93,36 @@ pub fn remove(folder: Path) { io.remove("{folder}/log") }
 
 // Passes on the changes that follow a checkpoint, in order, up to where a crash tore the log.
 pub fn replay<E>(folder: Path, generation: Int, apply: fn(Change) fails E) {
+  // Blocks are read in order from the first, and each is applied before the next is read, until one
+  // can't be. None is applied twice, or after that one.
+  claim before read_record(_, position, wanted) {
+    position == read_record.calls.size and wanted == generation
+  }
+
+  claim before apply_record(record, _) {
+    last read_record returned some(found)
+      and found == record
+      and not read_record returned none
+      and apply_record.calls.size + 1 == read_record.calls.size
+  }
+
+  // It doesn't stop early.
+  claim before read_record(_, _, _) {
+    read_record returned none or apply_record.calls.size == read_record.calls.size
+  }
+
+  claim if succeeds {
+    (any io.File.size(_) returned size { read_record.calls.size == size / block_size })
+      and (read_record returned none or apply_record.calls.size == read_record.calls.size)
+  }
+
   file = io.open("{folder}/log")
   var torn_at: Size? = none
   for position in 0..file.size() / block_size {
+    invariant read_record.calls.size == position
+    invariant (torn_at is none) == (not read_record returned none)
+    invariant if torn_at is none { apply_record.calls.size == position }
+
     record = read_record(file, position, generation) else {
       torn_at = torn_at else position
       continue
@@ -107,13 +134,25 @@ pub fn replay<E>(folder: Path, generation: Int, apply: fn(Change) fails E) {
         fail Damaged { problem: "block {gap} of its log can't be read" }
       }
     } else {
-      for change in record.changes { apply(change) }
+      apply_record(record, apply)
     }
   }
 }
 
+fn apply_record<E>(record: Record, apply: fn(Change) fails E) {
+  for change in record.changes { apply(change) }
+}
+
 // Returns none for a block that's torn, or whose changes are already in the pages.
 fn read_record(file: io.File, position: Size, generation: Int) -> Record? {
+  // Changes from before the last checkpoint are never replayed, and an intact block of later ones
+  // is.
+  claim if succeeds {
+    last block.read<Record>(_, position, _) returned found
+      and result
+        == if found is some(saved) and saved.generation == generation { found } else { none }
+  }
+
   record = try block.read<Record>(file, position, u32(position))
   if record.generation > generation { fail Damaged { problem: "its log is newer than its pages" } }
   if record.generation == generation { record } else { none }

@@ -5,10 +5,11 @@ import cli
 import io
 import system
 import ./block { Damaged }
+import ./book { Book }
 import ./offers { Amount, Offer, OfferId, Price, Quantity }
 import ./request { Request }
 import ./session { Session }
-import ./store { Tuning, Unavailable }
+import ./store { Store, Tuning, Unavailable }
 
 // Keeps a book of buy and sell offers in the folder BOOK, and matches them.
 data Options { book: cli.File, command: Command }
@@ -34,6 +35,9 @@ table Exit    | code: u8 {
   damaged     | 4
   pipe_closed | 141
 }
+
+// No command changes the book without going through the log.
+claim never uses Book.apply except [Store.commit, Store.open]
 
 fn main() -> u8 { main_with(Tuning {}) }
 

@@ -25,6 +25,8 @@ pub type Store {
   writer: log.Writer? = none,
   lock: io.Lock,
 }
+  // A recovery would skip changes that were logged under an earlier checkpoint's number.
+  claim if @writer is some(writer) { writer.generation == @book.generation() }
 
 // Why a book can't be made or opened.
 pub table Unavailable | message: Str {
@@ -155,8 +157,8 @@ fn Store.checkpoint(edit self) {
   // The log is kept until the pages have all that's in it.
   claim before log.remove(_) { Book.checkpoint returned _ }
 
-  @book.checkpoint()
   @writer = none
+  @book.checkpoint()
   log.remove(@folder)
 }
 
