@@ -19,6 +19,7 @@ pub type Book {
   // The matches that `record` has put in the history since the book was opened.
   recorded: ProofOnly<List<Match>> = proof_only([]),
 }
+  claim @buys.side == :buy and @sells.side == :sell
 
 spec fn volume(matches: [Match]) -> Int { matches.sum(made => made.quantity) }
 
@@ -116,6 +117,11 @@ fn Book.place(edit self, offer: Offer) -> Outcome {
   :placed(standing, MatchRange { after, last: @match_count })
 }
 
+// Nothing has been taken since the best level was last looked up.
+spec fn is_best_current() -> Bool {
+  after Ladder.fill(_, _, _, _) returned _ { Ladder.best returned _ }
+}
+
 // Takes the best opposing offers, a page at a time, and returns the quantity that's left.
 fn Book.trade(edit self, offer: Offer) -> Amount {
   claim if succeeds {
@@ -127,6 +133,24 @@ fn Book.trade(edit self, offer: Offer) -> Amount {
     match offer.side {
       :buy => made.buyer == offer.id and made.price <= offer.price
       :sell => made.seller == offer.id and made.price >= offer.price
+    }
+  }
+
+  // Each page that it takes from is at the best opposing level, as the book is at that moment.
+  claim before Ladder.best(ladder, _) {
+    ladder.side != offer.side and (ladder == old @buys or ladder == old @sells)
+  }
+
+  claim before Ladder.fill(ladder, _, level, _) {
+    is_best_current() and last Ladder.best(ladder, _) returned some(best) and best == level
+  }
+
+  // It stops only when it's filled, or when the best that's left is beyond its price.
+  claim if succeeds and result > 0 {
+    is_best_current() and last Ladder.best returned best and match (best, offer.side) {
+      (none, _) => true
+      (some(level), :buy) => level.price > offer.price
+      (some(level), :sell) => level.price < offer.price
     }
   }
 

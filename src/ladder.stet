@@ -10,7 +10,13 @@ import ./tree { Tree }
 
 pub data Ladder { side: Side, levels: Tree<Level> }
 
-pub fn Ladder.best(self, edit pager: Pager) -> Level? { @levels.first(edit pager) }
+pub fn Ladder.best(self, edit pager: Pager) -> Level? {
+  claim if succeeds {
+    last Tree<Level>.first(@levels, _) returned first and result == first
+  }
+
+  @levels.first(edit pager)
+}
 
 // Puts a lot at the back of a price's queue, and returns the page that it's on.
 pub fn Ladder.join(self, edit pager: Pager, price: Price, lot: Lot) -> PageNumber {
