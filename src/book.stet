@@ -3,7 +3,7 @@
 part audit
 
 import ./ladder { Ladder, waiting_on }
-import ./offers { Amount, Match, Offer, OfferId, Side, opposite }
+import ./offers { Amount, Match, Offer, OfferId, Quantity, Side, opposite }
 import ./page { Capacities, Level, Placed }
 import ./pager { CacheSize, Pager }
 import ./queue { Lot }
@@ -96,6 +96,13 @@ fn Book.place(edit self, offer: Offer) -> Outcome {
     every Ladder.join(_, _, _, lot) returned _ { lot.quantity == standing.waiting }
   }
 
+  // The matches that its answer announces are just the new ones.
+  claim if succeeds and result is :placed(_, range) {
+    range.after == old @match_count
+      and range.last == @match_count
+      and range.last - range.after == @recorded.size - (old @recorded).size
+  }
+
   // An offer whose id is in the index is never matched or queued again.
   claim before Book.trade(_, _) { Book.standing(id: offer.id) returned none }
   claim before Ladder.join(_, _, _, _) { Book.standing(id: offer.id) returned none }
@@ -128,6 +135,10 @@ fn Book.trade(edit self, offer: Offer) -> Amount {
     volume(@recorded) - volume(old @recorded) + result == offer.quantity
   }
 
+  claim if succeeds {
+    @match_count - old @match_count == @recorded.size - (old @recorded).size
+  }
+
   // An incoming buyer never pays more than they posted, and a seller never gets less.
   claim before Book.record(_, made) {
     match offer.side {
@@ -154,23 +165,70 @@ fn Book.trade(edit self, offer: Offer) -> Amount {
     }
   }
 
+  // No quantity is taken without its match, and no match is made without its quantity.
+  claim never uses Ladder.fill except [Book.trade_page]
+  claim never uses Book.record except [Book.trade_page]
+
   opposing = @ladder(opposite(offer.side))
   var left: Amount = offer.quantity
   while left > 0 and opposing.best(edit @pager) is some(level) and offer.accepts(level.price) {
     invariant volume(@recorded) - volume(old @recorded) + left == offer.quantity
+    invariant @match_count - old @match_count == @recorded.size - (old @recorded).size
 
-    for lot in opposing.fill(edit @pager, level, left) {
-      invariant volume(@recorded) - volume(old @recorded) + left == offer.quantity
-
-      @record(offer.match_with(lot.id, level.price, lot.quantity))
-      left -= lot.quantity
-    }
+    left = @trade_page(offer, opposing, level, left)
   }
 
   left
 }
 
+// Takes up to `wanted` from a level's first page, and returns the quantity that's left.
+fn Book.trade_page(
+  edit self,
+  offer: Offer,
+  opposing: Ladder,
+  level: Level,
+  wanted: Quantity,
+) -> Amount {
+  claim if succeeds { volume(@recorded) - volume(old @recorded) + result == wanted }
+
+  // Each offer that gave a quantity gets one match, in the queue's order.
+  claim Ladder.fill.calls.size <= 1
+  claim if succeeds {
+    last Ladder.fill(opposing, _, level, wanted) returned lots
+      and @recorded == old @recorded + lots.map(lot => match_for(offer, level, lot))
+  }
+
+  var left: Amount = wanted
+  lots = opposing.fill(edit @pager, level, wanted)
+  for at, lot in lots {
+    invariant volume(@recorded) - volume(old @recorded) + left == wanted
+    invariant @recorded == old @recorded + lots[..at].map(each => match_for(offer, level, each))
+
+    @record(offer.match_with(lot.id, level.price, lot.quantity))
+    left -= lot.quantity
+  }
+
+  left
+}
+
+// A match is at the price where the lot waited, and names the offer that gave it.
+spec fn match_for(incoming: Offer, level: Level, given: Lot) -> Match {
+  Match {
+    buyer: if incoming.side == :buy { incoming.id } else { given.id },
+    seller: if incoming.side == :sell { incoming.id } else { given.id },
+    price: level.price,
+    quantity: given.quantity,
+  }
+}
+
 fn Book.record(edit self, made: Match) {
+  // `recorded` grows by what really goes in the history, under the next number.
+  claim if succeeds {
+    @recorded == old @recorded + [made]
+      and @match_count == old @match_count + 1
+      and Tree<Match>.put(@history, _, @match_count, made) returned _
+  }
+
   @match_count += 1
   @history.put(edit @pager, @match_count, made)
   @recorded = proof_only(@recorded + [made])
