@@ -96,6 +96,25 @@ fn Book.place(edit self, offer: Offer) -> Outcome {
     every Ladder.join(_, _, _, lot) returned _ { lot.quantity == standing.waiting }
   }
 
+  // It waits on its own side.
+  claim before Ladder.join(ladder, _, _, _) {
+    ladder == if offer.side == :buy { old @buys } else { old @sells }
+  }
+
+  // A new offer is always placed, and the index gets its terms and the page where it waits.
+  claim if succeeds {
+    (result is :placed(_, _)) == (Tree<Placed>.get(@index, _, offer.id) returned none)
+  }
+
+  claim if succeeds and result is :placed(standing, _) {
+    last Tree<Placed>.put(@index, _, offer.id, placed) returned _
+      and placed.side == offer.side
+      and placed.price == offer.price
+      and placed.quantity == offer.quantity
+      and placed.canceled == 0
+      and if placed.page is some(page) { Ladder.join returned page } else { standing.waiting == 0 }
+  }
+
   // The matches that its answer announces are just the new ones.
   claim if succeeds and result is :placed(_, range) {
     range.after == old @match_count

@@ -20,6 +20,32 @@ pub fn Ladder.best(self, edit pager: Pager) -> Level? {
 
 // Puts a lot at the back of a price's queue, and returns the page that it's on.
 pub fn Ladder.join(self, edit pager: Pager, price: Price, lot: Lot) -> PageNumber {
+  // The lot is added once, at the back of the page that ends the saved level's queue.
+  claim Queue.join.calls.size <= 1
+  claim before Tree<Level>.put(_, pages, _, level) {
+    any Queue.join(queue, added) returned _ {
+      added == lot and queue_at(pages, level.last) == queue
+    }
+  }
+
+  // The level gains just the lot's quantity. Its front stays, and a new page goes behind the last.
+  claim if succeeds {
+    last Tree<Level>.get(@levels, _, rank(@side, price)) returned found
+      and last Tree<Level>.put(@levels, _, rank(@side, price), saved) returned _
+      and saved.last == result
+      and match found {
+        none => saved == Level { price, quantity: lot.quantity, first: result, last: result }
+        some(was) => saved.price == was.price
+          and saved.quantity == was.quantity + lot.quantity
+          and saved.first == was.first
+          and if add_page_after called {
+            add_page_after(_, was.last) returned result
+          } else {
+            result == was.last
+          }
+      }
+  }
+
   key = rank(@side, price)
   var level = @levels.get(edit pager, key) else {
     page = pager.allocate(:queue(Queue { lots: [] }))
@@ -27,15 +53,25 @@ pub fn Ladder.join(self, edit pager: Pager, price: Price, lot: Lot) -> PageNumbe
   }
 
   if change_queue(edit pager, level.last).lots.size >= @levels.capacities.queue {
-    page = pager.allocate(:queue(Queue { lots: [], previous: level.last }))
-    change_queue(edit pager, level.last).next = page
-    level.last = page
+    level.last = add_page_after(edit pager, level.last)
   }
 
-  change_queue(edit pager, level.last).lots.push(lot)
+  change_queue(edit pager, level.last).join(lot)
   level.quantity += lot.quantity
   @levels.put(edit pager, key, level)
   level.last
+}
+
+// Adds an empty page to the end of a queue.
+fn add_page_after(edit pager: Pager, end: PageNumber) -> PageNumber {
+  claim if succeeds {
+    Pager.allocate(_, :queue(Queue { lots: [], previous: end, next: none })) returned result
+      and set_next(_, end, result) returned _
+  }
+
+  page = pager.allocate(:queue(Queue { lots: [], previous: end }))
+  set_next(edit pager, end, page)
+  page
 }
 
 // Takes up to `wanted` from a level's first page, and returns what each offer gave.
@@ -83,6 +119,17 @@ pub fn waiting_on(edit pager: Pager, page: PageNumber, id: OfferId) -> Quantity?
     :queue(queue) = contents else return none
     queue.lots.first_where(lot => lot.id == id)?.quantity
   })
+}
+
+fn set_next(edit pager: Pager, page: PageNumber, next: PageNumber?) {
+  claim if succeeds { queue_at(pager, page) is some(queue) and queue.next == next }
+
+  change_queue(edit pager, page).next = next
+}
+
+// The queue on a page that has just been used.
+spec fn queue_at(pager: Pager, page: PageNumber) -> Queue? {
+  if pager.cached(page) is some(:queue(queue)) { queue } else { none }
 }
 
 fn change_queue(edit pager: Pager, page: PageNumber) -> edit Queue fails Damaged | io.Error {

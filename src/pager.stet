@@ -39,6 +39,11 @@ pub fn wrong_kind(number: PageNumber) -> Damaged {
   Damaged { problem: "page {number} is of the wrong kind" }
 }
 
+// What a page holds, if it's in the cache, as it is just after it has been used.
+pub spec fn Pager.cached(self, number: PageNumber) -> Page? {
+  @frames.get(try @frame_of.get(number))?.page
+}
+
 // Returns what `look` finds in a page.
 pub fn Pager.read<R: Owned, E>(edit self, number: PageNumber, look: fn(Page) -> R fails E) -> R {
   frame = @load(number)

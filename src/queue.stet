@@ -11,6 +11,13 @@ pub data Queue { lots: List<Lot>, previous: PageNumber? = none, next: PageNumber
 
 pub spec fn total(lots: [Lot]) -> Int { lots.sum(lot => lot.quantity) }
 
+pub fn Queue.join(edit self, lot: Lot) {
+  claim @lots == old @lots + [lot]
+  claim @previous == old @previous and @next == old @next
+
+  @lots.push(lot)
+}
+
 // Takes up to `wanted` from the front of the page, and returns what each offer gave.
 pub fn Queue.fill(edit self, wanted: Quantity) -> List<Lot> {
   // It takes all that it can, and no quantity is made or lost.
