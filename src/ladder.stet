@@ -78,6 +78,21 @@ fn add_page_after(edit pager: Pager, end: PageNumber) -> PageNumber {
 pub fn Ladder.fill(self, edit pager: Pager, level: Level, wanted: Quantity) -> List<Lot> {
   claim if succeeds { total(result) <= wanted }
 
+  // The lots come from the level's first page, and the level loses just their total.
+  claim Queue.fill.calls.size <= 1
+  claim before Ladder.settle(_, pages, _, _, _) {
+    any Queue.fill(queue, asked) returned _ {
+      asked == wanted and queue_at(pages, level.first) == queue
+    }
+  }
+
+  claim if succeeds {
+    last Queue.fill returned lots
+      and result == lots
+      and last Ladder.settle(self, _, level, level.first, removed) returned _
+      and removed == total(lots)
+  }
+
   lots = change_queue(edit pager, level.first).fill(wanted)
   @settle(edit pager, level, level.first, lots.sum(lot => lot.quantity))
   lots
@@ -85,6 +100,18 @@ pub fn Ladder.fill(self, edit pager: Pager, level: Level, wanted: Quantity) -> L
 
 // Takes an offer out of the queue page that it's waiting on.
 pub fn Ladder.withdraw(self, edit pager: Pager, price: Price, page: PageNumber, id: OfferId) {
+  // The offer leaves that page, and the level at its price loses just what it had there.
+  claim Queue.withdraw.calls.size <= 1
+  claim before Ladder.settle(_, pages, _, _, _) {
+    any Queue.withdraw(queue, _) returned _ { queue_at(pages, page) == queue }
+  }
+
+  claim if succeeds {
+    last Tree<Level>.get(@levels, _, rank(@side, price)) returned some(found)
+      and last Queue.withdraw(_, id) returned some(removed)
+      and Ladder.settle(self, _, found, page, removed) returned _
+  }
+
   level = @levels.get(edit pager, rank(@side, price))
     else fail Damaged { problem: "offer {id} waits at a price that has no level" }
   quantity = change_queue(edit pager, page).withdraw(id) else panic("the caller found it there")
@@ -93,24 +120,70 @@ pub fn Ladder.withdraw(self, edit pager: Pager, price: Price, page: PageNumber, 
 
 // Updates a level after `removed` has left one of its pages, which is unlinked if it's now empty.
 fn Ladder.settle(self, edit pager: Pager, was: Level, page: PageNumber, removed: Int) {
+  proved require queue_at(pager, page) is not none
+
+  // A page is unlinked if, and only if, it's empty.
+  claim if succeeds and queue_at(old pager, page) is some(left) {
+    if left.lots.is_empty() {
+      unlink(_, page, left.previous, left.next) returned _
+    } else {
+      unlink never called
+    }
+  }
+
+  // The level goes with its last offer. Until then it loses just `removed`, and an end of its queue
+  // moves only past an empty page.
+  claim if succeeds and queue_at(old pager, page) is some(left) {
+    is_empty = left.lots.is_empty()
+    if is_empty and left.previous is none and left.next is none {
+      Tree<Level>.remove(@levels, _, rank(@side, was.price)) returned _
+        and not Tree<Level>.put called
+    } else {
+      not Tree<Level>.remove called
+        and last Tree<Level>.put(@levels, _, rank(@side, was.price), saved) returned _
+        and saved.price == was.price
+        and saved.quantity == was.quantity - removed
+        and (if is_empty and left.previous is none {
+          saved.first == left.next
+        } else {
+          saved.first == was.first
+        })
+        and (if is_empty and left.next is none {
+          saved.last == left.previous
+        } else {
+          saved.last == was.last
+        })
+    }
+  }
+
   key = rank(@side, was.price)
   var level = Level { ..was, quantity: was.quantity - removed }
   edit queue = change_queue(edit pager, page)
   if queue.lots.is_empty() {
     (previous, next) = (queue.previous, queue.next)
-    pager.free(page)
+    unlink(edit pager, page, previous, next)
     match (previous, next) {
       (none, none) => return @levels.remove(edit pager, key)
       (none, some(after)) => level.first = after
       (some(before), none) => level.last = before
       (some(_), some(_)) => {}
     }
-
-    if previous is some(before) { change_queue(edit pager, before).next = next }
-    if next is some(after) { change_queue(edit pager, after).previous = previous }
   }
 
   @levels.put(edit pager, key, level)
+}
+
+// Frees a page, and links its neighbors to each other.
+fn unlink(edit pager: Pager, page: PageNumber, previous: PageNumber?, next: PageNumber?) {
+  claim if succeeds {
+    Pager.free(_, page) returned _
+      and (if previous is some(before) { set_next(_, before, next) returned _ })
+      and (if next is some(after) { set_previous(_, after, previous) returned _ })
+  }
+
+  pager.free(page)
+  if previous is some(before) { set_next(edit pager, before, next) }
+  if next is some(after) { set_previous(edit pager, after, previous) }
 }
 
 // The quantity that an offer has on a page, which needn't be a queue page any more.
@@ -125,6 +198,14 @@ fn set_next(edit pager: Pager, page: PageNumber, next: PageNumber?) {
   claim if succeeds { queue_at(pager, page) is some(queue) and queue.next == next }
 
   change_queue(edit pager, page).next = next
+}
+
+fn set_previous(edit pager: Pager, page: PageNumber, previous: PageNumber?) {
+  claim if succeeds {
+    queue_at(pager, page) is some(queue) and queue.previous == previous
+  }
+
+  change_queue(edit pager, page).previous = previous
 }
 
 // The queue on a page that has just been used.
