@@ -71,6 +71,22 @@ pub fn Book.checkpoint(edit self) { @pager.checkpoint() }
 pub fn Book.generation(self) -> Int { @pager.header.generation }
 
 pub fn Book.apply(edit self, change: Change) -> Outcome {
+  claim if succeeds {
+    match change {
+      :place(offer) => Book.place(_, offer) returned result
+      :cancel(id) => Book.cancel(_, id) returned result
+    }
+  }
+
+  // A change that isn't answered as placed or canceled isn't logged, so it mustn't do anything.
+  claim if succeeds and result is not (:placed(_, _) | :canceled(_)) {
+    not (Ladder.join called
+      or Ladder.fill called
+      or Ladder.withdraw called
+      or Book.record called
+      or Tree<Placed>.put called)
+  }
+
   match change {
     :place(offer) => @place(offer)
     :cancel(id) => @cancel(id)
@@ -255,19 +271,64 @@ fn Book.record(edit self, made: Match) {
 
 // Cancels whatever an offer still has waiting.
 fn Book.cancel(edit self, id: OfferId) -> Outcome {
+  // It cancels if, and only if, the offer is found on the page that the index names.
+  claim if succeeds {
+    last Tree<Placed>.get(@index, _, id) returned found and match result {
+      :unknown_id(unknown) => unknown == id and found is none
+      :unchanged(standing) => found is some(was)
+        and describes(standing, id, was)
+        and standing.waiting == 0
+        and if was.page is some(page) { waiting_on(_, page, id) returned none }
+      :canceled(_) => found is not none
+      :placed(_, _) | :id_taken(_) => false
+    }
+  }
+
+  // What's counted as canceled, in the index and in the answer, is just what left the offer's
+  // queue.
+  claim Ladder.withdraw.calls.size <= 1
+  claim if succeeds and result is :canceled(standing) {
+    last Tree<Placed>.get(@index, _, id) returned some(was)
+      and was.page is some(page)
+      and last Ladder.withdraw(own, _, was.price, page, id) returned removed
+      and own == (if was.side == :buy { @buys } else { @sells })
+      and last Tree<Placed>.put(@index, _, id, now) returned _
+      and now == Placed { ..was, canceled: now.canceled, page: none }
+      and now.canceled == was.canceled + removed
+      and describes(standing, id, now)
+      and standing.waiting == 0
+  }
+
+  claim never uses Book.record
+
   var placed = @index.get(edit @pager, id) else return :unknown_id(id)
   standing = @standing_of(id, placed)
   if standing.waiting == 0 { return :unchanged(standing) }
 
   page = placed.page else panic("an offer that's waiting has a page")
-  @ladder(placed.side).withdraw(edit @pager, placed.price, page, id)
-  placed.canceled = standing.waiting
+  placed.canceled += @ladder(placed.side).withdraw(edit @pager, placed.price, page, id)
   placed.page = none
   @index.put(edit @pager, id, placed)
-  :canceled(Standing { ..standing, canceled: standing.waiting, waiting: 0 })
+  :canceled(@standing_of(id, placed))
+}
+
+// The standing has the terms that are in the index, and its parts add up to what was offered.
+spec fn describes(standing: Standing, id: OfferId, placed: Placed) -> Bool {
+  standing.offer == Offer { id, side: placed.side, price: placed.price, quantity: placed.quantity }
+    and standing.canceled == placed.canceled
+    and standing.matched + standing.canceled + standing.waiting == placed.quantity
 }
 
 pub fn Book.standing(edit self, id: OfferId) -> Standing? {
+  claim if succeeds {
+    last Tree<Placed>.get(@index, _, id) returned found
+      and if result is some(standing) {
+        found is some(placed) and describes(standing, id, placed)
+      } else {
+        found is none
+      }
+  }
+
   @standing_of(id, try @index.get(edit @pager, id))
 }
 

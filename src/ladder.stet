@@ -98,8 +98,14 @@ pub fn Ladder.fill(self, edit pager: Pager, level: Level, wanted: Quantity) -> L
   lots
 }
 
-// Takes an offer out of the queue page that it's waiting on.
-pub fn Ladder.withdraw(self, edit pager: Pager, price: Price, page: PageNumber, id: OfferId) {
+// Takes an offer out of the queue page that it's waiting on, and returns its quantity.
+pub fn Ladder.withdraw(
+  self,
+  edit pager: Pager,
+  price: Price,
+  page: PageNumber,
+  id: OfferId,
+) -> Quantity {
   // The offer leaves that page, and the level at its price loses just what it had there.
   claim Queue.withdraw.calls.size <= 1
   claim before Ladder.settle(_, pages, _, _, _) {
@@ -110,12 +116,14 @@ pub fn Ladder.withdraw(self, edit pager: Pager, price: Price, page: PageNumber, 
     last Tree<Level>.get(@levels, _, rank(@side, price)) returned some(found)
       and last Queue.withdraw(_, id) returned some(removed)
       and Ladder.settle(self, _, found, page, removed) returned _
+      and result == removed
   }
 
   level = @levels.get(edit pager, rank(@side, price))
     else fail Damaged { problem: "offer {id} waits at a price that has no level" }
   quantity = change_queue(edit pager, page).withdraw(id) else panic("the caller found it there")
   @settle(edit pager, level, page, quantity)
+  quantity
 }
 
 // Updates a level after `removed` has left one of its pages, which is unlinked if it's now empty.
@@ -188,6 +196,15 @@ fn unlink(edit pager: Pager, page: PageNumber, previous: PageNumber?, next: Page
 
 // The quantity that an offer has on a page, which needn't be a queue page any more.
 pub fn waiting_on(edit pager: Pager, page: PageNumber, id: OfferId) -> Quantity? {
+  claim if succeeds {
+    lots = queue_at(pager, page)?.lots else []
+    if result is some(quantity) {
+      lots.has(Lot { id, quantity })
+    } else {
+      lots.all(lot => lot.id != id)
+    }
+  }
+
   pager.read(page, contents => {
     :queue(queue) = contents else return none
     queue.lots.first_where(lot => lot.id == id)?.quantity
