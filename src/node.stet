@@ -30,6 +30,11 @@ pub fn Node.put(edit self, key: Int, take value: V) -> Size {
   claim result < @keys.size and @keys[result] == key
   claim @keys.size == old @keys.size + if (old @keys).has(key) { 0 } else { 1 }
 
+  // Every other key stays, with its value.
+  spec rest = if (old @keys).has(key) { result + 1 } else { result }
+  claim @keys == (old @keys)[..result] + [key] + (old @keys)[rest..]
+  claim identical(@values[..], (old @values)[..result] + [old value] + (old @values)[rest..])
+
   if @position_of(key) is some(at) {
     @values[at] = value
     return at
@@ -44,6 +49,7 @@ pub fn Node.put(edit self, key: Int, take value: V) -> Size {
 pub fn Node.remove_at(edit self, at: Size) -> ignorable V {
   require at < @keys.size
   claim @keys == (old @keys)[..at] + (old @keys)[at + 1..]
+  claim identical(@values[..], (old @values).without(at))
 
   @keys.remove(at)
   @values.remove(at)
@@ -53,6 +59,7 @@ pub fn Node.remove_at(edit self, at: Size) -> ignorable V {
 pub fn Node.split_off(edit self, at: Size) -> Node<V> {
   require at <= @keys.size
   claim @keys + result.keys == old @keys and @keys.size == at
+  claim identical(@values + result.values, (old @values)[..])
 
   Node { keys: @keys.split_off(at), values: @values.split_off(at) }
 }
