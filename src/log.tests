@@ -44,6 +44,9 @@ test "a torn last commit is replayed only up to the tear" {
 test "damage to an earlier commit isn't taken for a tear" {
   write_log()
   damage_block(0)
+
+  // The last commit may be torn as well.
+  for position in 1..each(1..=3) { damage_block(position) }
   expect replayed(5) fails Damaged { problem: "block 0 of its log can't be read" }
 }
 

@@ -171,6 +171,17 @@ test "a run answers as input arrives, keeps others out, and may be killed" with 
   })
 }
 
+test "a long run empties its log into the pages as it goes" with scenarios {
+  with_book(() => {
+    process = start_command("b run")
+    for id in 5..10 {
+      process.type_text("sell {id} 100 1\nshow {id}\n")
+      expect becomes_true(1s, () => process.stdout().contains("offer {id} sell"))
+      expect (read_file_bytes("b/log")?.size else 0) < tiny.log_blocks * 4096
+    }
+  })
+}
+
 fn match_lines(output: Str) -> List<Str> {
   output.lines().filter(line => line.starts_with("match "))
 }
