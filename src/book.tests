@@ -180,6 +180,10 @@ table Flaw          | problem: Str {
   leaked_page       | "nothing leads to page"
   page_in_two_uses  | "a link to page"
   broken_back_link  | "is wrongly linked"
+  wrong_last_page   | "is wrongly linked"
+  empty_page        | "is wrongly linked"
+  misranked_level   | "doesn't agree with its queue"
+  unindexed_match   | "the index doesn't lead to offer 3"
   wrong_level_total | "doesn't agree with its queue"
   stale_index       | "the index doesn't lead to offer 1"
   repeated_match    | "the quantities of offer 0 don't add up"
@@ -203,6 +207,14 @@ test "the audit finds each kind of flaw" {
     :broken_back_link => if edit book.pager.change(level.last) is :queue(queue) {
       queue.previous = none
     }
+    :wrong_last_page =>
+      book.sells.levels.put(edit book.pager, 100, Level { ..level, last: level.first })
+    :empty_page => if edit book.pager.change(level.last) is :queue(queue) { queue.lots.clear() }
+    :misranked_level => {
+      book.sells.levels.remove(edit book.pager, 100)
+      book.sells.levels.put(edit book.pager, 99, level)
+    }
+    :unindexed_match => book.index.remove(edit book.pager, 3)
     :wrong_level_total =>
       book.sells.levels.put(edit book.pager, 100, Level { ..level, quantity: 6 })
     :stale_index => book.index.put(edit book.pager, 1, Placed { ..placed, page: level.last })
