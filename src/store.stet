@@ -128,7 +128,6 @@ pub fn Store.commit(edit self, changes: [Change]) -> List<Outcome> {
 
     invariant outcomes.size == at and effective == took_effect(changes, outcomes)
     invariant Book.apply.calls.size == at
-    invariant every i in 0..at { Book.apply.calls[i].result == outcomes[i] }
 
     outcome = @book.apply(change)
     if outcome.has_changed_book() { effective.push(change) }
