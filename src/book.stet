@@ -112,7 +112,11 @@ fn Book.place(edit self, offer: Offer) -> Outcome {
     every Ladder.join(_, _, _, lot) returned _ { lot.quantity == standing.waiting }
   }
 
-  // It waits on its own side.
+  // It waits only with what it couldn't trade, and on its own side.
+  claim before Ladder.join(_, _, _, lot) {
+    last Book.trade(_, offer) returned left and left == lot.quantity
+  }
+
   claim before Ladder.join(ladder, _, _, _) {
     ladder == if offer.side == :buy { old @buys } else { old @sells }
   }
