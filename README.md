@@ -64,26 +64,53 @@ has a fixed size. `check` needs memory for every offer, about 150 MB for those b
 
 ## What's proved, and what's only tested
 
-Proved:
-- A better price has a lower sort key, and the keys in each page of a tree stay in order.
-- Within one queue page, earlier offers are taken first, a remainder stays at the front, no quantity
-  is made or lost, and a cancel removes just its own offer and keeps the others in order.
-- An incoming offer never trades beyond its price. The matches that it records and the quantity that
-  it queues add up to what it offered, and its result gives those two amounts.
-- An incoming offer is matched or queued only after the index has said that its id is new.
-- A commit's answers are printed only after each change that it placed or canceled was handed to the
-  log, and a sync followed the log's writes. Recovery prints no answers.
+The proofs are about one step at a time: what it does with the levels, pages and blocks that it
+reads. That it reads back what earlier steps stored is only tested.
+
+Proved, of priority:
+- A better price has a lower sort key. Each page of a tree keeps its keys in order, and each value
+  with its key.
+- An incoming offer always takes from the first page of the level that's first in the opposing tree
+  at that moment. It stops only when it's filled, or that level is beyond its price, or there's none.
+- Within a queue page, earlier offers are taken first, a remainder stays at the front, and a cancel
+  removes just its own offer and keeps the others in order.
+- What's left of an offer joins the back of the last page at its own side and price. A new page is
+  linked behind the old last one. A page that offers have left is unlinked only if it's empty, and
+  its neighbors are then linked to each other.
+
+Of prices and quantities:
+- An incoming offer never trades beyond its price. Each offer that it takes from gets one match, which
+  names both, has the quantity that was taken, and is at the price of the level where it waited.
+- An offer's matches and the quantity that it queues add up to what it offered. Its result gives
+  those two amounts, and the numbers of just its own matches.
+- A cancel counts as canceled just what it took out of the queue, in the index and in its result.
+- A level's quantity changes by just what joined or left its queue. A level is removed when its only
+  page is emptied, and not before.
+- An offer is placed if, and only if, the index says that its id is new. A request that's refused or
+  `unchanged` doesn't match, queue, cancel or index anything.
+
+Of commits and recovery:
+- A commit applies its requests in order, once each. Those that placed or canceled something, and no
+  others, are written to the log's next blocks in that order, once each, under the number of the
+  current checkpoint. The log is then synced, and only then are the answers printed.
+- Recovery replays the log's blocks in order, once each, up to the first that it can't read. It
+  replays none from before the last checkpoint, and prints no answers.
 - A checkpoint keeps its steps in order: a sync, the rename, and only then the copy into `pages`. It
   removes the log only if those succeeded.
 
 Only tested:
-- That the trees, links and cache keep what they're given. So priority from one page to the next,
-  the price that a waiting offer gets, and the sums over an offer's whole life rest on comparisons
-  with a plain book. `check` also verifies those sums for every offer in a real book.
+- That the trees, the cache and the files keep what they're given, that a tree's first level has its
+  lowest key, and that a step leaves the rest of the book alone. So priority, a waiting offer's price
+  and the sums, over an offer's whole life, rest on comparisons with a plain book. `check` also
+  verifies those sums for every offer in a real book.
+- That a block reads back as it was written, and that recovery applies all of the requests in it.
 - That recovery restores everything that was announced, repeats no match and keeps each offer's
-  place. Tests try a kill, a power cut and a disk error at each file operation of sample runs, and
-  kill the built program at random.
-- Reading requests, wording answers, and two commands at once.
+  place. Tests try a kill, a power cut and a disk error at each file operation of sample runs. They
+  also tear a commit of several blocks, and put generated histories through series of power cuts and
+  disk errors.
+- That a caller who follows the steps under "After a kill" sees each match exactly once. A script
+  kills the built program at random, follows them, and then compares the place of every waiting offer.
+- Reading requests, grouping them into commits, wording answers, and two commands at once.
 
 Checksums are checked whenever a page or the log is read. Damage to the last commit of a log that a
 crash left behind looks like a torn write, so it drops that commit from there on, with no message.
