@@ -254,3 +254,19 @@ test "whatever fails, a cancel that came before its offer doesn't cancel it" wit
       == "offer 5 sell price=100 offered=2 matched=0 canceled=0 waiting=2\n"
   })
 }
+
+test "a run whose folder is renamed keeps its matches in its own book" with scenarios {
+  with_book(() => {
+    process = start_command("b run")
+    process.type_text("show 1\n")
+    expect becomes_true(1s, () => process.stdout().contains("offer 1 sell"))
+    io.rename("b", "archive")
+    _ = output_of("b create")
+
+    process.type_text("buy 5 100 1\n")
+    expect becomes_true(1s, () => process.stdout().contains("placed 5 buy"))
+    process.signal(:kill)
+    expect output_of("archive matches") == "match 1 buyer=5 seller=1 price=100 quantity=1\n"
+    expect output_of("b levels") == ""
+  })
+}
