@@ -1,6 +1,7 @@
 // These tests run the real main on a simulated machine.
+import file_details
 import server/scenarios {
-  CommandResult, check_all_or_nothing, check_concurrent, read_file_bytes, run_command,
+  CommandResult, HostProcess, check_all_or_nothing, check_concurrent, read_file_bytes, run_command,
   start_command, becomes_true, power_loss, write_file,
 }
 import ./page { Capacities }
@@ -268,5 +269,65 @@ test "a run whose folder is renamed keeps its matches in its own book" with scen
     process.signal(:kill)
     expect output_of("archive matches") == "match 1 buyer=5 seller=1 price=100 quantity=1\n"
     expect output_of("b levels") == ""
+  })
+}
+
+// Sends one change to a run, and waits for its answer.
+fn send(process: HostProcess, change: Str) {
+  answered = process.stdout().count("waiting=")
+  process.type_text("{change}\n")
+  expect becomes_true(1s, () => process.stdout().count("waiting=") > answered)
+}
+
+type Move = rename | relink
+
+test "whenever its name passes to another book, a command keeps to the one that it opened"
+    with scenarios {
+  scenarios.run(() => main_with(tiny), autostart: false, () => {
+    move = each(Move.all)
+    if move == :relink {
+      io.make_folders("first")
+      file_details.make_symlink("first", "b")
+    }
+
+    for book in ["b", "second"] { _ = output_of("{book} create") }
+
+    // Each book has a run, and the first also has a command that's waiting for its turn.
+    runs = [start_command("b run"), start_command("second run")]
+    for process in runs { send(process, "sell 1 100 9") }
+    waiter = start_command("b buy 9 100 1")
+    expect not becomes_true(100ms, () => waiter.exit_code() is not none)
+
+    // The runs start logs and make checkpoints on both sides of the move.
+    moved_before = each(2..=5)
+    for id in 2..=5 {
+      if id == moved_before {
+        match move {
+          :rename => {
+            io.rename("b", "first")
+            io.rename("second", "b")
+          }
+          :relink => {
+            io.remove("b")
+            file_details.make_symlink("second", "b")
+          }
+        }
+      }
+
+      send(runs[0], "buy {id} 100 1")
+      send(runs[1], "buy {id + 10} 100 2")
+    }
+
+    for process in runs {
+      if each(true, false) { process.signal(:kill) } else { process.close_input() }
+      expect process.wait_for_exit(1s) is some(0 | 137)
+    }
+
+    expect waiter.wait_for_exit(1s) == 0
+    second = if move == :rename { "b" } else { "second" }
+    expect match_lines(output_of("first matches"))
+      == match_lines(runs[0].stdout() + waiter.stdout())
+    expect match_lines(output_of("{second} matches")) == match_lines(runs[1].stdout())
+    for book in ["first", second] { _ = output_of("{book} check") }
   })
 }
