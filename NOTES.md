@@ -33,6 +33,8 @@
   arrived together.
 - One command has a book at a time, and `run` has it until its input ends. Another waits for up to
   10 seconds, and then gives up.
+- A command keeps to the book that it opened, even if the folder is renamed or a link to it is
+  changed. BOOK may be a link, but the files in it may not be symbolic links.
 - Any command may have to recover the book, so each needs permission to write it, and after a crash,
   room on the disk for a checkpoint.
 - Freed pages are reused, but the file never shrinks. Each price that has offers takes at least 4 KB.

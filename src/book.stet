@@ -2,6 +2,7 @@
 // Its changes are durable only after a checkpoint. If one fails, the Book must be dropped.
 part audit
 
+import io
 import ./ladder { Ladder, waiting_on }
 import ./offers { Amount, Match, Offer, OfferId, Quantity, Side, opposite }
 import ./page { Capacities, Level, Placed }
@@ -46,12 +47,12 @@ pub fn Outcome.has_changed_book(self) -> Bool {
 }
 
 // Makes an empty book in a folder. The four roots are pages 1 to 4.
-pub fn create(folder: Path) {
+pub fn create(folder: io.Folder) {
   roots = [empty_root<Level>(), empty_root<Level>(), empty_root<Placed>(), empty_root<Match>()]
   pager.create(folder, roots)
 }
 
-pub fn Book.open(folder: Path, cache_size: CacheSize, capacities: Capacities) -> Book {
+pub fn Book.open(take folder: io.Folder, cache_size: CacheSize, capacities: Capacities) -> Book {
   var pages = Pager.open(folder, cache_size)
   history = Tree<Match> { root: 4, capacities }
   match_count = history.last_key(edit pages) else 0
@@ -65,6 +66,7 @@ pub fn Book.open(folder: Path, cache_size: CacheSize, capacities: Capacities) ->
   }
 }
 
+pub fn Book.folder(self) -> read io.Folder { @pager.folder() }
 pub fn Book.checkpoint(edit self) { @pager.checkpoint() }
 
 // The number of checkpoints so far.

@@ -1,6 +1,6 @@
-import io
 import random
 import system { FakeDisk }
+import ./helpers { book_folder }
 import ./model { Model }
 
 with Fs, Disk, FileInfo, FileControl = FakeDisk.new()
@@ -8,9 +8,8 @@ with Fs, Disk, FileInfo, FileControl = FakeDisk.new()
 const tiny = Capacities { branch: 3, leaf: 3, queue: 2 }
 
 fn new_book(cache_size: CacheSize = 6) -> Book {
-  io.make_folders("book")
-  create("book")
-  Book.open("book", cache_size, tiny)
+  create(book_folder())
+  Book.open(book_folder(), cache_size, tiny)
 }
 
 fn buy(id: OfferId, price: Int, quantity: Int) -> Offer {
@@ -169,7 +168,7 @@ test "the book agrees with the model" (seed: u64) {
 
     if step % 50 == 0 {
       book.checkpoint()
-      book = Book.open("book", 6, tiny)
+      book = Book.open(book_folder(), 6, tiny)
     }
 
     if step % 25 == 0 { book.expect_same_as(model) }

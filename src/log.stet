@@ -26,17 +26,17 @@ pub type Writer {
   written: ProofOnly<List<Change>> = proof_only([]),
 }
 
-pub fn Writer.create(folder: Path, generation: Int) -> Writer {
+pub fn Writer.create(folder: io.Folder, generation: Int) -> Writer {
   // The log's name is on the disk before anything is committed to it.
   claim if succeeds {
-    after io.create_new(_, _) returned _ { io.sync(folder) returned _ }
+    after io.Folder.create_new returned _ { io.Folder.sync(_, "") returned _ }
   }
 
-  claim if succeeds { io.sync returned _ }
+  claim if succeeds { io.Folder.sync returned _ }
   claim if succeeds { result.generation == generation and result.block_count == 0 }
 
-  file = io.create_new("{folder}/log", replacing: "{folder}/pages")
-  io.sync(folder)
+  file = folder.create_new("log", replacing: "pages")
+  folder.sync()
   Writer { file, generation }
 }
 
@@ -88,11 +88,18 @@ fn Writer.append(edit self, record: Record) {
   @written = proof_only(@written + record.changes)
 }
 
-pub fn exists(folder: Path) -> Bool { io.exists("{folder}/log") }
-pub fn remove(folder: Path) { io.remove("{folder}/log") }
+pub fn remove(folder: io.Folder) { folder.remove("log") }
+
+// The log that an earlier run left.
+pub type Reader { file: io.File }
+
+// Returns none if there's nothing to recover.
+pub fn Reader.open(folder: io.Folder) -> Reader? {
+  if folder.exists("log") { Reader { file: folder.open("log") } } else { none }
+}
 
 // Passes on the changes that follow a checkpoint, in order, up to where a crash tore the log.
-pub fn replay<E>(folder: Path, generation: Int, apply: fn(Change) fails E) {
+pub fn Reader.replay<E>(self, generation: Int, apply: fn(Change) fails E) {
   // Blocks are read in order from the first, and each is applied before the next is read, until one
   // can't be. None is applied twice, or after that one.
   claim before read_record(_, position, wanted) {
@@ -116,14 +123,13 @@ pub fn replay<E>(folder: Path, generation: Int, apply: fn(Change) fails E) {
       and (read_record returned none or apply_record.calls.size == read_record.calls.size)
   }
 
-  file = io.open("{folder}/log")
   var torn_at: Size? = none
-  for position in 0..file.size() / block_size {
+  for position in 0..@file.size() / block_size {
     invariant read_record.calls.size == position
     invariant (torn_at is none) == (not read_record returned none)
     invariant if torn_at is none { apply_record.calls.size == position }
 
-    record = read_record(file, position, generation) else {
+    record = read_record(@file, position, generation) else {
       torn_at = torn_at else position
       continue
     }

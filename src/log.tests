@@ -1,4 +1,5 @@
 import system { FakeDisk }
+import ./helpers { book_folder }
 import ./offers { Offer }
 
 with Fs, Disk, FileInfo, FileControl = FakeDisk.new()
@@ -7,15 +8,15 @@ fn cancels(count: Size) -> List<Change> { List.filled_by(count, id => :cancel(id
 
 // Writes generation 5, with a commit in block 0 and then one in blocks 1 to 3.
 fn write_log() {
-  io.make_folders("book")
-  var writer = Writer.create("book", 5)
+  var writer = Writer.create(book_folder(), 5)
   writer.commit(cancels(200)[..10])
   writer.commit(cancels(200)[10..])
 }
 
 fn replayed(generation: Int) -> List<Change> {
   var changes = List<Change>()
-  replay("book", generation, change => changes.push(change))
+  reader = Reader.open(book_folder()) else panic("a log was written")
+  reader.replay(generation, change => changes.push(change))
   changes
 }
 

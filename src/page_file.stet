@@ -8,7 +8,8 @@ import io
 import ./block { Damaged, block_size }
 import ./queue { PageNumber }
 
-pub type PageFile { folder: Path, file: io.File, staging: Staging? = none }
+// Files are reached through the open folder, since its path may come to lead to another book.
+pub type PageFile { pub readonly folder: io.Folder, file: io.File, staging: Staging? = none }
 
 // `positions` says where each staged page is in the file. Position 0 is kept for the manifest.
 type Staging { file: io.File, positions: Map<PageNumber, Size> = Map() }
@@ -19,15 +20,16 @@ data Manifest { kept_bytes: Size, page_count: Size }
 Manifest is Bytes { is_saved = true }
 
 // Makes the file with these pages. It fails with `exists` if there is one.
-pub fn create(folder: Path, blocks: [u8]) { io.save_new("{folder}/pages", blocks) }
+pub fn create(folder: io.Folder, blocks: [u8]) { folder.save_new("pages", blocks) }
 
 // Opens the file as of its last checkpoint. The caller has to hold the folder's lock.
-pub fn PageFile.open(folder: Path) -> PageFile {
-  pages = PageFile { folder, file: io.open_to_write("{folder}/pages", create: false) }
-  io.remove("{folder}/staging", durable: false)
-  if io.exists("{folder}/checkpoint") {
+pub fn PageFile.open(take folder: io.Folder) -> PageFile {
+  file = folder.open_to_write("pages", create: false)
+  pages = PageFile { folder, file }
+  pages.folder.remove("staging", durable: false)
+  if pages.folder.exists("checkpoint") {
     // The run that renamed it may have been killed before the new name was durable.
-    io.sync(folder)
+    pages.folder.sync()
     pages.finish_checkpoint()
   }
 
@@ -48,7 +50,7 @@ pub fn PageFile.read<T: Bytes<Anywhere> + Owned>(self, number: PageNumber) -> T 
 // Sets a page's value, which lasts only if a checkpoint follows.
 pub fn PageFile.stage<T: Bytes<Anywhere>>(edit self, number: PageNumber, value: T) {
   if @staging is none {
-    @staging = Staging { file: io.create_new("{@folder}/staging", replacing: "{@folder}/pages") }
+    @staging = Staging { file: @folder.create_new("staging", replacing: "pages") }
   }
 
   edit staging = @staging else panic("it was just made")
@@ -59,22 +61,22 @@ pub fn PageFile.stage<T: Bytes<Anywhere>>(edit self, number: PageNumber, value: 
 // Makes every staged page durable, all at once.
 pub fn PageFile.checkpoint(edit self) {
   // No page is overwritten until all of the new ones are safely on disk under their final name.
-  claim before io.rename(_, _, _) { io.File.sync returned _ }
-  claim before PageFile.finish_checkpoint(_) { io.rename returned _ }
+  claim before io.Folder.rename(_, _, _, _, _) { io.File.sync returned _ }
+  claim before PageFile.finish_checkpoint(_) { io.Folder.rename returned _ }
 
   Staging { file, positions } = @staging.take() else return
   block.write(file, 0, 0, Manifest { kept_bytes: @file.size(), page_count: positions.size })
   file.sync()
   file.close()
-  io.rename("{@folder}/staging", "{@folder}/checkpoint")
+  @folder.rename("staging", "checkpoint")
   @finish_checkpoint()
 }
 
 fn PageFile.finish_checkpoint(self) {
   // The checkpoint is kept until its pages are safely in place.
-  claim before io.remove(_, _) { io.File.sync returned _ }
+  claim before io.Folder.remove(_, _, _) { io.File.sync returned _ }
 
-  checkpoint = io.open("{@folder}/checkpoint")
+  checkpoint = @folder.open("checkpoint")
   manifest = block.read<Manifest>(checkpoint, 0, 0) else fail damaged_checkpoint()
 
   // If an earlier try failed to sync, a disk may lose the blocks that it added to the file, even if
@@ -86,7 +88,7 @@ fn PageFile.finish_checkpoint(self) {
   }
 
   @file.sync()
-  io.remove("{@folder}/checkpoint")
+  @folder.remove("checkpoint")
 }
 
 fn damaged_checkpoint() -> Damaged { Damaged { problem: "its checkpoint can't be read" } }

@@ -1,4 +1,5 @@
 import system { FakeDisk }
+import ./helpers { book_folder }
 
 with Fs, Disk, FileInfo, FileControl = FakeDisk.new()
 
@@ -6,9 +7,11 @@ data Sample is Bytes { version: Int }
 
 // Makes a file of two pages, which are both at version 0.
 fn new_file() -> PageFile {
-  io.make_folders("book")
-  create("book", block.encode(0, Sample { version: 0 }) + block.encode(1, Sample { version: 0 }))
-  PageFile.open("book")
+  create(
+    book_folder(),
+    block.encode(0, Sample { version: 0 }) + block.encode(1, Sample { version: 0 }),
+  )
+  PageFile.open(book_folder())
 }
 
 fn PageFile.versions(self, count: PageNumber) -> List<Int> {
@@ -26,7 +29,7 @@ test "a staged page reads back, and is gone after a reopen" {
   pages.stage(1, Sample { version: 4 })
   pages.stage(1, Sample { version: 5 })
   expect pages.versions(2) == [0, 5]
-  expect PageFile.open("book").versions(2) == [0, 0]
+  expect PageFile.open(book_folder()).versions(2) == [0, 0]
 }
 
 test "a checkpoint is whole or absent, wherever the power fails" {
@@ -44,7 +47,7 @@ test "a checkpoint is whole or absent, wherever the power fails" {
   if changes == 20 { expect is_done }  // So no step was left out.
   Disk.restart(each(0..8))
 
-  recovered = PageFile.open("book")
+  recovered = PageFile.open(book_folder())
   if is_done or recovered.versions(1) == [1] {
     expect recovered.versions(3) == [1, 1, 1]
   } else {
@@ -60,9 +63,9 @@ test "a checkpoint whose copy failed to sync is finished by the next run, and la
   pages.upgrade() catch _ {}
   Disk.syncs_before_failure = none
 
-  is_upgraded = PageFile.open("book").versions(1) == [1]
+  is_upgraded = PageFile.open(book_folder()).versions(1) == [1]
   Disk.restart(0)
-  recovered = PageFile.open("book")
+  recovered = PageFile.open(book_folder())
   if is_upgraded {
     expect recovered.versions(3) == [1, 1, 1]
   } else {
@@ -98,7 +101,7 @@ test "a power cut during the recovery from a kill leaves a checkpoint whole or a
   changes = each(0..=12)
   Disk.power_loss_after = changes
   is_done = {
-    _ = PageFile.open("book")
+    _ = PageFile.open(book_folder())
     true
   } catch _ {
     false
@@ -107,7 +110,7 @@ test "a power cut during the recovery from a kill leaves a checkpoint whole or a
   if changes == 12 { expect is_done }
   Disk.restart(each(0..8))
 
-  recovered = PageFile.open("book")
+  recovered = PageFile.open(book_folder())
   expect recovered.versions(2) == [0, 0] or recovered.versions(3) == [1, 1, 1]
 }
 
@@ -115,6 +118,6 @@ test "a damaged checkpoint is reported, and kept" {
   leave_unfinished_checkpoint()
   position = each(0..4)
   Fs.files["book/checkpoint"][position * block_size + 20] ^= 1
-  expect PageFile.open("book") fails Damaged { problem: "its checkpoint can't be read" }
+  expect PageFile.open(book_folder()) fails Damaged { problem: "its checkpoint can't be read" }
   expect io.exists("book/checkpoint")
 }

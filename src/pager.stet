@@ -22,18 +22,20 @@ pub type Pager {
 type Frame { number: PageNumber, page: Page, is_changed: Bool, is_recent: Bool = true }
 
 // Makes a file whose pages are the header and then `pages`, which are numbered from 1.
-pub fn create(folder: Path, pages: [Page]) {
+pub fn create(folder: io.Folder, pages: [Page]) {
   header = Header { generation: 0, page_count: u32(pages.size + 1), first_free: none }
   var blocks = block.encode(header_page, Page.header(header))
   for index, page in pages { blocks.append(block.encode(u32(index + 1), page)) }
   page_file.create(folder, blocks)
 }
 
-pub fn Pager.open(folder: Path, cache_size: CacheSize) -> Pager {
+pub fn Pager.open(take folder: io.Folder, cache_size: CacheSize) -> Pager {
   file = PageFile.open(folder)
   :header(header) = file.read<Page>(header_page) else fail wrong_kind(header_page)
   Pager { file, header, cache_size }
 }
+
+pub fn Pager.folder(self) -> read io.Folder { @file.folder }
 
 pub fn wrong_kind(number: PageNumber) -> Damaged {
   Damaged { problem: "page {number} is of the wrong kind" }

@@ -1,4 +1,5 @@
 import system { FakeDisk }
+import ./helpers { book_folder }
 import ./queue { Lot, Queue }
 
 with Fs, Disk, FileInfo, FileControl = FakeDisk.new()
@@ -12,9 +13,8 @@ test "the pages agree with a map, and a reopen goes back to the last checkpoint"
   steps: List<Step>,
   cache_size: SmallCache,
 ) {
-  io.make_folders("book")
-  create("book", [])
-  var pager = Pager.open("book", cache_size)
+  create(book_folder(), [])
+  var pager = Pager.open(book_folder(), cache_size)
   var model = Map<PageNumber, u8>(), saved = Map<PageNumber, u8>(), most_in_use = 0
   for step in steps {
     numbers = model.keys()
@@ -39,7 +39,7 @@ test "the pages agree with a map, and a reopen goes back to the last checkpoint"
         saved = model
       }
       :reopen => {
-        pager = Pager.open("book", cache_size)
+        pager = Pager.open(book_folder(), cache_size)
         model = saved
       }
     }

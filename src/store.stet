@@ -18,13 +18,7 @@ pub data Tuning {
   capacities: Capacities = Capacities {},
 }
 
-pub type Store {
-  folder: Path,
-  tuning: Tuning,
-  book: Book,
-  writer: log.Writer? = none,
-  lock: io.Lock,
-}
+pub type Store { tuning: Tuning, book: Book, writer: log.Writer? = none, lock: io.Lock }
   // A recovery would skip changes that were logged under an earlier checkpoint's number.
   claim if @writer is some(writer) { writer.generation == @book.generation() }
 
@@ -38,38 +32,34 @@ pub table Unavailable | message: Str {
 const lock_wait = 10s
 
 // Makes an empty book, and its folder.
-pub fn create(folder: Path) {
-  io.make_folders(folder)
+pub fn create(path: Path) {
+  folder = io.Folder.open_or_create(path)
   _lock = lock_folder(folder)
 
   // Any of these counts, since a new book mustn't recover from what another has left.
-  if io.list_names(folder).any(name => name is "pages" | "log" | "staging" | "checkpoint") {
+  if folder.list_names().any(name => name is "pages" | "log" | "staging" | "checkpoint") {
     fail Unavailable.exists
   }
 
   book.create(folder)
 }
 
-fn lock_folder(folder: Path) -> io.Lock {
-  io.lock("{folder}/", lock_wait) catch io.Error { reason: :busy, .. } { fail Unavailable.in_use }
+fn lock_folder(folder: io.Folder) -> io.Lock {
+  folder.lock(lock_wait) catch io.Error { reason: :busy, .. } { fail Unavailable.in_use }
 }
 
 // Opens a book for this run alone, and recovers it if the last run didn't close it.
-pub fn Store.open(folder: Path, tuning: Tuning) -> Store {
+pub fn Store.open(path: Path, tuning: Tuning) -> Store {
   // Recovery works out the logged matches again, but never announces them.
   claim never uses Stdout
 
-  if not io.exists("{folder}/pages") { fail Unavailable.missing }
+  if not io.exists("{path}/pages") { fail Unavailable.missing }
+  folder = io.Folder.open_to_edit(path)
   lock = lock_folder(folder)
-  var store = Store {
-    folder,
-    tuning,
-    book: Book.open(folder, tuning.cache_size, tuning.capacities),
-    lock,
-  }
+  var store = Store { tuning, book: Book.open(folder, tuning.cache_size, tuning.capacities), lock }
 
-  if log.exists(folder) {
-    log.replay(folder, store.book.generation(), change => {
+  if log.Reader.open(store.book.folder()) is some(reader) {
+    reader.replay(store.book.generation(), change => {
       if not store.book.apply(change).has_changed_book() {
         fail Damaged { problem: "its log doesn't follow from its pages" }
       }
@@ -135,7 +125,7 @@ pub fn Store.commit(edit self, changes: [Change]) -> List<Outcome> {
   }
 
   if not effective.is_empty() {
-    var writer = @writer.take() else log.Writer.create(@folder, @book.generation())
+    var writer = @writer.take() else log.Writer.create(@book.folder(), @book.generation())
     writer.commit(effective)
     @writer = writer
   }
@@ -158,7 +148,7 @@ fn Store.checkpoint(edit self) {
 
   @writer = none
   @book.checkpoint()
-  log.remove(@folder)
+  log.remove(@book.folder())
 }
 
 // The book is private, so that nothing can change it without going through the log.

@@ -1,5 +1,6 @@
 import random
 import system { FakeDisk }
+import ./helpers { book_folder }
 import ./model { Entry, Model }
 import ./offers { Offer }
 
@@ -322,8 +323,8 @@ test "a new book doesn't adopt another's log" {
 
 test "a log that doesn't follow from the pages is reported, and kept" {
   create("book")
-  var writer = log.Writer.create("book", 0)
+  var writer = log.Writer.create(book_folder(), 0)
   writer.commit([:cancel(1)])
   expect Store.open("book", tiny) fails Damaged { problem: "its log doesn't follow from its pages" }
-  expect log.exists("book")
+  expect io.exists("book/log")
 }

@@ -1,5 +1,6 @@
 import random
 import system { FakeDisk }
+import ./helpers { book_folder }
 import ./offers { Match }
 import ./page { Level }
 import ./pager as pagers
@@ -9,9 +10,8 @@ with Fs, Disk, FileInfo, FileControl = FakeDisk.new()
 type SmallCapacity = Int where 2 <= it <= 5
 
 fn new_pager(cache_size: pagers.CacheSize) -> Pager {
-  io.make_folders("book")
-  pagers.create("book", [empty_root<Match>()])
-  Pager.open("book", cache_size)
+  pagers.create(book_folder(), [empty_root<Match>()])
+  Pager.open(book_folder(), cache_size)
 }
 
 fn tree_of(capacity: Capacity) -> Tree<Match> {
