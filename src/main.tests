@@ -331,3 +331,21 @@ test "whenever its name passes to another book, a command keeps to the one that 
     for book in ["first", second] { _ = output_of("{book} check") }
   })
 }
+
+test "a log that has lost an announced match is reported, and its number isn't used again"
+    with scenarios {
+  with_book(() => {
+    process = start_command("b run")
+    send(process, "buy 5 100 1")
+    process.signal(:kill)
+    expect process.wait_for_exit(1s) == 137
+
+    var log = read_file_bytes("b/log") else panic("the run was killed")
+    if each(true, false) { log[20] ^= 1 } else { log.clear() }
+    write_file("b/log", log)
+    expect run_command("b buy 9 100 2") == CommandResult {
+      exit_code: 4,
+      stderr: "offers: the book is damaged: block 0 of its log can't be read\n",
+    }
+  })
+}
