@@ -328,3 +328,46 @@ test "a log that doesn't follow from the pages is reported, and kept" {
   expect Store.open("book", tiny) fails Damaged { problem: "its log doesn't follow from its pages" }
   expect io.exists("book/log")
 }
+
+// What may happen to a file from some byte on.
+type Harm = flip_bit | cut_short | zero_the_rest | remove
+
+fn do_harm(harm: Harm, path: Text, at: Size) {
+  edit contents = Fs.files.get(path) else panic("the file was listed")
+  match harm {
+    :flip_bit => contents[at] ^= 1
+    :cut_short => contents.truncate(at)
+    :zero_the_rest => for edit byte in contents[at..] { byte = 0 }
+    :remove => _ = Fs.files.swap_remove(path)
+  }
+}
+
+test "whichever file is harmed after a kill, the book has all that was acknowledged, or says so" {
+  set_time_limit(120s)
+  create("book")
+  acknowledged = each(1..=commits.size)
+  var store = Store.open("book", Tuning { ..tiny, cache_size: 100 })
+  for changes in commits[..acknowledged] {
+    _ = store.commit(changes)
+    store.checkpoint_if_due()
+  }
+
+  _ = take store
+  names = io.list_names("book")
+  path = "book/{names[each(0..names.size)]}"
+  at = each(0..Fs.files[path].size / block.block_size) * block.block_size + each(0, 14)
+  harm = each(Harm.all)
+  do_harm(harm, path, at)
+
+  is_whole = Store.open("book", tiny).agrees_with(model_of(first_commits(acknowledged))) catch e {
+    expect match e {
+      Damaged(_) => true
+      Unavailable(why) => why == :missing and (path, harm) == ("book/pages", :remove)
+      io.Error(_) => false
+    }
+
+    return
+  }
+
+  expect is_whole
+}
