@@ -52,6 +52,7 @@ that you saw. Then send the unanswered requests again. One that had taken effect
 |-|-|
 | `pages` | Pages of 4 KB with checksums: a B+ tree of price levels for each side, a linked queue of pages for each level, a B+ tree that indexes offers by id, and one of matches |
 | `log` | The requests since the last checkpoint. A match of any size is one entry, so it commits with one sync |
+| `log_end` | How much of the log has been synced, so that a damaged log isn't taken for a torn one |
 | `staging` | Changed pages that have left the cache. A crash discards them |
 | `checkpoint` | `staging`, once it's complete and synced, while it's copied into `pages` |
 
@@ -112,5 +113,7 @@ Only tested:
   kills the built program at random, follows them, and then compares the place of every waiting offer.
 - Reading requests, grouping them into commits, wording answers, and two commands at once.
 
-Checksums are checked whenever a page or the log is read. Damage to the last commit of a log that a
-crash left behind looks like a torn write, so it drops that commit from there on, with no message.
+Checksums are checked whenever a page or the log is read. A log that's damaged, cut short or missing
+after a kill is reported, with a code of 4. But `log_end` isn't synced, so after a power cut it may
+not count the latest commits. Damage to those can then look like a torn write, which drops them from
+there on, with no message.

@@ -4,6 +4,10 @@
 // one block, which is either whole or ignored. A commit begins a new block, so that a torn write
 // can't harm an earlier one. A log is never added to by a later run, because a run can't tell
 // whether the bytes that it finds have reached the disk.
+//
+// A log that has lost its last blocks looks just like one that a crash tore. So after each commit,
+// the file `log_end` says how many blocks have been synced. That file isn't synced itself, so a
+// power cut may leave it behind the log or unreadable, but never ahead.
 import bytes { Bytes }
 import io
 import ./block { Damaged, block_size }
@@ -18,8 +22,17 @@ data Record { generation: Int, commit_start: Size, changes: List<Change> }
 
 Record is Bytes { is_saved = true }
 
+// What `log_end` holds.
+data End { generation: Int, block_count: Size }
+
+End is Bytes { is_saved = true }
+
+// No other block has this number, so old bytes that a power cut exposes can't pass for an End.
+const end_number = u32.max_value()
+
 pub type Writer {
   file: io.File,
+  end_file: io.File,
   pub readonly generation: Int,
   pub readonly block_count: Size = 0,
   // The changes in the blocks that have been written, from the first block to the last.
@@ -36,8 +49,9 @@ pub fn Writer.create(folder: io.Folder, generation: Int) -> Writer {
   claim if succeeds { result.generation == generation and result.block_count == 0 }
 
   file = folder.create_new("log", replacing: "pages")
+  end_file = folder.create_new("log_end", replacing: "pages")
   folder.sync()
-  Writer { file, generation }
+  Writer { file, end_file, generation }
 }
 
 // Adds changes to the log, and returns once they're on the disk.
@@ -48,14 +62,18 @@ pub fn Writer.commit(edit self, changes: [Change]) {
     record.generation == old @generation and record.commit_start == old @block_count
   }
 
-  claim never uses files except [Writer.append, io.File.sync]
+  claim never uses files except [Writer.append, io.File.sync, Writer.mark_end]
 
   // The log is synced after the last of them.
   claim if succeeds {
     any io.File.sync(file) returned _ { file.name == @file.name }
   }
 
-  claim before io.File.write_at(_, _, _) { not io.File.sync called }
+  claim before Writer.append(_, _) { not io.File.sync called }
+
+  // Only then is its end marked, so the mark never counts a block that a crash could tear.
+  claim before Writer.mark_end(_) { io.File.sync returned _ }
+  claim if succeeds { Writer.mark_end returned _ }
 
   commit_start = @block_count
   for part in changes.chunks(changes_per_block) {
@@ -65,6 +83,17 @@ pub fn Writer.commit(edit self, changes: [Change]) {
   }
 
   @file.sync()
+  @mark_end()
+}
+
+fn Writer.mark_end(self) {
+  claim never uses files except [block.write]
+  claim before block.write<End>(file, _, _, end) {
+    file.name == @end_file.name
+      and end == End { generation: @generation, block_count: @block_count }
+  }
+
+  block.write(@end_file, 0, end_number, End { generation: @generation, block_count: @block_count })
 }
 
 fn Writer.append(edit self, record: Record) {
@@ -88,18 +117,48 @@ fn Writer.append(edit self, record: Record) {
   @written = proof_only(@written + record.changes)
 }
 
-pub fn remove(folder: io.Folder) { folder.remove("log") }
+pub fn remove(folder: io.Folder) {
+  folder.remove("log_end", durable: false)
+  folder.remove("log")
+}
 
 // The log that an earlier run left.
-pub type Reader { file: io.File }
+pub type Reader { file: io.File?, end: End? }
 
 // Returns none if there's nothing to recover.
 pub fn Reader.open(folder: io.Folder) -> Reader? {
-  if folder.exists("log") { Reader { file: folder.open("log") } } else { none }
+  file = open_if_there(folder, "log")
+  end_file = open_if_there(folder, "log_end")
+  if file is none and end_file is none { return none }
+  Reader {
+    file,
+    end: if end_file is some(marked) { block.read<End>(marked, 0, end_number) } else { none },
+  }
+}
+
+fn open_if_there(folder: io.Folder, name: Str) -> io.File? {
+  if folder.exists(name) { folder.open(name) } else { none }
 }
 
 // Passes on the changes that follow a checkpoint, in order, up to where a crash tore the log.
+// It fails with `Damaged` if that's short of the marked end.
 pub fn Reader.replay<E>(self, generation: Int, apply: fn(Change) fails E) {
+  claim if succeeds and @file is not none { replay_blocks(generation: generation) returned _ }
+  claim replay_blocks.calls.size <= 1
+  claim if succeeds and @end is some(end) and end.generation == generation and end.block_count > 0 {
+    last replay_blocks returned count and count >= end.block_count
+  }
+
+  replayed = if @file is some(file) { replay_blocks(file, generation, apply) } else { 0 }
+  end = @end else return
+  if end.generation > generation { fail newer_than_pages() }
+  if end.generation == generation and replayed < end.block_count { fail unreadable(replayed) }
+}
+
+// Returns how many blocks it applied.
+fn replay_blocks<E>(file: io.File, generation: Int, apply: fn(Change) fails E) -> Size {
+  claim if succeeds { result == apply_record.calls.size }
+
   // Blocks are read in order from the first, and each is applied before the next is read, until one
   // can't be. None is applied twice, or after that one.
   claim before read_record(_, position, wanted) {
@@ -124,25 +183,26 @@ pub fn Reader.replay<E>(self, generation: Int, apply: fn(Change) fails E) {
   }
 
   var torn_at: Size? = none
-  for position in 0..@file.size() / block_size {
+  block_count = file.size() / block_size
+  for position in 0..block_count {
     invariant read_record.calls.size == position
     invariant (torn_at is none) == (not read_record returned none)
-    invariant if torn_at is none { apply_record.calls.size == position }
+    invariant apply_record.calls.size == (torn_at else position)
 
-    record = read_record(@file, position, generation) else {
+    record = read_record(file, position, generation) else {
       torn_at = torn_at else position
       continue
     }
 
     if torn_at is some(gap) {
       // A commit begins only once those before it are on the disk, so no crash made this gap.
-      if record.commit_start > gap {
-        fail Damaged { problem: "block {gap} of its log can't be read" }
-      }
+      if record.commit_start > gap { fail unreadable(gap) }
     } else {
       apply_record(record, apply)
     }
   }
+
+  torn_at else block_count
 }
 
 fn apply_record<E>(record: Record, apply: fn(Change) fails E) {
@@ -160,6 +220,12 @@ fn read_record(file: io.File, position: Size, generation: Int) -> Record? {
   }
 
   record = try block.read<Record>(file, position, u32(position))
-  if record.generation > generation { fail Damaged { problem: "its log is newer than its pages" } }
+  if record.generation > generation { fail newer_than_pages() }
   if record.generation == generation { record } else { none }
 }
+
+fn unreadable(position: Size) -> Damaged {
+  Damaged { problem: "block {position} of its log can't be read" }
+}
+
+fn newer_than_pages() -> Damaged { Damaged { problem: "its log is newer than its pages" } }

@@ -7,10 +7,15 @@ with Fs, Disk, FileInfo, FileControl = FakeDisk.new()
 fn cancels(count: Size) -> List<Change> { List.filled_by(count, id => :cancel(id)) }
 
 // Writes generation 5, with a commit in block 0 and then one in blocks 1 to 3.
-fn write_log() {
-  var writer = Writer.create(book_folder(), 5)
-  writer.commit(cancels(200)[..10])
-  writer.commit(cancels(200)[10..])
+// `log_end` is left as it was after the first `marked` of them, as a power cut may leave it.
+fn write_log(marked: Size = 2) {
+  var writer = Writer.create(book_folder(), 5), ends: List<List<u8>> = [[]]
+  for changes in [cancels(10), copy cancels(200)[10..]] {
+    writer.commit(changes)
+    ends.push(io.read("book/log_end"))
+  }
+
+  Fs.files["book/log_end"] = ends[marked]
 }
 
 fn replayed(generation: Int) -> List<Change> {
@@ -31,7 +36,7 @@ test "what was committed is replayed after a power cut, but only on its own chec
 }
 
 test "a torn last commit is replayed only up to the tear" {
-  write_log()
+  write_log(marked: each(0, 1))
   position = each(1..=3)
   if each(true, false) {
     damage_block(position)
@@ -43,12 +48,33 @@ test "a torn last commit is replayed only up to the tear" {
 }
 
 test "damage to an earlier commit isn't taken for a tear" {
-  write_log()
+  write_log(marked: each(0..=2))
   damage_block(0)
 
   // The last commit may be torn as well.
   for position in 1..each(1..=3) { damage_block(position) }
   expect replayed(5) fails Damaged { problem: "block 0 of its log can't be read" }
+}
+
+test "damage to a last commit that was synced isn't taken for a tear" {
+  write_log()
+  position = each(1..=3)
+  damage_block(position)
+  expect replayed(5) fails Damaged { problem }
+    and problem == "block {position} of its log can't be read"
+}
+
+test "a log is replayed without its end, and an end counts only on its own checkpoint" {
+  write_log()
+  if each(true, false) {
+    io.remove("book/log_end")
+    expect replayed(5) == cancels(200)
+  } else {
+    io.remove("book/log")
+    expect replayed(6).is_empty()
+    expect replayed(5) fails Damaged { problem: "block 0 of its log can't be read" }
+    expect replayed(4) fails Damaged { problem: "its log is newer than its pages" }
+  }
 }
 
 test "a full block of the largest changes fits" {

@@ -37,7 +37,7 @@ pub fn create(path: Path) {
   _lock = lock_folder(folder)
 
   // Any of these counts, since a new book mustn't recover from what another has left.
-  if folder.list_names().any(name => name is "pages" | "log" | "staging" | "checkpoint") {
+  if ["pages", "log", "log_end", "staging", "checkpoint"].any(name => folder.exists(name)) {
     fail Unavailable.exists
   }
 

@@ -249,12 +249,12 @@ test "a fault at any step of a commit of several log blocks keeps its first chan
   var store = Store.open("book", caller.tuning)
   caller.send(edit store, 10)
 
-  // The steps are three writes and a sync.
+  // The steps are three writes, a sync, and the write that marks the end.
   fault = each(Fault.power_cut, :failed_change)
-  step = each(0..=4)
+  step = each(0..=5)
   seed = if fault == :power_cut { each(0..24) } else { 0 }
   has_finished = with_fault(fault, step, seed, () => caller.send(edit store, 240))
-  expect has_finished == (step == 4)
+  expect has_finished == (step == 5)
   _ = take store
 
   caller.expect_recovery()
