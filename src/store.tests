@@ -371,3 +371,26 @@ test "whichever file is harmed after a kill, the book has all that was acknowled
 
   expect is_whole
 }
+
+test "a checkpoint that a crash left isn't copied into an older backup of the pages" {
+  create("book")
+  backup = io.read("book/pages")
+  var store = Store.open("book", tiny)
+  _ = store.commit([sell(1, 100, 2)])
+  store.close()
+
+  // This checkpoint fails after its rename.
+  store = Store.open("book", tiny)
+  _ = store.commit([sell(2, 200, 2)])
+  Disk.syncs_before_failure = 3
+  expect store.close() fails io.Error { .. }
+  Disk.syncs_before_failure = none
+  expect io.exists("book/checkpoint")
+
+  Fs.files["book/pages"] = backup
+  expect Store.open("book", tiny) fails Damaged {
+    problem: "its checkpoint doesn't follow from its pages",
+  }
+
+  expect io.read("book/pages") == backup
+}
