@@ -394,3 +394,33 @@ test "a checkpoint that a crash left isn't copied into an older backup of the pa
 
   expect io.read("book/pages") == backup
 }
+
+fn commit_and_close(changes: [Change]) {
+  var store = Store.open("book", tiny)
+  _ = store.commit(changes)
+  store.close()
+}
+
+test "any backup of the pages, put back after any crash, gives a book that once was, or is refused" {
+  set_time_limit(120s)
+  create("book")
+  var backups: List<List<u8>> = [io.read("book/pages")]
+  for changes in commits[..3] {
+    commit_and_close(changes)
+    backups.push(io.read("book/pages"))
+  }
+
+  step = each(0..=40)
+  has_finished = with_fault(:failed_change, step, 0, () => commit_and_close(commits[3]))
+  if step == 40 { expect has_finished }
+
+  restored = each(0..backups.size)
+  Fs.files["book/pages"] = backups[restored]
+  var store = Store.open("book", tiny) catch Damaged(_) {
+    // The latest backup is just what the other files follow from.
+    expect restored < 3 and io.read("book/pages") == backups[restored]
+    return
+  }
+
+  expect [restored, 4].any(count => store.agrees_with(model_of(first_commits(count))))
+}
