@@ -56,7 +56,8 @@ that you saw. Then send the unanswered requests again. One that had taken effect
 | `staging` | Changed pages that have left the cache. A crash discards them |
 | `checkpoint` | `staging`, once it's complete and synced, while it's copied into `pages` |
 
-A run that ends normally leaves only `pages`. Don't delete the others. To read the code, start with
+A run that ends normally leaves only `pages`. Don't delete the others. If you put back an older copy
+of `pages`, any that are too new for it are reported as damage. To read the code, start with
 src/book.stet for matching, and src/store.stet for commits and recovery.
 
 On a test machine, `run` took 2 million mixed requests in 4 s with rising ids, and in 10 s with

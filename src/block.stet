@@ -31,6 +31,11 @@ pub fn read_intact(file: io.File, position: Size) -> List<u8>? {
   if block.load_le32(0) == checksum(block) { block } else { none }
 }
 
+// Returns the checksum of the block at `position` in a file, if it's intact.
+pub fn checksum_at(file: io.File, position: Size) -> u32? {
+  (try read_intact(file, position)).load_le32(0)
+}
+
 // Returns the value at `position` in a file, if its block is intact and has this number.
 pub fn read<T: Bytes<Anywhere> + Owned>(file: io.File, position: Size, number: u32) -> T? {
   block = try read_intact(file, position)

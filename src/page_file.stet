@@ -15,7 +15,10 @@ pub type PageFile { pub readonly folder: io.Folder, file: io.File, staging: Stag
 type Staging { file: io.File, positions: Map<PageNumber, Size> = Map() }
 
 // The first block of a checkpoint. `kept_bytes` is the size that `pages` had before it.
-data Manifest { kept_bytes: Size, page_count: Size }
+//
+// `header_sums` are the checksums of page 0 before and after it. That page differs after each
+// checkpoint, so they tell which `pages` it may be copied into. Earlier versions wrote none.
+data Manifest { kept_bytes: Size, page_count: Size, header_sums: List<u32> = [] }
 
 Manifest is Bytes { is_saved = true }
 
@@ -65,7 +68,13 @@ pub fn PageFile.checkpoint(edit self) {
   claim before PageFile.finish_checkpoint(_) { io.Folder.rename returned _ }
 
   Staging { file, positions } = @staging.take() else return
-  block.write(file, 0, 0, Manifest { kept_bytes: @file.size(), page_count: positions.size })
+  var manifest = Manifest { kept_bytes: @file.size(), page_count: positions.size }
+  if block.checksum_at(@file, 0) is some(before) { manifest.header_sums.push(before) }
+  if positions.get(0) is some(position) {
+    manifest.header_sums.push(block.checksum_at(file, position) else fail damaged_checkpoint())
+  }
+
+  block.write(file, 0, 0, manifest)
   file.sync()
   file.close()
   @folder.rename("staging", "checkpoint")
@@ -78,6 +87,13 @@ fn PageFile.finish_checkpoint(self) {
 
   checkpoint = @folder.open("checkpoint")
   manifest = block.read<Manifest>(checkpoint, 0, 0) else fail damaged_checkpoint()
+
+  // A page 0 that isn't intact was torn by an earlier try.
+  if block.checksum_at(@file, 0) is some(sum)
+      and not manifest.header_sums.is_empty()
+      and not manifest.header_sums.has(sum) {
+    fail Damaged { problem: "its checkpoint doesn't follow from its pages" }
+  }
 
   // If an earlier try failed to sync, a disk may lose the blocks that it added to the file, even if
   // they're written again. Cutting them off first gets new ones.

@@ -410,9 +410,9 @@ test "any backup of the pages, put back after any crash, gives a book that once 
     backups.push(io.read("book/pages"))
   }
 
-  step = each(0..=40)
+  step = each(0..=50)
   has_finished = with_fault(:failed_change, step, 0, () => commit_and_close(commits[3]))
-  if step == 40 { expect has_finished }
+  if step == 50 { expect has_finished }
 
   restored = each(0..backups.size)
   Fs.files["book/pages"] = backups[restored]
