@@ -349,3 +349,17 @@ test "a log that has lost an announced match is reported, and its number isn't u
     }
   })
 }
+
+test "`check` in a run finds damage to a page that the run has already read" with scenarios {
+  with_book(() => {
+    process = start_command("b run")
+    process.type_text("levels\n")
+    expect becomes_true(1s, () => process.stdout().contains("end\n"))
+    io.open_to_write("b/pages").write_at(2 * 4096 + 4000, "x")
+
+    process.type_text("check\n")
+    process.close_input()
+    expect process.wait_for_exit(1s) == 4
+    expect process.stderr() == "offers: the book is damaged: page 2 can't be read\n"
+  })
+}
