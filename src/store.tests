@@ -424,3 +424,16 @@ test "any backup of the pages, put back after any crash, gives a book that once 
 
   expect [restored, 4].any(count => store.agrees_with(model_of(first_commits(count))))
 }
+
+test "the audit finds harm to any block of the pages, whatever is cached or changed" {
+  set_time_limit(120s)
+  create("book")
+  commit_and_close(first_commits(3))
+  var store = Store.open("book", Tuning { ..tiny, cache_size: each(8, 100) })
+  _ = store.audit()
+  if each(true, false) { _ = store.commit(commits[3]) }
+
+  at = each(0..Fs.files["book/pages"].size / block.block_size) * block.block_size
+  do_harm(each(Harm.flip_bit, :cut_short, :zero_the_rest), "book/pages", at + 8)
+  expect store.audit() fails Damaged { .. }
+}
