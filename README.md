@@ -32,7 +32,7 @@ Build it with `stet release -o out/offers`, and put out/ on your PATH.
 | `show ID` | Prints what has become of an offer |
 | `levels` | Prints the quantity at each price: buys and then sells, each best first |
 | `matches [AFTER]` | Prints every match, or those after this number |
-| `check` | Verifies the whole book, and prints its totals |
+| `check` | Verifies every page of the book, and prints its totals |
 | `run` | Takes the commands from `buy` to `check` on standard input, a line each. `levels` and `matches` finish with `end` |
 
 Ids, prices and quantities are whole numbers up to 2^63 - 1, and a quantity is at least 1.

@@ -20,6 +20,7 @@ type Audit {
 // Each total is added up from its own source: matched from the history, waiting from the queues,
 // and the others from the index. It fails with `Damaged` unless they balance for every offer.
 pub fn Book.audit(edit self) -> Summary {
+  @pager.verify_file()
   var audit = Audit { is_reached: List.filled(@pager.header.page_count, false) }
   audit.reach(header_page)
   for side in Side.all { @audit_ladder(edit audit, side) }

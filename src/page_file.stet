@@ -47,7 +47,15 @@ pub fn PageFile.read<T: Bytes<Anywhere> + Owned>(self, number: PageNumber) -> T 
     block.read<T>(@file, number, number)
   }
 
-  value else fail Damaged { problem: "page {number} can't be read" }
+  value else fail unreadable(number)
+}
+
+// Fails unless the first `page_count` pages of the last checkpoint are intact, and in their places.
+pub fn PageFile.verify(self, page_count: PageNumber) {
+  for number in 0..page_count {
+    page = block.read_intact(@file, number) else fail unreadable(number)
+    if block.number_of(page) != number { fail unreadable(number) }
+  }
 }
 
 // Sets a page's value, which lasts only if a checkpoint follows.
@@ -107,4 +115,5 @@ fn PageFile.finish_checkpoint(self) {
   @folder.remove("checkpoint")
 }
 
+fn unreadable(number: PageNumber) -> Damaged { Damaged { problem: "page {number} can't be read" } }
 fn damaged_checkpoint() -> Damaged { Damaged { problem: "its checkpoint can't be read" } }

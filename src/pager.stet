@@ -31,9 +31,18 @@ pub fn create(folder: io.Folder, pages: [Page]) {
 
 pub fn Pager.open(take folder: io.Folder, cache_size: CacheSize) -> Pager {
   file = PageFile.open(folder)
-  :header(header) = file.read<Page>(header_page) else fail wrong_kind(header_page)
+  header = saved_header(file)
   Pager { file, header, cache_size }
 }
+
+// The header as of the last checkpoint.
+fn saved_header(file: PageFile) -> Header {
+  :header(header) = file.read<Page>(header_page) else fail wrong_kind(header_page)
+  header
+}
+
+// Reads the whole file. The cache can hide damage there, which the next run would meet.
+pub fn Pager.verify_file(self) { @file.verify(saved_header(@file).page_count) }
 
 pub fn Pager.folder(self) -> read io.Folder { @file.folder }
 
