@@ -363,3 +363,11 @@ test "`check` in a run finds damage to a page that the run has already read" wit
     expect process.stderr() == "offers: the book is damaged: page 2 can't be read\n"
   })
 }
+
+test "a command leaves the files in a folder that isn't a book" with scenarios {
+  scenarios.run(main, autostart: false, () => {
+    for name in ["pages", "staging"] { write_file("site/{name}", "someone's notes\n") }
+    expect run_command("site levels").exit_code == 4
+    expect read_file_bytes("site/staging") is not none
+  })
+}
