@@ -437,3 +437,15 @@ test "the audit finds harm to any block of the pages, whatever is cached or chan
   do_harm(each(Harm.flip_bit, :cut_short, :zero_the_rest), "book/pages", at + 8)
   expect store.audit() fails Damaged { .. }
 }
+
+test "a folder that isn't a book is left as it was, whatever its files are called" {
+  io.make_folders("book")
+  text = "someone's notes\n".repeat(each(0, 1, 1000))
+  names = ["pages", "log", "log_end", "staging", "checkpoint"][..].filter(_ => each(true, false))
+  for name in names { io.save("book/{name}", text) }
+
+  expect Store.open("book", tiny) fails _
+  if not names.is_empty() { expect create("book") fails Unavailable.exists }
+  expect io.list_names("book") == names.sorted().map(name => copy name)
+  for name in names { expect io.read_text("book/{name}") == text }
+}
