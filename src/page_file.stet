@@ -29,13 +29,15 @@ pub fn create(folder: io.Folder, blocks: [u8]) { folder.save_new("pages", blocks
 pub fn PageFile.open(take folder: io.Folder) -> PageFile {
   file = folder.open_to_write("pages", create: false)
   pages = PageFile { folder, file }
-  pages.folder.remove("staging", durable: false)
   if pages.folder.exists("checkpoint") {
     // The run that renamed it may have been killed before the new name was durable.
     pages.folder.sync()
     pages.finish_checkpoint()
   }
 
+  // If this isn't a book, a file with that name is someone else's.
+  pages.verify(1)
+  pages.folder.remove("staging", durable: false)
   pages
 }
 
