@@ -96,9 +96,10 @@ Of commits and recovery:
   others, are written to the log's next blocks in that order, once each, under the number of the
   current checkpoint. The log is then synced, and only then are the answers printed.
 - Recovery replays the log's blocks in order, once each, up to the first that it can't read. It
-  replays none from before the last checkpoint, and prints no answers.
-- A checkpoint keeps its steps in order: a sync, the rename, and only then the copy into `pages`. It
-  removes the log only if those succeeded.
+  fails if that's fewer than `log_end` counts. It replays none from before the last checkpoint, and
+  prints no answers.
+- A checkpoint keeps its steps in order: it syncs `staging`, renames it, copies it into `pages`, and
+  syncs that. It removes the log only if those succeeded.
 
 Only tested:
 - That the trees, the cache and the files keep what they're given, that a tree's first level has its
@@ -106,6 +107,9 @@ Only tested:
   and the sums, over an offer's whole life, rest on comparisons with a plain book. `check` also
   verifies those sums for every offer in a real book.
 - That a block reads back as it was written, and that recovery applies all of the requests in it.
+- That a checkpoint has every changed page, and copies each to its place.
+- That damage, or an older copy of `pages`, is reported, and that a command keeps to its own book when
+  the folder is renamed.
 - That recovery restores everything that was announced, repeats no match and keeps each offer's
   place. Tests try a kill, a power cut and a disk error at each file operation of sample runs. They
   also tear a commit of several blocks, and put generated histories through series of power cuts and

@@ -67,7 +67,12 @@ pub fn Book.open(take folder: io.Folder, cache_size: CacheSize, capacities: Capa
 }
 
 pub fn Book.folder(self) -> read io.Folder { @pager.folder() }
-pub fn Book.checkpoint(edit self) { @pager.checkpoint() }
+
+pub fn Book.checkpoint(edit self) {
+  claim if succeeds { Pager.checkpoint returned _ }
+
+  @pager.checkpoint()
+}
 
 // The number of checkpoints so far.
 pub fn Book.generation(self) -> Int { @pager.header.generation }

@@ -60,8 +60,12 @@ pub fn PageFile.verify(self, page_count: PageNumber) {
   }
 }
 
+pub spec fn PageFile.has_staged(self) -> Bool { @staging is not none }
+
 // Sets a page's value, which lasts only if a checkpoint follows.
 pub fn PageFile.stage<T: Bytes<Anywhere>>(edit self, number: PageNumber, value: T) {
+  claim if succeeds { @has_staged() }
+
   if @staging is none {
     @staging = Staging { file: @folder.create_new("staging", replacing: "pages") }
   }
@@ -74,8 +78,16 @@ pub fn PageFile.stage<T: Bytes<Anywhere>>(edit self, number: PageNumber, value: 
 // Makes every staged page durable, all at once.
 pub fn PageFile.checkpoint(edit self) {
   // No page is overwritten until all of the new ones are safely on disk under their final name.
-  claim before io.Folder.rename(_, _, _, _, _) { io.File.sync returned _ }
+  claim before io.Folder.rename(_, _, _, _, _) {
+    old @staging is some(staged)
+      and any io.File.sync(file) returned _ { file.name == staged.file.name }
+  }
+
+  claim before block.write<Manifest>(_, _, _, _) { not io.File.sync called }
   claim before PageFile.finish_checkpoint(_) { io.Folder.rename returned _ }
+
+  // It succeeds only if they have all been copied.
+  claim if succeeds and (old self).has_staged() { PageFile.finish_checkpoint returned _ }
 
   Staging { file, positions } = @staging.take() else return
   var manifest = Manifest { kept_bytes: @file.size(), page_count: positions.size }
@@ -93,7 +105,12 @@ pub fn PageFile.checkpoint(edit self) {
 
 fn PageFile.finish_checkpoint(self) {
   // The checkpoint is kept until its pages are safely in place.
-  claim before io.Folder.remove(_, _, _) { io.File.sync returned _ }
+  claim before io.Folder.remove(_, _, _) {
+    any io.File.sync(file) returned _ { file.name == @file.name }
+  }
+
+  claim before io.File.write_at(_, _, _) { not io.File.sync called }
+  claim if succeeds { io.Folder.remove returned _ }
 
   checkpoint = @folder.open("checkpoint")
   manifest = block.read<Manifest>(checkpoint, 0, 0) else fail damaged_checkpoint()

@@ -91,6 +91,9 @@ pub fn Pager.free(edit self, number: PageNumber) -> ignorable Page {
 
 // Makes every change so far durable, all at once, and begins the next generation.
 pub fn Pager.checkpoint(edit self) {
+  claim if succeeds { PageFile.checkpoint returned _ }
+  claim before PageFile.checkpoint(file) { file.has_staged() }
+
   @header.generation += 1
   @file.stage(header_page, Page.header(@header))
   for edit frame in @frames { frame.stage_if_changed(edit @file) }
@@ -98,6 +101,8 @@ pub fn Pager.checkpoint(edit self) {
 }
 
 fn Frame.stage_if_changed(edit self, edit file: PageFile) {
+  claim if succeeds and (old file).has_staged() { file.has_staged() }
+
   if @is_changed { file.stage(@number, @page) }
   @is_changed = false
 }

@@ -174,6 +174,9 @@ type Output { text: Text = "" }
 const output_buffer_bytes = 1 << 16
 
 fn Output.line(edit self, line: Str) {
+  // However much one request prints, little of it is held.
+  claim if succeeds { @text.size < output_buffer_bytes }
+
   @text.add(line)
   @text.push('\n')
   if @text.size >= output_buffer_bytes { @flush() }

@@ -53,6 +53,16 @@ pub fn Store.open(path: Path, tuning: Tuning) -> Store {
   // Recovery works out the logged matches again, but never announces them.
   claim never uses Stdout
 
+  // A log is always replayed, on the checkpoint that the pages are at, before it's given up.
+  claim if succeeds {
+    log.Reader.open returned none or log.Reader.replay returned _
+  }
+
+  claim before Store.checkpoint(_) { log.Reader.replay returned _ }
+  claim before log.Reader.replay(_, generation, _) {
+    any Book.open returned opened { generation == opened.generation() }
+  }
+
   if not io.exists("{path}/pages") { fail Unavailable.missing }
   folder = io.Folder.open_to_edit(path)
   lock = lock_folder(folder)
