@@ -9,6 +9,16 @@
 - **Who names an offer?** The caller does, so that it can send an offer again after a kill without
   placing it twice. An id is therefore taken for good, and the book never forgets an offer.
 - **Is there more than one kind of goods?** A book is for one kind. Use a folder for each.
+- **Is a second sync for each commit worth it?** A commit has one. So after a power cut, damage to the
+  latest commits can pass for a torn write, and drop matches that were announced. Syncing `log_end`
+  would narrow that, but about double the wait for each answer.
+- **Should a damaged book be repairable?** It's refused, and its files are kept. There's no command to
+  salvage one or to back one up, so copy a book only while no command has it.
+- **Does a book have to defend its folder?** It takes every file there with one of its names for its
+  own, so recovery deletes a stranger's `log`. Nor does it notice a `pages` that's overwritten during
+  a run, or that two folders share by a hard link, as after `cp -al`. Either can lose announced offers.
+- **Is there a limit to the disk or the memory that a caller may use?** There's none. 200,000 offers
+  at different prices take 800 MB of disk, and `run` holds a line of any length in memory.
 
 ## Rules that must always hold
 1. A better price matches first, and at the same price the earlier offer does.
