@@ -106,7 +106,8 @@ Only tested:
   lowest key, and that a step leaves the rest of the book alone. So priority, a waiting offer's price
   and the sums, over an offer's whole life, rest on comparisons with a plain book. `check` also
   verifies those sums for every offer in a real book.
-- That a block reads back as it was written, and that recovery applies all of the requests in it.
+- That recovery finds the log, that a block reads back as it was written, and that recovery applies
+  all of the requests in it.
 - That a checkpoint has every changed page, and copies each to its place.
 - That damage, or an older copy of `pages`, is reported, and that a command keeps to its own book when
   the folder is renamed.
