@@ -1,24 +1,27 @@
 # Notes
 
 ## Open questions about the spec
-- **Which price does a match use?** The spec doesn't say. It's the price of the offer that was
-  waiting, as on an exchange.
-- **What if a kill comes after a commit, but before its matches are printed?** To print them at
-  recovery could repeat them, so recovery prints nothing. Matches are numbered and kept, and the
-  caller asks for the ones after the last that it saw.
-- **Who names an offer?** The caller does, so that it can send an offer again after a kill without
-  placing it twice. An id is therefore taken for good, and the book never forgets an offer.
-- **Is there more than one kind of goods?** A book is for one kind. Use a folder for each.
-- **Is a second sync for each commit worth it?** A commit has one. So after a power cut, damage to the
-  latest commits can pass for a torn write, and drop matches that were announced. Syncing `log_end`
-  would narrow that, but about double the wait for each answer.
-- **Should a damaged book be repairable?** It's refused, and its files are kept. There's no command to
-  salvage one or to back one up, so copy a book only while no command has it.
-- **Does a book have to defend its folder?** It takes every file there with one of its names for its
-  own, so recovery deletes a stranger's `log`. Nor does it notice a `pages` that's overwritten during
-  a run, or that two folders share by a hard link, as after `cp -al`. Either can lose announced offers.
-- **Is there a limit to the disk or the memory that a caller may use?** There's none. 200,000 offers
-  at different prices take 800 MB of disk, and `run` holds a line of any length in memory.
+- **What if another command posts an owner's offer while their withdrawal is unanswered?** A
+  withdrawal has no id, so the book can't tell a resent one from a new one, and it would cancel that
+  offer. One `run` keeps the two apart by itself. Across commands, README.md's steps have the caller
+  wait for `withdrawn` before posting for that owner.
+
+### Decided by the project's owner
+- A match is at the price of the offer that was waiting.
+- Recovery prints nothing, since that could repeat a match. Matches are numbered and kept, and after
+  a kill the caller asks for the ones after the last that it saw.
+- The caller names an offer, so that it can send it again without placing it twice. An id is taken
+  for good, and the book never forgets an offer.
+- A book is for one kind of goods. Use a folder for each.
+- A commit has one sync. So after a power cut, damage to the latest commits can pass for a torn write,
+  and drop matches that were announced.
+- A damaged book isn't repaired. It's refused, and its files are kept. There's no command to salvage
+  a book or to back one up.
+- A book doesn't defend its folder. It takes every file there with one of its names for its own, so
+  recovery deletes a stranger's `log`. Nor does it notice a `pages` that's overwritten during a run, or
+  that two folders share by a hard link. Either can lose announced offers.
+- There's no limit to the disk or the memory that a caller may use. 200,000 offers at different prices
+  take 800 MB of disk, and `run` holds a line of any length in memory.
 
 ## Rules that must always hold
 1. A better price matches first, and at the same price the earlier offer does.
@@ -28,15 +31,27 @@
 5. A kill never repeats a match that was announced, even if I send my offer again.
 6. A kill never costs an offer its place, or leaves an offer half matched, however many pages it
    consumes.
+7. I never trade with myself, and nobody is passed over to avoid it.
+8. A withdrawal cancels all of my waiting offers or, after a kill, possibly none, and never anyone
+   else's.
+9. If I follow README.md's steps after a kill, I end with the book that I'd have had without it. So a
+   resent withdrawal never cancels an offer that I sent after it.
 
 ## Other rules
-- An offer that's sent again is `unchanged` only if its side, price and quantity are the same.
+- An offer that's sent again is `unchanged` only if its side, price, quantity and owner are the same.
   Otherwise it's refused, even if the first has been filled or canceled.
 - Canceling an offer that has nothing waiting is `unchanged`. Canceling an unknown id is refused and
   isn't remembered, so it doesn't stop a later offer with that id. `run` prints that refusal before
   it commits such an offer, so that a caller never has to send the cancel again once it would succeed.
 - An offer can't be edited. Cancel it and place another, which joins the back of the queue.
-- A price may be 0. Offers have no owners, so nothing stops someone from matching their own.
+- A price may be 0.
+- An offer without an owner can match any other. It's in nobody's `waiting`, `trades` or withdrawal,
+  and can't be given an owner later.
+- An owner is just a number that the caller gives. Any caller may list, cancel or withdraw any owner's
+  offers.
+- `run` answers a withdrawal before it commits a later offer of that owner's, so the two never share
+  a sync.
+- Once this version has changed a book, a version from before owners reports it as damaged.
 - `run` skips blank lines, and goes on after a line that it refuses. It refuses a last line that has
   no line end, since that may have been cut short.
 - Each request in `run` is all or nothing, but a crash may keep just the first few of those that
