@@ -56,9 +56,14 @@ that you saw. Then send the unanswered requests again. One that had taken effect
 | `staging` | Changed pages that have left the cache. A crash discards them |
 | `checkpoint` | `staging`, once it's complete and synced, while it's copied into `pages` |
 
-A run that ends normally leaves only `pages`. Don't delete the others. If you put back an older copy
-of `pages`, any that are too new for it are reported as damage. To read the code, start with
-src/book.stet for matching, and src/store.stet for commits and recovery.
+A run that ends normally leaves only `pages`. Don't delete the others. **The folder is the book's
+alone,** so keep nothing else in it.
+
+**A backup** is a real copy of the folder, never a hard link. Make it, or put it back, only while no
+command has the book. If you put back just an older `pages`, any files that are too new for it are
+reported as damage.
+
+To read the code, start with src/book.stet for matching, and src/store.stet for commits and recovery.
 
 On a test machine, `run` took 2 million mixed requests in 4 s with rising ids, and in 10 s with
 random ones. One offer consumed 2 million others in 1.1 s. Each stayed under 100 MB, since the cache
