@@ -138,6 +138,7 @@ fn Book.place(edit self, offer: Offer) -> Outcome {
       and placed.side == offer.side
       and placed.price == offer.price
       and placed.quantity == offer.quantity
+      and placed.owner == offer.owner
       and placed.canceled == 0
       and if placed.page is some(page) { Ladder.join returned page } else { standing.waiting == 0 }
   }
@@ -159,7 +160,14 @@ fn Book.place(edit self, offer: Offer) -> Outcome {
 
   after = @match_count
   waiting = @trade(offer)
-  var placed = Placed { side: offer.side, price: offer.price, quantity: offer.quantity, page: none }
+  var placed = Placed {
+    side: offer.side,
+    price: offer.price,
+    quantity: offer.quantity,
+    page: none,
+    owner: offer.owner,
+  }
+
   if waiting > 0 {
     lot = Lot { id: offer.id, quantity: waiting }
     placed.page = @ladder(offer.side).join(edit @pager, offer.price, lot)
@@ -325,7 +333,13 @@ fn Book.cancel(edit self, id: OfferId) -> Outcome {
 
 // The standing has the terms that are in the index, and its parts add up to what was offered.
 spec fn describes(standing: Standing, id: OfferId, placed: Placed) -> Bool {
-  standing.offer == Offer { id, side: placed.side, price: placed.price, quantity: placed.quantity }
+  standing.offer == Offer {
+    id,
+    side: placed.side,
+    price: placed.price,
+    quantity: placed.quantity,
+    owner: placed.owner,
+  }
     and standing.canceled == placed.canceled
     and standing.matched + standing.canceled + standing.waiting == placed.quantity
 }
@@ -346,7 +360,13 @@ pub fn Book.standing(edit self, id: OfferId) -> Standing? {
 fn Book.standing_of(edit self, id: OfferId, placed: Placed) -> Standing {
   waiting = if placed.page is some(page) { waiting_on(edit @pager, page, id) else 0 } else { 0 }
   Standing {
-    offer: Offer { id, side: placed.side, price: placed.price, quantity: placed.quantity },
+    offer: Offer {
+      id,
+      side: placed.side,
+      price: placed.price,
+      quantity: placed.quantity,
+      owner: placed.owner,
+    },
     matched: placed.quantity - placed.canceled - waiting,
     canceled: placed.canceled,
     waiting,

@@ -13,8 +13,9 @@ import io
 import ./block { Damaged, block_size }
 import ./book { Change }
 
-// This many of the largest changes fit in a block.
+// This many of the largest changes fit in a block, or fewer if offers have owners.
 const changes_per_block = 90
+const owned_changes_per_block = 76
 
 // `generation` names the checkpoint that the changes follow, and `commit_start` is the position of
 // the first block that was synced together with this one.
@@ -76,7 +77,8 @@ pub fn Writer.commit(edit self, changes: [Change]) {
   claim if succeeds { Writer.mark_end returned _ }
 
   commit_start = @block_count
-  for part in changes.chunks(changes_per_block) {
+  has_owners = changes.any(change => change is :place(offer) and offer.owner is not none)
+  for part in changes.chunks(if has_owners { owned_changes_per_block } else { changes_per_block }) {
     invariant @written + _rest.remaining().flat_map(rest => rest) == old @written + changes
 
     @append(Record { generation: @generation, commit_start, changes: part })

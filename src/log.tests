@@ -80,7 +80,11 @@ test "a log is replayed without its end, and an end counts only on its own check
 test "a full block of the largest changes fits" {
   most = Int.max_value()
   offer = Offer { id: most, side: :sell, price: most, quantity: most }
-  changes = List.filled(changes_per_block, Change.place(offer))
+  changes = each(
+    List.filled(changes_per_block, Change.place(offer)),
+    List.filled(owned_changes_per_block, Change.place(Offer { ..offer, owner: most })),
+  )
+
   expect block.encode(0, Record { generation: most, commit_start: 1 << 56, changes }).size
     == block_size
 }

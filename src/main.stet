@@ -6,7 +6,7 @@ import io
 import system
 import ./block { Damaged }
 import ./book { Book }
-import ./offers { Amount, Offer, OfferId, Price, Quantity }
+import ./offers { Amount, Offer, OfferId, Owner, Price, Quantity }
 import ./request { Request }
 import ./session { Session }
 import ./store { Store, Tuning, Unavailable }
@@ -18,14 +18,16 @@ Options is cli.Cli { book as "BOOK", command as "COMMAND" }
 
 type Command =
   | create  // make an empty book
-  | buy(id: OfferId, price: Price, quantity: Quantity)  // offer to buy at this price or less
-  | sell(id: OfferId, price: Price, quantity: Quantity)  // offer to sell at this price or more
-  | cancel(id: OfferId)  // cancel what an offer has waiting
-  | show(id: OfferId)  // print what has become of an offer
-  | levels  // print the quantity at each price
+  // offer to buy at this price or less
+  | buy(id: OfferId, price: Price, quantity: Quantity, owner: Owner?)
+  // offer to sell at this price or more
+  | sell(id: OfferId, price: Price, quantity: Quantity, owner: Owner?)
+  | cancel(id: OfferId)      // cancel what an offer has waiting
+  | show(id: OfferId)        // print what has become of an offer
+  | levels                   // print the quantity at each price
   | matches(after: Amount?)  // print the matches, or those after this number
-  | check  // verify the whole book, and print its totals
-  | run  // take these commands from standard input, one on each line
+  | check                    // verify the whole book, and print its totals
+  | run                      // take these commands from standard input, one on each line
 
 table Exit    | code: u8 {
   done        | 0
@@ -65,8 +67,10 @@ fn perform(folder: Path, command: Command, tuning: Tuning) -> Bool {
       store.create(folder)
       return true
     }
-    :buy(id, price, quantity) => :change(:place(Offer { id, side: :buy, price, quantity }))
-    :sell(id, price, quantity) => :change(:place(Offer { id, side: :sell, price, quantity }))
+    :buy(id, price, quantity, owner) =>
+      :change(:place(Offer { id, side: :buy, price, quantity, owner }))
+    :sell(id, price, quantity, owner) =>
+      :change(:place(Offer { id, side: :sell, price, quantity, owner }))
     :cancel(id) => :change(:cancel(id))
     :show(id) => :query(:show(id))
     :levels => :query(:levels)

@@ -371,3 +371,24 @@ test "a command leaves the files in a folder that isn't a book" with scenarios {
     expect read_file_bytes("site/staging") is not none
   })
 }
+
+test "an offer keeps its owner, and is the same offer only with that owner" with scenarios {
+  with_book(() => {
+    terms = "5 buy price=90 offered=2 matched=0"
+    expect output_of("b buy 5 90 2 0") == "placed {terms} canceled=0 waiting=2 owner=0\n"
+    expect output_of("b run", "buy 5 90 2 0\ncancel 5\nshow 5\n") == """
+      unchanged {terms} canceled=0 waiting=2 owner=0
+      canceled {terms} canceled=2 waiting=0 owner=0
+      offer {terms} canceled=2 waiting=0 owner=0
+
+      """
+    for (id, offer) in [(5, "buy 5 90 2"), (5, "buy 5 90 2 1"), (1, "sell 1 100 2 0")] {
+      expect run_command("b {offer}")
+        == CommandResult { exit_code: 1, stdout: "refused {id}: a different offer has this id\n" }
+    }
+
+    for owner in ["ann", "-1", "1.5", "9223372036854775808"] {
+      expect run_command("b buy 6 90 2 {owner}").exit_code == 2
+    }
+  })
+}

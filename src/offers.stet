@@ -3,12 +3,13 @@
 pub type OfferId = Int where it >= 0
 pub type Price = Int where it >= 0
 pub type Quantity = Int where it >= 1
+pub type Owner = Int where it >= 0
 
 // A part of a quantity, which may be nothing.
 pub type Amount = Int where it >= 0
 
 pub type Side = buy | sell
-pub data Offer { id: OfferId, side: Side, price: Price, quantity: Quantity }
+pub data Offer { id: OfferId, side: Side, price: Price, quantity: Quantity, owner: Owner? = none }
 pub data Match { buyer: OfferId, seller: OfferId, price: Price, quantity: Quantity }
 
 pub table opposite(side: Side) -> Side {

@@ -1,7 +1,7 @@
 // What a page can hold.
 import bytes { Bytes }
 import ./node { Node }
-import ./offers { Amount, Match, Price, Quantity, Side }
+import ./offers { Amount, Match, Owner, Price, Quantity, Side }
 import ./queue { PageNumber, Queue }
 
 pub type Page =
@@ -33,23 +33,34 @@ pub data Placed {
   quantity: Quantity,
   canceled: Amount = 0,
   page: PageNumber?,
+  owner: Owner? = none,
 }
 
 // How many entries a page may have. The defaults fit in a block even if every number is as large
 // as it can be. Tests pass less, to get deep trees and long queues from a few offers.
-pub data Capacities { branch: Capacity = 320, leaf: Capacity = 84, queue: Capacity = 220 }
+//
+// Owners take room, so a page that names any has the lower, `owned_` capacity.
+pub data Capacities {
+  branch: Capacity = 320,
+  leaf: Capacity = 84,
+  queue: Capacity = 220,
+  owned_leaf: Capacity = 70,
+}
 
 pub type Capacity = Int where it >= 2
 
 // A kind of value that a tree's leaves can hold. `leaf_in` and `edit_leaf` return none for a page
 // of another kind.
 pub trait Row {
+  fits(leaf: Node<Self>, capacities: Capacities) -> Bool
   page_of(take leaf: Node<Self>) -> Page
   leaf_in(page: Page) -> read Node<Self>?
   edit_leaf<R: Owned>(edit page: Page, change: fn(edit Node<Self>) -> R) -> R?
 }
 
 pub Level is Row {
+  fn fits(leaf: Node<Level>, capacities: Capacities) -> Bool { leaf.keys.size <= capacities.leaf }
+
   fn page_of(take leaf: Node<Level>) -> Page { :levels(leaf) }
 
   fn leaf_in(page: Page) -> read Node<Level>? {
@@ -62,6 +73,11 @@ pub Level is Row {
 }
 
 pub Placed is Row {
+  fn fits(leaf: Node<Placed>, capacities: Capacities) -> Bool {
+    leaf.keys.size <= capacities.leaf
+      and (leaf.keys.size <= capacities.owned_leaf or leaf.values.all(row => row.owner is none))
+  }
+
   fn page_of(take leaf: Node<Placed>) -> Page { :index(leaf) }
 
   fn leaf_in(page: Page) -> read Node<Placed>? {
@@ -74,6 +90,8 @@ pub Placed is Row {
 }
 
 pub Match is Row {
+  fn fits(leaf: Node<Match>, capacities: Capacities) -> Bool { leaf.keys.size <= capacities.leaf }
+
   fn page_of(take leaf: Node<Match>) -> Page { :matches(leaf) }
 
   fn leaf_in(page: Page) -> read Node<Match>? {

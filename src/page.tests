@@ -27,6 +27,7 @@ test "a full page of the largest numbers fits in a block" {
     :branch(full_node(capacities.branch, last_page)),
     :levels(full_node(capacities.leaf, level)),
     :index(full_node(capacities.leaf, placed)),
+    :index(full_node(capacities.owned_leaf, Placed { ..placed, owner: largest })),
     :matches(full_node(capacities.leaf, trade)),
     :queue(Queue { lots, previous: last_page, next: last_page }),
   ]

@@ -1,6 +1,6 @@
 // What a caller can ask of a book.
 import ./book { Change }
-import ./offers { Offer, OfferId, Quantity, Side }
+import ./offers { Offer, OfferId, Owner, Quantity, Side }
 
 pub type Request = change(Change) | query(Query)
 
@@ -13,6 +13,7 @@ pub table BadLine  | message: Str {
   bad_id           | "an id is a whole number from 0 to 9223372036854775807"
   bad_price        | "a price is a whole number from 0 to 9223372036854775807"
   bad_quantity     | "a quantity is a whole number from 1 to 9223372036854775807"
+  bad_owner        | "an owner is a whole number from 0 to 9223372036854775807"
   bad_match_number | "a match's number is a whole number from 0 to 9223372036854775807"
   unfinished       | "the input ended in the middle of it"
 }
@@ -20,8 +21,10 @@ pub table BadLine  | message: Str {
 // Reads a request that's worded as on the command line.
 pub fn parse(line: [u8]) -> Request {
   match line.words().list() {
-    ["buy", id, price, quantity] => parse_offer(:buy, id, price, quantity)
-    ["sell", id, price, quantity] => parse_offer(:sell, id, price, quantity)
+    ["buy", id, price, quantity] => parse_offer(:buy, id, price, quantity, none)
+    ["buy", id, price, quantity, owner] => parse_offer(:buy, id, price, quantity, owner)
+    ["sell", id, price, quantity] => parse_offer(:sell, id, price, quantity, none)
+    ["sell", id, price, quantity, owner] => parse_offer(:sell, id, price, quantity, owner)
     ["cancel", id] => :change(:cancel(parse_id(id)))
     ["show", id] => :query(:show(parse_id(id)))
     ["levels"] => :query(:levels)
@@ -33,14 +36,16 @@ pub fn parse(line: [u8]) -> Request {
   }
 }
 
-fn parse_offer(side: Side, id: [u8], price: [u8], quantity: [u8]) -> Request {
+fn parse_offer(side: Side, id: [u8], price: [u8], quantity: [u8], owner: [u8]?) -> Request {
   :change(:place(Offer {
     id: parse_id(id),
     side,
     price: price.parse_digits(10) else fail BadLine.bad_price,
     quantity: parse_quantity(quantity) else fail BadLine.bad_quantity,
+    owner: if owner is some(word) { parse_owner(word) } else { none },
   }))
 }
 
 fn parse_id(word: [u8]) -> OfferId { word.parse_digits(10) else fail BadLine.bad_id }
+fn parse_owner(word: [u8]) -> Owner { word.parse_digits(10) else fail BadLine.bad_owner }
 fn parse_quantity(word: [u8]) -> Quantity? { Quantity.of(try word.parse_digits(10)) }

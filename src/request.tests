@@ -1,5 +1,6 @@
 test "an offer reads back from its line" (offer: Offer) {
-  line = "{offer.side.name} {offer.id} {offer.price} {offer.quantity}"
+  var line = "{offer.side.name} {offer.id} {offer.price} {offer.quantity}"
+  if offer.owner is some(owner) { line.add(" {owner}") }
   expect parse(line) == :change(:place(offer))
 }
 
@@ -13,9 +14,10 @@ test "the other requests, with any spacing" {
 }
 
 test "each kind of bad line" {
-  expect parse(each("bid 1 2 3", "buy 1 2", "buy 1 2 3 4", "levels 1")) fails :unknown_request
+  expect parse(each("bid 1 2 3", "buy 1 2", "buy 1 2 3 4 5", "levels 1")) fails :unknown_request
   expect parse(each("buy -1 2 3", "cancel x", "show 9223372036854775808")) fails :bad_id
   expect parse("sell 1 2.50 3") fails :bad_price
   expect parse("sell 1 2 0") fails :bad_quantity
+  expect parse("buy 1 2 3 {each("ann", "-1", "9223372036854775808")}") fails :bad_owner
   expect parse("matches -1") fails :bad_match_number
 }

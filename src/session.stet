@@ -1,7 +1,7 @@
 // Carries out requests on an open book, and prints the answers.
 import io
 import ./book { Change, MatchRange, Outcome, Standing, Totals }
-import ./offers { OfferId, Side }
+import ./offers { OfferId, Owner, Side }
 import ./request { BadLine, Query }
 import ./store { Store, Tuning }
 
@@ -144,7 +144,13 @@ fn Session.print_matches(edit self, range: MatchRange) {
 fn Session.print_standing(edit self, word: Str, standing: Standing) {
   Standing { offer, matched, canceled, waiting } = standing
   quantities = quantities_text(Totals { offered: offer.quantity, matched, canceled, waiting })
-  @output.line("{word} {offer.id} {offer.side.name} price={offer.price} {quantities}")
+  owner = owner_text("owner", offer.owner)
+  @output.line("{word} {offer.id} {offer.side.name} price={offer.price} {quantities}{owner}")
+}
+
+// The end of a line that names an owner, if there is one.
+fn owner_text(label: Str, owner: Owner?) -> Text {
+  if owner is some(number) { " {label}={number}" } else { "" }
 }
 
 fn Session.print_totals(edit self, side: Side, totals: Totals) {

@@ -44,7 +44,7 @@ fn model_of(changes: [Change]) -> Model {
 
 // All that was offered and canceled. Each change that has an effect adds to it.
 fn progress_of(model: Model) -> i128 {
-  model.entries.sum(entry => entry.offer.quantity + entry.canceled)
+  model.entries.sum(entry => i128(entry.offer.quantity) + entry.canceled)
 }
 
 fn Store.progress(edit self) -> i128 {
@@ -448,4 +448,23 @@ test "a folder that isn't a book is left as it was, whatever its files are calle
   if not names.is_empty() { expect create("book") fails Unavailable.exists }
   expect io.list_names("book") == names.sorted().map(name => copy name)
   for name in names { expect io.read_text("book/{name}") == text }
+}
+
+test "real pages and log blocks hold any mix of the largest offers, with and without owners" {
+  set_time_limit(120s)
+  create("book")
+  most = Int.max_value()
+  (first_owned, owned_count) = (each(0, 69, 84, 147, 219, 220), each(1, 70, 148, 400))
+  changes = List.filled_by(400, at => Change.place(Offer {
+    id: most - 400 + at,
+    side: :sell,
+    price: most,
+    quantity: most,
+    owner: if first_owned <= at < first_owned + owned_count { most } else { none },
+  }))
+
+  var store = Store.open("book", Tuning {})
+  _ = store.commit(if each(true, false) { changes.reversed() } else { changes })
+  store.close()
+  expect Store.open("book", Tuning {}).agrees_with(model_of(changes))
 }

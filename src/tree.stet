@@ -6,7 +6,7 @@
 import io
 import ./block { Damaged }
 import ./node { Node }
-import ./page { Capacities, Capacity, Page, Row }
+import ./page { Capacities, Page, Row }
 import ./pager { Pager, wrong_kind }
 import ./queue { PageNumber }
 
@@ -142,7 +142,7 @@ fn Tree.put_below(
 ) -> Split? {
   step = route(edit pager, number, key) else {
     upper = try @change_leaf(edit pager, number, (edit leaf) => {
-      put_and_split(edit leaf, key, row, @capacities.leaf, is_rightmost)
+      put_and_split(edit leaf, key, row, is_rightmost, node => V.fits(node, @capacities))
     })
 
     return Split { key: upper.keys[0], page: pager.allocate(V.page_of(upper)) }
@@ -157,7 +157,10 @@ fn Tree.put_below(
 
   split = try @put_below(edit pager, step.child, key, row, is_rightmost and step.is_last)
   edit branch = change_branch(edit pager, number)
-  upper = try put_and_split(edit branch, split.key, split.page, @capacities.branch, is_rightmost)
+  upper = try put_and_split(edit branch, split.key, split.page, is_rightmost, node => {
+    node.keys.size <= @capacities.branch
+  })
+
   Split { key: upper.keys[0], page: pager.allocate(:branch(upper)) }
 }
 
@@ -166,11 +169,11 @@ fn put_and_split<T>(
   edit node: Node<T>,
   key: Int,
   take value: T,
-  capacity: Capacity,
   is_rightmost: Bool,
+  fits: fn(Node<T>) -> Bool,
 ) -> Node<T>? {
   at = node.put(key, value)
-  if node.keys.size <= capacity { return none }
+  if fits(node) { return none }
 
   // Rising keys, such as the numbers of matches, never come back to fill a half-empty page.
   is_appending = is_rightmost and at == node.keys.size - 1

@@ -2,7 +2,7 @@ import random
 import system { FakeDisk }
 import ./helpers { book_folder }
 import ./offers { Match }
-import ./page { Level }
+import ./page { Capacity, Level }
 import ./pager as pagers
 
 with Fs, Disk, FileInfo, FileControl = FakeDisk.new()
