@@ -63,6 +63,7 @@ fn Book.audit_queue(edit self, edit audit: Audit, side: Side, level: Level) -> i
     for lot in queue.lots {
       is_indexed = @index.get(edit @pager, lot.id) is some(placed)
         and (placed.side, placed.price, placed.page) == (side, level.price, some(number))
+        and placed.owner == lot.owner
       if not is_indexed { fail damaged("the index doesn't lead to offer {lot.id}") }
       audit.found.get_or_insert(lot.id, 0) += lot.quantity
       quantity += lot.quantity

@@ -3,7 +3,7 @@
 part audit
 
 import io
-import ./ladder { Ladder, waiting_on }
+import ./ladder { Ladder, front_of, waiting_on }
 import ./offers { Amount, Match, Offer, OfferId, Quantity, Side, opposite }
 import ./page { Capacities, Level, Placed }
 import ./pager { CacheSize, Pager }
@@ -100,19 +100,24 @@ pub fn Book.apply(edit self, change: Change) -> Outcome {
   }
 }
 
-// Matches an offer as far as its price allows, and queues the rest.
+// Matches an offer as far as its price allows, and queues the rest. If it reaches an offer of its
+// owner's, the rest is canceled instead.
 fn Book.place(edit self, offer: Offer) -> Outcome {
   // What's recorded as matched and what's queued add up to the offer, and the answer says so.
   claim if succeeds and result is :placed(standing, _) {
     standing.offer == offer
       and standing.matched == volume(@recorded) - volume(old @recorded)
-      and standing.matched + standing.waiting == offer.quantity
-      and standing.canceled == 0
+      and standing.matched + standing.canceled + standing.waiting == offer.quantity
+      and last Book.trade(_, offer) returned rest
+      and standing.canceled == rest.canceled
       and (standing.waiting == 0 or Ladder.join returned _)
   }
 
   claim before Ladder.join(_, _, price, lot) {
-    price == offer.price and lot.id == offer.id and not Ladder.join called
+    price == offer.price
+      and lot.id == offer.id
+      and lot.owner == offer.owner
+      and not Ladder.join called
   }
 
   claim if succeeds and result is :placed(standing, _) {
@@ -121,7 +126,7 @@ fn Book.place(edit self, offer: Offer) -> Outcome {
 
   // It waits only with what it couldn't trade, and on its own side.
   claim before Ladder.join(_, _, _, lot) {
-    last Book.trade(_, offer) returned left and left == lot.quantity
+    last Book.trade(_, offer) returned rest and rest.waiting == lot.quantity
   }
 
   claim before Ladder.join(ladder, _, _, _) {
@@ -139,7 +144,7 @@ fn Book.place(edit self, offer: Offer) -> Outcome {
       and placed.price == offer.price
       and placed.quantity == offer.quantity
       and placed.owner == offer.owner
-      and placed.canceled == 0
+      and placed.canceled == standing.canceled
       and if placed.page is some(page) { Ladder.join returned page } else { standing.waiting == 0 }
   }
 
@@ -159,34 +164,38 @@ fn Book.place(edit self, offer: Offer) -> Outcome {
   }
 
   after = @match_count
-  waiting = @trade(offer)
+  Remainder { canceled, waiting } = @trade(offer)
   var placed = Placed {
     side: offer.side,
     price: offer.price,
     quantity: offer.quantity,
+    canceled,
     page: none,
     owner: offer.owner,
   }
 
   if waiting > 0 {
-    lot = Lot { id: offer.id, quantity: waiting }
+    lot = Lot { id: offer.id, quantity: waiting, owner: offer.owner }
     placed.page = @ladder(offer.side).join(edit @pager, offer.price, lot)
   }
 
   @index.put(edit @pager, offer.id, placed)
-  standing = Standing { offer, matched: offer.quantity - waiting, canceled: 0, waiting }
+  standing = Standing { offer, matched: offer.quantity - canceled - waiting, canceled, waiting }
   :placed(standing, MatchRange { after, last: @match_count })
 }
 
 // Nothing has been taken since the best level was last looked up.
 spec fn is_best_current() -> Bool {
-  after Ladder.fill(_, _, _, _) returned _ { Ladder.best returned _ }
+  after Ladder.fill(_, _, _, _, _) returned _ { Ladder.best returned _ }
 }
 
-// Takes the best opposing offers, a page at a time, and returns the quantity that's left.
-fn Book.trade(edit self, offer: Offer) -> Amount {
+// What becomes of the part of an incoming offer that didn't match.
+type Remainder { canceled: Amount = 0, waiting: Amount = 0 }
+
+// Takes the best opposing offers, a page at a time, and returns what's left.
+fn Book.trade(edit self, offer: Offer) -> Remainder {
   claim if succeeds {
-    volume(@recorded) - volume(old @recorded) + result == offer.quantity
+    volume(@recorded) - volume(old @recorded) + result.canceled + result.waiting == offer.quantity
   }
 
   claim if succeeds {
@@ -206,12 +215,12 @@ fn Book.trade(edit self, offer: Offer) -> Amount {
     ladder.side != offer.side and (ladder == old @buys or ladder == old @sells)
   }
 
-  claim before Ladder.fill(ladder, _, level, _) {
+  claim before Ladder.fill(ladder, _, level, _, _) {
     is_best_current() and last Ladder.best(ladder, _) returned some(best) and best == level
   }
 
-  // It stops only when it's filled, or when the best that's left is beyond its price.
-  claim if succeeds and result > 0 {
+  // It waits only when the best that's left is beyond its price.
+  claim if succeeds and result.waiting > 0 {
     is_best_current() and last Ladder.best returned best and match (best, offer.side) {
       (none, _) => true
       (some(level), :buy) => level.price > offer.price
@@ -229,10 +238,11 @@ fn Book.trade(edit self, offer: Offer) -> Amount {
     invariant volume(@recorded) - volume(old @recorded) + left == offer.quantity
     invariant @match_count - old @match_count == @recorded.size - (old @recorded).size
 
+    if front_of(edit @pager, level).belongs_to(offer.owner) { return Remainder { canceled: left } }
     left = @trade_page(offer, opposing, level, left)
   }
 
-  left
+  Remainder { waiting: left }
 }
 
 // Takes up to `wanted` from a level's first page, and returns the quantity that's left.
@@ -248,12 +258,12 @@ fn Book.trade_page(
   // Each offer that gave a quantity gets one match, in the queue's order.
   claim Ladder.fill.calls.size <= 1
   claim if succeeds {
-    last Ladder.fill(opposing, _, level, wanted) returned lots
+    last Ladder.fill(opposing, _, level, wanted, offer.owner) returned lots
       and @recorded == old @recorded + lots.map(lot => match_for(offer, level, lot))
   }
 
   var left: Amount = wanted
-  lots = opposing.fill(edit @pager, level, wanted)
+  lots = opposing.fill(edit @pager, level, wanted, offer.owner)
   for at, lot in lots {
     invariant volume(@recorded) - volume(old @recorded) + left == wanted
     invariant @recorded == old @recorded + lots[..at].map(each => match_for(offer, level, each))

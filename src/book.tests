@@ -2,22 +2,25 @@ import random
 import system { FakeDisk }
 import ./helpers { book_folder }
 import ./model { Model }
+import ./offers { Owner }
 
 with Fs, Disk, FileInfo, FileControl = FakeDisk.new()
 
 const tiny = Capacities { branch: 3, leaf: 3, queue: 2 }
+
+const some_owners: List<Owner?> = [none, 0, Int.max_value(), 1, 2, 3, 4, 5]
 
 fn new_book(cache_size: CacheSize = 6) -> Book {
   create(book_folder())
   Book.open(book_folder(), cache_size, tiny)
 }
 
-fn buy(id: OfferId, price: Int, quantity: Int) -> Offer {
-  Offer { id, side: :buy, price, quantity }
+fn buy(id: OfferId, price: Int, quantity: Int, owner: Owner? = none) -> Offer {
+  Offer { id, side: :buy, price, quantity, owner }
 }
 
-fn sell(id: OfferId, price: Int, quantity: Int) -> Offer {
-  Offer { id, side: :sell, price, quantity }
+fn sell(id: OfferId, price: Int, quantity: Int, owner: Owner? = none) -> Offer {
+  Offer { id, side: :sell, price, quantity, owner }
 }
 
 fn Book.place_all(edit self, offers: [Offer]) {
@@ -125,6 +128,32 @@ test "a cancel takes only what is waiting, and only once" {
   expect book.levels(:sell).is_empty()
 }
 
+test "an offer stops at its owner's own, wherever that waits, and the rest of it is canceled" {
+  var book = new_book()
+
+  // Three offers at each of two prices, so that the owner's may begin a page or a level.
+  own = each(0..6)
+  book.place_all(List.filled_by(6, id => sell(id, 100 + id / 3, 2, if id == own { 7 } else { 8 })))
+  offer = buy(6, 101, 20, 7)
+  standing = Standing { offer, matched: own * 2, canceled: 20 - own * 2, waiting: 0 }
+  expect book.place(offer) == :placed(standing, MatchRange { after: 0, last: own })
+  expect book.place(offer) == :unchanged(standing) and book.cancel(6) == :unchanged(standing)
+  expect book.levels(:buy).is_empty()
+
+  book.place_all([buy(7, 101, 20)])
+  expect book.matches().map(made => made.seller) == [0, 1, 2, 3, 4, 5]
+  expect book.matches().all(made => made.quantity == 2)
+}
+
+test "an offer of one's own that isn't reached changes nothing" {
+  var book = new_book()
+  book.place_all([sell(1, 100, 2, 8), sell(2, 101, 2, 7)])
+  offer = each(buy(3, 101, 2, 7), buy(3, 100, 5, 7))
+  book.place_all([offer])
+  expect book.standing(3)
+    == Standing { offer, matched: 2, canceled: 0, waiting: offer.quantity - 2 }
+}
+
 test "the largest prices and quantities add up exactly" {
   var book = new_book()
   most = Int.max_value()
@@ -136,6 +165,7 @@ test "the largest prices and quantities add up exactly" {
 test "the book agrees with the model" (seed: u64) {
   var book = new_book(), model = Model {}, rng = random.new(seed)
   price_count = 1 + rng.below(16)
+  owners = some_owners[..1 + rng.below(some_owners.size)]
   for step in 1..=150 {
     // Most offers are small and away from the other side, so that queues grow for a few to sweep.
     side = Side.all[rng.below(2)]
@@ -147,6 +177,7 @@ test "the book agrees with the model" (seed: u64) {
       side,
       price,
       quantity: 1 + rng.below(if is_sweep { 40 } else { 4 }),
+      owner: owners[rng.below(owners.size)],
     }
 
     after = model.matches.size
@@ -185,6 +216,7 @@ table Flaw          | problem: Str {
   unindexed_match   | "the index doesn't lead to offer 3"
   wrong_level_total | "doesn't agree with its queue"
   stale_index       | "the index doesn't lead to offer 1"
+  wrong_lot_owner   | "the index doesn't lead to offer 2"
   repeated_match    | "the quantities of offer 0 don't add up"
   skipped_match     | "match 2 is missing"
   misplaced_key     | "is out of order in its tree"
@@ -217,6 +249,9 @@ test "the audit finds each kind of flaw" {
     :wrong_level_total =>
       book.sells.levels.put(edit book.pager, 100, Level { ..level, quantity: 6 })
     :stale_index => book.index.put(edit book.pager, 1, Placed { ..placed, page: level.last })
+    :wrong_lot_owner => if edit book.pager.change(level.last) is :queue(queue) {
+      queue.lots[0].owner = 7
+    }
     :repeated_match => book.record(made)
     :skipped_match => book.history.put(edit book.pager, 3, made)
     :misplaced_key => if edit book.pager.change(book.index.root) is :branch(branch) {

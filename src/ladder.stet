@@ -2,7 +2,7 @@
 // No level and no queue page is ever left empty.
 import io
 import ./block { Damaged }
-import ./offers { OfferId, Price, Quantity, Side, rank }
+import ./offers { OfferId, Owner, Price, Quantity, Side, rank }
 import ./page { Level }
 import ./pager { Pager, wrong_kind }
 import ./queue { Lot, PageNumber, Queue, total }
@@ -52,7 +52,7 @@ pub fn Ladder.join(self, edit pager: Pager, price: Price, lot: Lot) -> PageNumbe
     Level { price, quantity: 0, first: page, last: page }
   }
 
-  if change_queue(edit pager, level.last).lots.size >= @levels.capacities.queue {
+  if not @levels.capacities.has_room(change_queue(edit pager, level.last), lot) {
     level.last = add_page_after(edit pager, level.last)
   }
 
@@ -74,15 +74,22 @@ fn add_page_after(edit pager: Pager, end: PageNumber) -> PageNumber {
   page
 }
 
-// Takes up to `wanted` from a level's first page, and returns what each offer gave.
-pub fn Ladder.fill(self, edit pager: Pager, level: Level, wanted: Quantity) -> List<Lot> {
+// Takes up to `wanted` from a level's first page, and returns what each offer gave. It stops at a
+// lot of the taker's own.
+pub fn Ladder.fill(
+  self,
+  edit pager: Pager,
+  level: Level,
+  wanted: Quantity,
+  taker: Owner?,
+) -> List<Lot> {
   claim if succeeds { total(result) <= wanted }
 
   // The lots come from the level's first page, and the level loses just their total.
   claim Queue.fill.calls.size <= 1
   claim before Ladder.settle(_, pages, _, _, _) {
-    any Queue.fill(queue, asked) returned _ {
-      asked == wanted and queue_at(pages, level.first) == queue
+    any Queue.fill(queue, asked, asker) returned _ {
+      asked == wanted and asker == taker and queue_at(pages, level.first) == queue
     }
   }
 
@@ -93,7 +100,7 @@ pub fn Ladder.fill(self, edit pager: Pager, level: Level, wanted: Quantity) -> L
       and removed == total(lots)
   }
 
-  lots = change_queue(edit pager, level.first).fill(wanted)
+  lots = change_queue(edit pager, level.first).fill(wanted, taker)
   @settle(edit pager, level, level.first, lots.sum(lot => lot.quantity))
   lots
 }
@@ -194,12 +201,20 @@ fn unlink(edit pager: Pager, page: PageNumber, previous: PageNumber?, next: Page
   if next is some(after) { set_previous(edit pager, after, previous) }
 }
 
+// The lot that's next to be taken at a level.
+pub fn front_of(edit pager: Pager, level: Level) -> Lot {
+  pager.read(level.first, contents => {
+    :queue(queue) = contents else fail wrong_kind(level.first)
+    queue.lots[0]
+  })
+}
+
 // The quantity that an offer has on a page, which needn't be a queue page any more.
 pub fn waiting_on(edit pager: Pager, page: PageNumber, id: OfferId) -> Quantity? {
   claim if succeeds {
     lots = queue_at(pager, page)?.lots else []
     if result is some(quantity) {
-      lots.has(Lot { id, quantity })
+      lots.any(lot => lot.id == id and lot.quantity == quantity)
     } else {
       lots.all(lot => lot.id != id)
     }

@@ -16,6 +16,11 @@ pub fn Model.place(edit self, offer: Offer) {
   var incoming = Entry { offer, waiting: offer.quantity }
   while incoming.waiting > 0 and @best_partner(offer) is some(at) {
     edit partner = @entries[at]
+    if offer.owner is some(mine) and partner.offer.owner is some(theirs) and mine == theirs {
+      (incoming.canceled, incoming.waiting) = (incoming.waiting, 0)
+      break
+    }
+
     quantity = min(incoming.waiting, partner.waiting)
     (partner.waiting, partner.matched) = (partner.waiting - quantity, partner.matched + quantity)
     (incoming.waiting, incoming.matched) =

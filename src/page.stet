@@ -2,7 +2,7 @@
 import bytes { Bytes }
 import ./node { Node }
 import ./offers { Amount, Match, Owner, Price, Quantity, Side }
-import ./queue { PageNumber, Queue }
+import ./queue { Lot, PageNumber, Queue }
 
 pub type Page =
   | header(Header)
@@ -45,9 +45,15 @@ pub data Capacities {
   leaf: Capacity = 84,
   queue: Capacity = 220,
   owned_leaf: Capacity = 70,
+  owned_queue: Capacity = 148,
 }
 
 pub type Capacity = Int where it >= 2
+
+pub fn Capacities.has_room(self, queue: Queue, lot: Lot) -> Bool {
+  queue.lots.size < @queue
+    and (queue.lots.size < @owned_queue or (lot.owner is none and not queue.has_owners()))
+}
 
 // A kind of value that a tree's leaves can hold. `leaf_in` and `edit_leaf` return none for a page
 // of another kind.

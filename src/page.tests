@@ -23,6 +23,7 @@ test "a full page of the largest numbers fits in a block" {
 
   trade = Match { buyer: largest, seller: largest, price: largest, quantity: largest }
   lots = List.filled(capacities.queue, Lot { id: largest, quantity: largest })
+  owned_lots = List.filled(capacities.owned_queue, Lot { ..lots[0], owner: largest })
   pages: List<Page> = [
     :branch(full_node(capacities.branch, last_page)),
     :levels(full_node(capacities.leaf, level)),
@@ -30,6 +31,7 @@ test "a full page of the largest numbers fits in a block" {
     :index(full_node(capacities.owned_leaf, Placed { ..placed, owner: largest })),
     :matches(full_node(capacities.leaf, trade)),
     :queue(Queue { lots, previous: last_page, next: last_page }),
+    :queue(Queue { lots: owned_lots, previous: last_page, next: last_page }),
   ]
 
   for page in pages {

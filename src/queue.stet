@@ -1,15 +1,54 @@
 // One page of the queue of offers that wait at a price.
-import ./offers { OfferId, Quantity }
+import ./offers { OfferId, Owner, Quantity }
 
 pub type PageNumber = u32
 
 // A quantity that belongs to one offer: what it has waiting, or what was just taken from it.
-pub data Lot { id: OfferId, quantity: Quantity }
+pub data Lot { id: OfferId, quantity: Quantity, owner: Owner? = none }
+
+// A lot that has no owner belongs to nobody, and not to the other offers that have none.
+pub fn Lot.belongs_to(self, owner: Owner?) -> Bool { owner is not none and @owner == owner }
 
 // The lots are in order of arrival. The links lead to the pages before and after this one.
 pub data Queue { lots: List<Lot>, previous: PageNumber? = none, next: PageNumber? = none }
 
+// The owners are saved apart from the lots, and only if there are any. A full page from before
+// owners has no room for even a byte more in each lot.
+pub data SavedQueue {
+  lots: List<SavedLot>,
+  previous: PageNumber? = none,
+  next: PageNumber? = none,
+  owners: List<Owner?> = [],
+}
+
+pub data SavedLot { id: OfferId, quantity: Quantity }
+
+pub Queue is StandIn {
+  fn stand_in(self) -> SavedQueue {
+    SavedQueue {
+      lots: @lots.map(lot => SavedLot { id: lot.id, quantity: lot.quantity }),
+      previous: @previous,
+      next: @next,
+      owners: if @has_owners() { @lots.map(lot => lot.owner) } else { [] },
+    }
+  }
+
+  fn from_stand_in(take saved: SavedQueue) -> Queue? {
+    if not saved.owners.is_empty() and saved.owners.size != saved.lots.size { return none }
+    var lots = saved.lots.map(lot => Lot { id: lot.id, quantity: lot.quantity })
+    for at, owner in saved.owners { lots[at].owner = owner }
+    Queue { lots, previous: saved.previous, next: saved.next }
+  }
+}
+
+pub fn Queue.has_owners(self) -> Bool { @lots.any(lot => lot.owner is not none) }
+
 pub spec fn total(lots: [Lot]) -> Int { lots.sum(lot => lot.quantity) }
+
+// The lots that come before an owner's first.
+spec fn ahead_of(owner: Owner?, lots: [Lot]) -> [Lot] {
+  lots[..lots.find_where(lot => owner is not none and lot.owner == owner) else lots.size]
+}
 
 pub fn Queue.join(edit self, lot: Lot) {
   claim @lots == old @lots + [lot]
@@ -18,10 +57,11 @@ pub fn Queue.join(edit self, lot: Lot) {
   @lots.push(lot)
 }
 
-// Takes up to `wanted` from the front of the page, and returns what each offer gave.
-pub fn Queue.fill(edit self, wanted: Quantity) -> List<Lot> {
+// Takes up to `wanted` from the front of the page, and returns what each offer gave. It stops at a
+// lot of the taker's own.
+pub fn Queue.fill(edit self, wanted: Quantity, taker: Owner?) -> List<Lot> {
   // It takes all that it can, and no quantity is made or lost.
-  claim total(result) == min(wanted, total(old @lots))
+  claim total(result) == min(wanted, total(ahead_of(taker, old @lots)))
   claim total(result) + total(@lots) == total(old @lots)
 
   // Offers give in order of arrival, and only the last to give may keep anything.
@@ -39,7 +79,9 @@ pub fn Queue.fill(edit self, wanted: Quantity) -> List<Lot> {
   claim @previous == old @previous and @next == old @next
 
   var emptied = 0, left: Int = wanted
-  while emptied < @lots.size and @lots[emptied].quantity <= left {
+  while emptied < @lots.size
+      and @lots[emptied].quantity <= left
+      and not @lots[emptied].belongs_to(taker) {
     invariant emptied <= @lots.size and left >= 0 and left + total(@lots[..emptied]) == wanted
 
     left -= @lots[emptied].quantity
@@ -48,9 +90,9 @@ pub fn Queue.fill(edit self, wanted: Quantity) -> List<Lot> {
 
   var taken = copy @lots[..emptied]
   @lots.remove_range(0, emptied)
-  if left > 0 and not @lots.is_empty() {
+  if left > 0 and not @lots.is_empty() and not @lots[0].belongs_to(taker) {
     @lots[0].quantity -= left
-    taken.push(Lot { id: @lots[0].id, quantity: left })
+    taken.push(Lot { ..@lots[0], quantity: left })
   }
 
   taken
@@ -64,7 +106,9 @@ pub fn Queue.withdraw(edit self, id: OfferId) -> Quantity? {
   // Just that offer leaves, and the others keep their order.
   claim if result is some(quantity) {
     any at in 0..old @lots.size {
-      (old @lots)[at] == Lot { id, quantity } and @lots == (old @lots)[..at] + (old @lots)[at + 1..]
+      (old @lots)[at].id == id
+        and (old @lots)[at].quantity == quantity
+        and @lots == (old @lots)[..at] + (old @lots)[at + 1..]
     }
   }
 

@@ -4,11 +4,20 @@ fn lots(pairs: [(OfferId, Quantity)]) -> List<Lot> {
 
 test "the earliest offers give first, and a remainder stays at the front" {
   var queue = Queue { lots: lots([(7, 2), (3, 5), (9, 1)]) }
-  expect queue.fill(4) == lots([(7, 2), (3, 2)])
+  expect queue.fill(4, none) == lots([(7, 2), (3, 2)])
   expect queue.lots == lots([(3, 3), (9, 1)])
-  expect queue.fill(3) == lots([(3, 3)])
-  expect queue.fill(100) == lots([(9, 1)])
+  expect queue.fill(3, none) == lots([(3, 3)])
+  expect queue.fill(100, none) == lots([(9, 1)])
   expect queue.lots.is_empty()
+}
+
+test "a taker stops at a lot of their own, and takes nothing from behind it" {
+  theirs = Lot { id: 1, quantity: 2, owner: 8 }
+  rest = [Lot { id: 2, quantity: 5, owner: 0 }, Lot { id: 3, quantity: 1 }].list()
+  var queue = Queue { lots: [theirs].list() + rest }
+  expect queue.fill(each(2, 3, 7, 100), 0) == [theirs]
+  expect queue.fill(100, 0).is_empty() and queue.lots == rest
+  expect queue.fill(100, none) == rest
 }
 
 test "a withdrawal leaves the others in order" {
