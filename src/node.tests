@@ -1,11 +1,11 @@
 import bytes
 
-data Saved is Bytes { node: Node<Int> }
+data Saved is Bytes { node: Node<Int, Int> }
 data Unchecked is Bytes { node: Columns }
 data Columns { keys: List<Int>, values: List<Int> }
 
 test "a node keeps the last value of each key, in the keys' order" (puts: List<(i8, Int)>) {
-  var node = Node<Int> {}, model = Map<Int, Int>()
+  var node = Node<Int, Int> {}, model = Map<Int, Int>()
   for (key, value) in puts {
     _ = node.put(key, value)
     model[key] = value

@@ -6,10 +6,10 @@ import ./queue { Lot, PageNumber, Queue }
 
 pub type Page =
   | header(Header)
-  | branch(Node<PageNumber>)
-  | levels(Node<Level>)
-  | index(Node<Placed>)
-  | matches(Node<Match>)
+  | branch(Node<Int, PageNumber>)
+  | levels(Node<Int, Level>)
+  | index(Node<Int, Placed>)
+  | matches(Node<Int, Match>)
   | queue(Queue)
   | free(next: PageNumber?)
 
@@ -55,56 +55,94 @@ pub fn Capacities.has_room(self, queue: Queue, lot: Lot) -> Bool {
     and (queue.lots.size < @owned_queue or (lot.owner is none and not queue.has_owners()))
 }
 
+// A kind of key that a tree can be sorted by. `branch_in` and `edit_branch` return none for a page
+// of another kind.
+pub trait TreeKey: Ordered + Plain {
+  const lowest: Self
+  const highest: Self
+  branch_capacity(capacities: Capacities) -> Capacity
+  page_of(take branch: Node<Self, PageNumber>) -> Page
+  branch_in(page: Page) -> read Node<Self, PageNumber>?
+  edit_branch<R: Owned>(edit page: Page, change: fn(edit Node<Self, PageNumber>) -> R) -> R?
+}
+
+pub Int is TreeKey {
+  lowest = Int.min_value()
+  highest = Int.max_value()
+
+  fn branch_capacity(capacities: Capacities) -> Capacity { capacities.branch }
+  fn page_of(take branch: Node<Int, PageNumber>) -> Page { :branch(branch) }
+
+  fn branch_in(page: Page) -> read Node<Int, PageNumber>? {
+    if page is :branch(branch) { branch } else { none }
+  }
+
+  fn edit_branch<R: Owned>(edit page: Page, change: fn(edit Node<Int, PageNumber>) -> R) -> R? {
+    if edit page is :branch(branch) { some(change(edit branch)) } else { none }
+  }
+}
+
 // A kind of value that a tree's leaves can hold. `leaf_in` and `edit_leaf` return none for a page
 // of another kind.
 pub trait Row {
-  fits(leaf: Node<Self>, capacities: Capacities) -> Bool
-  page_of(take leaf: Node<Self>) -> Page
-  leaf_in(page: Page) -> read Node<Self>?
-  edit_leaf<R: Owned>(edit page: Page, change: fn(edit Node<Self>) -> R) -> R?
+  type Key: TreeKey
+  fits(leaf: Node<Self.Key, Self>, capacities: Capacities) -> Bool
+  page_of(take leaf: Node<Self.Key, Self>) -> Page
+  leaf_in(page: Page) -> read Node<Self.Key, Self>?
+  edit_leaf<R: Owned>(edit page: Page, change: fn(edit Node<Self.Key, Self>) -> R) -> R?
 }
 
 pub Level is Row {
-  fn fits(leaf: Node<Level>, capacities: Capacities) -> Bool { leaf.keys.size <= capacities.leaf }
+  Key = Int
 
-  fn page_of(take leaf: Node<Level>) -> Page { :levels(leaf) }
+  fn fits(leaf: Node<Int, Level>, capacities: Capacities) -> Bool {
+    leaf.keys.size <= capacities.leaf
+  }
 
-  fn leaf_in(page: Page) -> read Node<Level>? {
+  fn page_of(take leaf: Node<Int, Level>) -> Page { :levels(leaf) }
+
+  fn leaf_in(page: Page) -> read Node<Int, Level>? {
     if page is :levels(leaf) { leaf } else { none }
   }
 
-  fn edit_leaf<R: Owned>(edit page: Page, change: fn(edit Node<Level>) -> R) -> R? {
+  fn edit_leaf<R: Owned>(edit page: Page, change: fn(edit Node<Int, Level>) -> R) -> R? {
     if edit page is :levels(leaf) { some(change(edit leaf)) } else { none }
   }
 }
 
 pub Placed is Row {
-  fn fits(leaf: Node<Placed>, capacities: Capacities) -> Bool {
+  Key = Int
+
+  fn fits(leaf: Node<Int, Placed>, capacities: Capacities) -> Bool {
     leaf.keys.size <= capacities.leaf
       and (leaf.keys.size <= capacities.owned_leaf or leaf.values.all(row => row.owner is none))
   }
 
-  fn page_of(take leaf: Node<Placed>) -> Page { :index(leaf) }
+  fn page_of(take leaf: Node<Int, Placed>) -> Page { :index(leaf) }
 
-  fn leaf_in(page: Page) -> read Node<Placed>? {
+  fn leaf_in(page: Page) -> read Node<Int, Placed>? {
     if page is :index(leaf) { leaf } else { none }
   }
 
-  fn edit_leaf<R: Owned>(edit page: Page, change: fn(edit Node<Placed>) -> R) -> R? {
+  fn edit_leaf<R: Owned>(edit page: Page, change: fn(edit Node<Int, Placed>) -> R) -> R? {
     if edit page is :index(leaf) { some(change(edit leaf)) } else { none }
   }
 }
 
 pub Match is Row {
-  fn fits(leaf: Node<Match>, capacities: Capacities) -> Bool { leaf.keys.size <= capacities.leaf }
+  Key = Int
 
-  fn page_of(take leaf: Node<Match>) -> Page { :matches(leaf) }
+  fn fits(leaf: Node<Int, Match>, capacities: Capacities) -> Bool {
+    leaf.keys.size <= capacities.leaf
+  }
 
-  fn leaf_in(page: Page) -> read Node<Match>? {
+  fn page_of(take leaf: Node<Int, Match>) -> Page { :matches(leaf) }
+
+  fn leaf_in(page: Page) -> read Node<Int, Match>? {
     if page is :matches(leaf) { leaf } else { none }
   }
 
-  fn edit_leaf<R: Owned>(edit page: Page, change: fn(edit Node<Match>) -> R) -> R? {
+  fn edit_leaf<R: Owned>(edit page: Page, change: fn(edit Node<Int, Match>) -> R) -> R? {
     if edit page is :matches(leaf) { some(change(edit leaf)) } else { none }
   }
 }

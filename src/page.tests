@@ -4,8 +4,8 @@ import ./queue { Lot }
 const largest = Int.max_value()
 const last_page = u32.max_value()
 
-fn full_node<V: Copy + Owned>(size: Capacity, value: V) -> Node<V> {
-  var node = Node<V>()
+fn full_node<V: Copy + Owned>(size: Capacity, value: V) -> Node<Int, V> {
+  var node = Node<Int, V>()
   for i in 0..size { _ = node.put(largest - i, value) }
   node
 }

@@ -1,48 +1,47 @@
-// A B+ tree in pages, from Ints to rows.
+// A B+ tree in pages, from keys to rows.
 //
 // Each key of a branch is no more than any key below its child, and above every key below the
 // children before it. The root never moves, and only the root may be empty. A page is freed when
 // its last entry goes, and pages aren't merged before that.
-import io
 import ./block { Damaged }
 import ./node { Node }
-import ./page { Capacities, Page, Row }
+import ./page { Capacities, Page, Row, TreeKey }
 import ./pager { Pager, wrong_kind }
 import ./queue { PageNumber }
 
 pub data Tree<V: Row + Copy + Owned> { root: PageNumber, capacities: Capacities }
 
 // The page that a split added, and the lowest key that belongs in it.
-type Split { key: Int, page: PageNumber }
+type Split<K> { key: K, page: PageNumber }
 
 // The root of a tree that has no rows.
-pub fn empty_root<V: Row>() -> Page { V.page_of(Node<V>()) }
+pub fn empty_root<V: Row>() -> Page { V.page_of(Node<V.Key, V>()) }
 
-pub fn Tree.get(self, edit pager: Pager, key: Int) -> V? {
+pub fn Tree.get(self, edit pager: Pager, key: V.Key) -> V? {
   @read_leaf(edit pager, key, leaf => leaf.values[try leaf.position_of(key)])
 }
 
 // The row with the lowest key.
 pub fn Tree.first(self, edit pager: Pager) -> V? {
-  @read_leaf(edit pager, Int.min_value(), leaf => try leaf.values.first())
+  @read_leaf(edit pager, V.Key.lowest, leaf => try leaf.values.first())
 }
 
-pub fn Tree.last_key(self, edit pager: Pager) -> Int? {
-  @read_leaf(edit pager, Int.max_value(), leaf => try leaf.keys.last())
+pub fn Tree.last_key(self, edit pager: Pager) -> V.Key? {
+  @read_leaf(edit pager, V.Key.highest, leaf => try leaf.keys.last())
 }
 
 // Visits the rows whose keys are from `low` to `high`, in order.
 pub fn Tree.each_between<V, E>(
   self,
   edit pager: Pager,
-  low: Int,
-  high: Int,
-  visit: fn(Int, V) fails E,
+  low: V.Key,
+  high: V.Key,
+  visit: fn(V.Key, V) fails E,
 ) {
   var pages: List<PageNumber> = [@root]
   while pages.pop() is some(number) {
     pager.read(number, page => {
-      if page is :branch(branch) {
+      if V.Key.branch_in(page) is some(branch) {
         for at in reverse child_at(branch, low)..=child_at(branch, high) {
           pages.push(branch.values[at])
         }
@@ -57,25 +56,25 @@ pub fn Tree.each_between<V, E>(
   }
 }
 
-pub fn Tree.each<V, E>(self, edit pager: Pager, visit: fn(Int, V) fails E) {
-  @each_between(edit pager, Int.min_value(), Int.max_value(), visit)
+pub fn Tree.each<V, E>(self, edit pager: Pager, visit: fn(V.Key, V) fails E) {
+  @each_between(edit pager, V.Key.lowest, V.Key.highest, visit)
 }
 
 // Adds a row, or replaces the one with this key.
-pub fn Tree.put(self, edit pager: Pager, key: Int, row: V) {
+pub fn Tree.put(self, edit pager: Pager, key: V.Key, row: V) {
   split = @put_below(edit pager, @root, key, row, is_rightmost: true) else return
 
   // The root keeps its page, so its lower half moves to a new one.
-  var root = Node<PageNumber>()
-  _ = root.put(Int.min_value(), pager.allocate(pager.read(@root, page => copy page)))
+  var root = Node<V.Key, PageNumber>()
+  _ = root.put(V.Key.lowest, pager.allocate(pager.read(@root, page => copy page)))
   _ = root.put(split.key, split.page)
   edit page = pager.change(@root)
-  page = :branch(root)
+  page = V.Key.page_of(root)
 }
 
-pub fn Tree.remove(self, edit pager: Pager, key: Int) {
+pub fn Tree.remove(self, edit pager: Pager, key: V.Key) {
   _ = @remove_below(edit pager, @root, key)
-  while pager.read(@root, page => only_child(page)) is some(child) {
+  while pager.read(@root, page => only_child<V.Key>(page)) is some(child) {
     new_root = pager.free(child)
     edit page = pager.change(@root)
     page = new_root
@@ -84,26 +83,20 @@ pub fn Tree.remove(self, edit pager: Pager, key: Int) {
 
 // Visits every page, and fails if one is empty or has a key that a search wouldn't find there.
 pub fn Tree.verify<V, E>(self, edit pager: Pager, visit: fn(PageNumber) fails E) {
-  var pages: List<(PageNumber, Int, Int)> = [(@root, Int.min_value(), Int.max_value())]
-  while pages.pop() is some((number, low, high)) {
+  var pages: List<(PageNumber, V.Key, V.Key?)> = [(@root, V.Key.lowest, none)]
+  while pages.pop() is some((number, low, end)) {
     visit(number)
     is_in_order = pager.read(number, page => {
-      :branch(branch) = page else {
+      branch = V.Key.branch_in(page) else {
         leaf = V.leaf_in(page) else fail wrong_kind(number)
-        return (number == @root and leaf.keys.is_empty()) or has_keys_between(leaf, low, high)
+        return (number == @root and leaf.keys.is_empty()) or has_keys_between(leaf, low, end)
       }
 
       for at, child in branch.values {
-        pages.push(
-          (
-            child,
-            branch.keys[at],
-            if branch.keys.get(at + 1) is some(next) { next - 1 } else { high },
-          )
-        )
+        pages.push((child, branch.keys[at], branch.keys.get(at + 1) else end))
       }
 
-      has_keys_between(branch, low, high)
+      has_keys_between(branch, low, end)
     })
 
     if not is_in_order {
@@ -112,11 +105,18 @@ pub fn Tree.verify<V, E>(self, edit pager: Pager, visit: fn(PageNumber) fails E)
   }
 }
 
-fn has_keys_between<T>(node: Node<T>, low: Int, high: Int) -> Bool {
-  not node.keys.is_empty() and node.keys.all(key => low <= key <= high)
+// The keys have to be at least `low`, and below `end` if there is one.
+fn has_keys_between<K: TreeKey, T>(node: Node<K, T>, low: K, end: K?) -> Bool {
+  not node.keys.is_empty()
+    and node.keys.all(key => low <= key and if end is some(limit) { key < limit } else { true })
 }
 
-fn Tree.read_leaf<V, R: Owned>(self, edit pager: Pager, key: Int, look: fn(Node<V>) -> R?) -> R? {
+fn Tree.read_leaf<V, R: Owned>(
+  self,
+  edit pager: Pager,
+  key: V.Key,
+  look: fn(Node<V.Key, V>) -> R?,
+) -> R? {
   var number = @root
   while route(edit pager, number, key) is some(step) { number = step.child }
   pager.read(number, page => look(V.leaf_in(page) else fail wrong_kind(number)))
@@ -126,20 +126,30 @@ fn Tree.change_leaf<V, R: Owned>(
   self,
   edit pager: Pager,
   number: PageNumber,
-  change: fn(edit Node<V>) -> R,
+  change: fn(edit Node<V.Key, V>) -> R,
 ) -> R {
   edit page = pager.change(number)
   V.edit_leaf(edit page, change) else fail wrong_kind(number)
+}
+
+fn Tree.change_branch<V, R: Owned>(
+  self,
+  edit pager: Pager,
+  number: PageNumber,
+  change: fn(edit Node<V.Key, PageNumber>) -> R,
+) -> R {
+  edit page = pager.change(number)
+  V.Key.edit_branch(edit page, change) else fail wrong_kind(number)
 }
 
 fn Tree.put_below(
   self,
   edit pager: Pager,
   number: PageNumber,
-  key: Int,
+  key: V.Key,
   row: V,
   is_rightmost: Bool,
-) -> Split? {
+) -> Split<V.Key>? {
   step = route(edit pager, number, key) else {
     upper = try @change_leaf(edit pager, number, (edit leaf) => {
       put_and_split(edit leaf, key, row, is_rightmost, node => V.fits(node, @capacities))
@@ -150,28 +160,30 @@ fn Tree.put_below(
 
   if key < step.key {
     // The key is below all of this branch's, so the first child's range has to widen.
-    edit branch = change_branch(edit pager, number)
-    branch.remove_at(0)
-    _ = branch.put(key, step.child)
+    @change_branch(edit pager, number, (edit branch) => {
+      branch.remove_at(0)
+      _ = branch.put(key, step.child)
+    })
   }
 
   split = try @put_below(edit pager, step.child, key, row, is_rightmost and step.is_last)
-  edit branch = change_branch(edit pager, number)
-  upper = try put_and_split(edit branch, split.key, split.page, is_rightmost, node => {
-    node.keys.size <= @capacities.branch
+  upper = try @change_branch(edit pager, number, (edit branch) => {
+    put_and_split(edit branch, split.key, split.page, is_rightmost, node => {
+      node.keys.size <= V.Key.branch_capacity(@capacities)
+    })
   })
 
-  Split { key: upper.keys[0], page: pager.allocate(:branch(upper)) }
+  Split { key: upper.keys[0], page: pager.allocate(V.Key.page_of(upper)) }
 }
 
 // Returns the node's upper part, if the new entry took it over its capacity.
-fn put_and_split<T>(
-  edit node: Node<T>,
-  key: Int,
+fn put_and_split<K: TreeKey, T>(
+  edit node: Node<K, T>,
+  key: K,
   take value: T,
   is_rightmost: Bool,
-  fits: fn(Node<T>) -> Bool,
-) -> Node<T>? {
+  fits: fn(Node<K, T>) -> Bool,
+) -> Node<K, T>? {
   at = node.put(key, value)
   if fits(node) { return none }
 
@@ -181,7 +193,7 @@ fn put_and_split<T>(
 }
 
 // Returns whether the page was left empty.
-fn Tree.remove_below(self, edit pager: Pager, number: PageNumber, key: Int) -> Bool {
+fn Tree.remove_below(self, edit pager: Pager, number: PageNumber, key: V.Key) -> Bool {
   step = route(edit pager, number, key)
     else return @change_leaf(edit pager, number, (edit leaf) => {
       if leaf.position_of(key) is some(at) { leaf.remove_at(at) }
@@ -190,18 +202,19 @@ fn Tree.remove_below(self, edit pager: Pager, number: PageNumber, key: Int) -> B
 
   if not @remove_below(edit pager, step.child, key) { return false }
   pager.free(step.child)
-  edit branch = change_branch(edit pager, number)
-  branch.remove_at(step.at)
-  branch.keys.is_empty()
+  @change_branch(edit pager, number, (edit branch) => {
+    branch.remove_at(step.at)
+    branch.keys.is_empty()
+  })
 }
 
 // The entry of a branch that a search follows.
-type Route { at: Size, key: Int, child: PageNumber, is_last: Bool }
+type Route<K> { at: Size, key: K, child: PageNumber, is_last: Bool }
 
 // Returns none if the page isn't a branch.
-fn route(edit pager: Pager, number: PageNumber, key: Int) -> Route? {
+fn route<K: TreeKey>(edit pager: Pager, number: PageNumber, key: K) -> Route<K>? {
   pager.read(number, page => {
-    :branch(branch) = page else return none
+    branch = K.branch_in(page) else return none
     at = child_at(branch, key)
     Route {
       at,
@@ -213,13 +226,14 @@ fn route(edit pager: Pager, number: PageNumber, key: Int) -> Route? {
 }
 
 // A key that's below all of a branch's belongs to its first child.
-fn child_at(branch: Node<PageNumber>, key: Int) -> Size { max(branch.count_up_to(key), 1) - 1 }
-
-fn only_child(page: Page) -> PageNumber? {
-  if page is :branch(branch) and branch.values.size == 1 { branch.values[0] } else { none }
+fn child_at<K: TreeKey>(branch: Node<K, PageNumber>, key: K) -> Size {
+  max(branch.count_up_to(key), 1) - 1
 }
 
-fn change_branch(edit pager: Pager, number: PageNumber) -> edit Node<PageNumber>
-    fails Damaged | io.Error {
-  if edit pager.change(number) is :branch(branch) { branch } else { fail wrong_kind(number) }
+fn only_child<K: TreeKey>(page: Page) -> PageNumber? {
+  if K.branch_in(page) is some(branch) and branch.values.size == 1 {
+    branch.values[0]
+  } else {
+    none
+  }
 }
