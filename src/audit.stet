@@ -3,7 +3,7 @@ part of book
 
 import ./block { Damaged }
 import ./offers { rank }
-import ./page { header_page }
+import ./page { OwnerKey, header_page }
 import ./pager { wrong_kind }
 import ./queue { PageNumber }
 
@@ -15,6 +15,8 @@ type Audit {
   is_reached: List<Bool>,
   // What the history and the queues hold for each offer.
   found: Map<OfferId, i128> = Map(),
+  // The owned offers that are in the queues.
+  queued: List<OwnerKey> = [],
 }
 
 // Each total is added up from its own source: matched from the history, waiting from the queues,
@@ -26,6 +28,7 @@ pub fn Book.audit(edit self) -> Summary {
   for side in Side.all { @audit_ladder(edit audit, side) }
   @audit_history(edit audit)
   @audit_index(edit audit)
+  @audit_waiting(edit audit)
   @audit_free_pages(edit audit)
   if audit.is_reached.find(false) is some(number) { fail damaged("nothing leads to page {number}") }
   if @buys.best(edit @pager) is some(bid)
@@ -66,6 +69,7 @@ fn Book.audit_queue(edit self, edit audit: Audit, side: Side, level: Level) -> i
         and placed.owner == lot.owner
       if not is_indexed { fail damaged("the index doesn't lead to offer {lot.id}") }
       audit.found.get_or_insert(lot.id, 0) += lot.quantity
+      if lot.owner is some(owner) { audit.queued.push(OwnerKey { owner, number: lot.id }) }
       quantity += lot.quantity
     }
 
@@ -103,6 +107,18 @@ fn Book.audit_index(edit self, edit audit: Audit) {
   for id, _ in audit.found { fail damaged("the index doesn't lead to offer {id}") }
 }
 
+// The owners' waiting offers have to be just the owned ones in the queues.
+fn Book.audit_waiting(edit self, edit audit: Audit) {
+  var listed = List<OwnerKey>()
+  if @find_owners() is some(found) {
+    found.waiting.verify(edit @pager, number => audit.reach(number))
+    found.waiting.each(edit @pager, (key, _) => listed.push(key))
+  }
+
+  audit.queued.sort()
+  if listed != audit.queued { fail wrongly_listed() }
+}
+
 fn Book.audit_free_pages(edit self, edit audit: Audit) {
   var next = @pager.header.first_free
   while next is some(number) {
@@ -123,6 +139,10 @@ fn Audit.totals(self, side: Side) -> edit Totals {
     :buy => @summary.buys
     :sell => @summary.sells
   }
+}
+
+fn wrongly_listed() -> Damaged {
+  damaged("an owner's waiting offers don't agree with the queues")
 }
 
 fn damaged(take problem: Text) -> Damaged { Damaged { problem } }

@@ -1,10 +1,13 @@
-// The book: two ladders of waiting offers, an index of every offer, and the history of matches.
+// The book: two ladders of waiting offers, an index of every offer, the history of matches, and
+// what each owner has.
+//
 // Its changes are durable only after a checkpoint. If one fails, the Book must be dropped.
 part audit
 
 import io
 import ./ladder { Ladder, front_of, waiting_on }
-import ./offers { Amount, Match, Offer, OfferId, Quantity, Side, opposite }
+import ./offers { Amount, Match, Offer, OfferId, Owner, Quantity, Side, opposite }
+import ./owners { Owners }
 import ./page { Capacities, Level, Placed }
 import ./pager { CacheSize, Pager }
 import ./queue { Lot }
@@ -177,6 +180,7 @@ fn Book.place(edit self, offer: Offer) -> Outcome {
   if waiting > 0 {
     lot = Lot { id: offer.id, quantity: waiting, owner: offer.owner }
     placed.page = @ladder(offer.side).join(edit @pager, offer.price, lot)
+    if offer.owner is some(owner) { @owners().add_waiting(edit @pager, owner, offer.id) }
   }
 
   @index.put(edit @pager, offer.id, placed)
@@ -270,6 +274,9 @@ fn Book.trade_page(
 
     @record(offer.match_with(lot.id, level.price, lot.quantity))
     left -= lot.quantity
+    if lot.owner is some(owner) and waiting_on(edit @pager, level.first, lot.id) is none {
+      @owners().remove_waiting(edit @pager, owner, lot.id)
+    }
   }
 
   left
@@ -337,6 +344,7 @@ fn Book.cancel(edit self, id: OfferId) -> Outcome {
   page = placed.page else panic("an offer that's waiting has a page")
   placed.canceled += @ladder(placed.side).withdraw(edit @pager, placed.price, page, id)
   placed.page = none
+  if placed.owner is some(owner) { @owners().remove_waiting(edit @pager, owner, id) }
   @index.put(edit @pager, id, placed)
   :canceled(@standing_of(id, placed))
 }
@@ -392,6 +400,23 @@ pub fn Book.each_level<E>(edit self, side: Side, visit: fn(Level) fails E) {
 pub fn Book.each_match<E>(edit self, range: MatchRange, visit: fn(Int, Match) fails E) {
   if range.after >= range.last { return }
   @history.each_between(edit @pager, range.after + 1, range.last, visit)
+}
+
+// Visits the owner's offers that have something waiting, by rising id.
+pub fn Book.each_waiting<E>(edit self, owner: Owner, visit: fn(Standing) fails E) {
+  for id in @waiting_ids(owner) { visit(@standing(id) else fail wrongly_listed()) }
+}
+
+fn Book.waiting_ids(edit self, owner: Owner) -> List<OfferId> {
+  found = @find_owners() else return []
+  found.waiting_ids(edit @pager, owner)
+}
+
+fn Book.find_owners(self) -> Owners? { Owners.find(@pager, @index.capacities) }
+
+// Makes the owners' trees if the book has none yet, so only a change may call it.
+fn Book.owners(edit self) -> Owners {
+  @find_owners() else Owners.create(edit @pager, @index.capacities)
 }
 
 fn Book.ladder(self, side: Side) -> Ladder {

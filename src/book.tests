@@ -1,12 +1,11 @@
 import random
 import system { FakeDisk }
 import ./helpers { book_folder }
-import ./model { Model }
-import ./offers { Owner }
+import ./model { Entry, Model }
 
 with Fs, Disk, FileInfo, FileControl = FakeDisk.new()
 
-const tiny = Capacities { branch: 3, leaf: 3, queue: 2 }
+const tiny = Capacities { branch: 3, leaf: 3, queue: 2, owned_branch: 3, owned_leaf: 2 }
 
 const some_owners: List<Owner?> = [none, 0, Int.max_value(), 1, 2, 3, 4, 5]
 
@@ -43,6 +42,12 @@ fn Book.matches(edit self) -> List<Match> {
   matches
 }
 
+fn Book.waiting(edit self, owner: Owner) -> List<Standing> {
+  var standings = List<Standing>()
+  @each_waiting(owner, standing => standings.push(standing))
+  standings
+}
+
 fn totals_of(model: Model, side: Side) -> Totals {
   entries = model.entries.filter(entry => entry.offer.side == side)
   Totals {
@@ -53,17 +58,18 @@ fn totals_of(model: Model, side: Side) -> Totals {
   }
 }
 
+fn standing_for(entry: Entry) -> Standing {
+  Entry { offer, matched, canceled, waiting } = entry
+  Standing { offer, matched, canceled, waiting }
+}
+
 fn Book.expect_same_as(edit self, model: Model) {
   expect @audit() == Summary { buys: totals_of(model, :buy), sells: totals_of(model, :sell) }
   expect @matches() == model.matches
   for side in Side.all { expect @levels(side) == model.levels(side) }
-  for entry in model.entries {
-    expect @standing(entry.offer.id) == Standing {
-      offer: entry.offer,
-      matched: entry.matched,
-      canceled: entry.canceled,
-      waiting: entry.waiting,
-    }
+  for entry in model.entries { expect @standing(entry.offer.id) == standing_for(entry) }
+  for owner in some_owners.filter_map(each => each) {
+    expect @waiting(owner) == model.waiting(owner).map(standing_for)
   }
 }
 
@@ -271,4 +277,27 @@ test "the audit finds each kind of flaw" {
   }
 
   expect problem.contains(flaw.problem)
+}
+
+type ListFlaw = missing | finished | unknown | another_owners | nobodys
+
+test "the audit finds each kind of flaw in an owner's waiting offers" {
+  var book = new_book()
+  book.place_all([sell(0, 100, 1, 7), sell(1, 100, 2, 7), sell(2, 100, 2), buy(3, 100, 2, 8)])
+  expect book.audit() succeeds
+  lists = book.owners()
+  match each(ListFlaw.all) {
+    :missing => lists.remove_waiting(edit book.pager, 7, 1)
+    :finished => lists.add_waiting(edit book.pager, 7, 0)
+    :unknown => lists.add_waiting(edit book.pager, 7, 9)
+    :another_owners => {
+      lists.remove_waiting(edit book.pager, 7, 1)
+      lists.add_waiting(edit book.pager, 8, 1)
+    }
+    :nobodys => lists.add_waiting(edit book.pager, 0, 2)
+  }
+
+  expect book.audit() fails Damaged {
+    problem: "an owner's waiting offers don't agree with the queues",
+  }
 }

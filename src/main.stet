@@ -24,6 +24,7 @@ type Command =
   | sell(id: OfferId, price: Price, quantity: Quantity, owner: Owner?)
   | cancel(id: OfferId)      // cancel what an offer has waiting
   | show(id: OfferId)        // print what has become of an offer
+  | waiting(owner: Owner)    // print an owner's offers that have something waiting
   | levels                   // print the quantity at each price
   | matches(after: Amount?)  // print the matches, or those after this number
   | check                    // verify the whole book, and print its totals
@@ -73,6 +74,7 @@ fn perform(folder: Path, command: Command, tuning: Tuning) -> Bool {
       :change(:place(Offer { id, side: :sell, price, quantity, owner }))
     :cancel(id) => :change(:cancel(id))
     :show(id) => :query(:show(id))
+    :waiting(owner) => :query(:waiting(owner))
     :levels => :query(:levels)
     :matches(after) => :query(:matches(after else 0))
     :check => :query(:check)

@@ -10,7 +10,7 @@ import ./page { Capacities }
 const tiny = Tuning {
   cache_size: 8,
   log_blocks: 2,
-  capacities: Capacities { branch: 3, leaf: 3, queue: 2 },
+  capacities: Capacities { branch: 3, leaf: 3, queue: 2, owned_branch: 3, owned_leaf: 2 },
 }
 
 // Runs a scene with a book in the folder b, where offers 1 to 3 sell 2 at 100, and 4 sells 2
@@ -390,5 +390,19 @@ test "an offer keeps its owner, and is the same offer only with that owner" with
     for owner in ["ann", "-1", "1.5", "9223372036854775808"] {
       expect run_command("b buy 6 90 2 {owner}").exit_code == 2
     }
+  })
+}
+
+test "`waiting` lists both sides by rising id, and only what still waits" with scenarios {
+  with_book(() => {
+    expect output_of("b waiting 0") == "" and output_of("b run", "waiting 0\n") == "end\n"
+    most = Int.max_value()
+    offers = "sell {most} 99 3 0\nsell 5 98 1 0\nbuy 0 90 1 0\nbuy 6 90 1 0\nbuy 7 90 1 1\n"
+    _ = output_of("b run", "{offers}cancel 6\nbuy 8 99 2\n")
+    expect output_of("b waiting 0") == """
+      offer 0 buy price=90 offered=1 matched=0 canceled=0 waiting=1 owner=0
+      offer {most} sell price=99 offered=3 matched=1 canceled=0 waiting=2 owner=0
+
+      """
   })
 }

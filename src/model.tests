@@ -75,3 +75,10 @@ pub fn Model.levels(self, side: Side) -> List<(Int, i128)> {
   prices = totals.keys().sorted()
   (if side == :buy { prices.reversed() } else { prices }).map(price => (price, totals[price]))
 }
+
+// The owner's offers that have something waiting, by rising id.
+pub fn Model.waiting(self, owner: Int) -> List<Entry> {
+  @entries
+    .filter(entry => entry.offer.owner == owner and entry.waiting > 0)
+    .sorted_by(entry => entry.offer.id)
+}

@@ -12,11 +12,20 @@ pub type Page =
   | matches(Node<Int, Match>)
   | queue(Queue)
   | free(next: PageNumber?)
+  | owner_branch(Node<OwnerKey, PageNumber>)
+  | waiting(Node<OwnerKey, Waiting>)
 
 pub Page is Bytes { is_saved = true }
 
-// `generation` counts the checkpoints.
-pub data Header { generation: Int, page_count: PageNumber, first_free: PageNumber? }
+// `generation` counts the checkpoints. A book gets its `owner_roots` with its first owned offer.
+pub data Header {
+  generation: Int,
+  page_count: PageNumber,
+  first_free: PageNumber?,
+  owner_roots: OwnerRoots? = none,
+}
+
+pub data OwnerRoots { waiting: PageNumber }
 
 pub const header_page: PageNumber = 0
 
@@ -36,6 +45,14 @@ pub data Placed {
   owner: Owner? = none,
 }
 
+// Sorts by owner, and then by an offer's id.
+pub data OwnerKey { owner: Owner, number: Amount }
+
+OwnerKey is Ordered
+
+// Says that the offer in its key has something waiting.
+pub data Waiting {}
+
 // How many entries a page may have. The defaults fit in a block even if every number is as large
 // as it can be. Tests pass less, to get deep trees and long queues from a few offers.
 //
@@ -44,6 +61,7 @@ pub data Capacities {
   branch: Capacity = 320,
   leaf: Capacity = 84,
   queue: Capacity = 220,
+  owned_branch: Capacity = 180,
   owned_leaf: Capacity = 70,
   owned_queue: Capacity = 148,
 }
@@ -79,6 +97,25 @@ pub Int is TreeKey {
 
   fn edit_branch<R: Owned>(edit page: Page, change: fn(edit Node<Int, PageNumber>) -> R) -> R? {
     if edit page is :branch(branch) { some(change(edit branch)) } else { none }
+  }
+}
+
+pub OwnerKey is TreeKey {
+  lowest = OwnerKey { owner: 0, number: 0 }
+  highest = OwnerKey { owner: Int.max_value(), number: Int.max_value() }
+
+  fn branch_capacity(capacities: Capacities) -> Capacity { capacities.owned_branch }
+  fn page_of(take branch: Node<OwnerKey, PageNumber>) -> Page { :owner_branch(branch) }
+
+  fn branch_in(page: Page) -> read Node<OwnerKey, PageNumber>? {
+    if page is :owner_branch(branch) { branch } else { none }
+  }
+
+  fn edit_branch<R: Owned>(
+    edit page: Page,
+    change: fn(edit Node<OwnerKey, PageNumber>) -> R,
+  ) -> R? {
+    if edit page is :owner_branch(branch) { some(change(edit branch)) } else { none }
   }
 }
 
@@ -144,5 +181,24 @@ pub Match is Row {
 
   fn edit_leaf<R: Owned>(edit page: Page, change: fn(edit Node<Int, Match>) -> R) -> R? {
     if edit page is :matches(leaf) { some(change(edit leaf)) } else { none }
+  }
+}
+
+pub Waiting is Row {
+  Key = OwnerKey
+
+  // It has only keys, so as many fit as in a branch.
+  fn fits(leaf: Node<OwnerKey, Waiting>, capacities: Capacities) -> Bool {
+    leaf.keys.size <= capacities.owned_branch
+  }
+
+  fn page_of(take leaf: Node<OwnerKey, Waiting>) -> Page { :waiting(leaf) }
+
+  fn leaf_in(page: Page) -> read Node<OwnerKey, Waiting>? {
+    if page is :waiting(leaf) { leaf } else { none }
+  }
+
+  fn edit_leaf<R: Owned>(edit page: Page, change: fn(edit Node<OwnerKey, Waiting>) -> R) -> R? {
+    if edit page is :waiting(leaf) { some(change(edit leaf)) } else { none }
   }
 }

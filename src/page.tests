@@ -10,6 +10,15 @@ fn full_node<V: Copy + Owned>(size: Capacity, value: V) -> Node<Int, V> {
   node
 }
 
+fn full_owner_node<V: Copy + Owned>(size: Capacity, value: V) -> Node<OwnerKey, V> {
+  var node = Node<OwnerKey, V>()
+  for i in 0..size {
+    _ = node.put(OwnerKey { owner: largest, number: largest - i }, value)
+  }
+
+  node
+}
+
 test "a full page of the largest numbers fits in a block" {
   capacities = Capacities {}
   level = Level { price: largest, quantity: i128.max_value(), first: last_page, last: last_page }
@@ -32,6 +41,8 @@ test "a full page of the largest numbers fits in a block" {
     :matches(full_node(capacities.leaf, trade)),
     :queue(Queue { lots, previous: last_page, next: last_page }),
     :queue(Queue { lots: owned_lots, previous: last_page, next: last_page }),
+    :owner_branch(full_owner_node(capacities.owned_branch, last_page)),
+    :waiting(full_owner_node(capacities.owned_branch, Waiting {})),
   ]
 
   for page in pages {

@@ -4,7 +4,7 @@
 // in the same amount of memory.
 import io
 import ./block { Damaged }
-import ./page { Header, Page, header_page }
+import ./page { Header, OwnerRoots, Page, header_page }
 import ./page_file { PageFile }
 import ./queue { PageNumber }
 
@@ -45,6 +45,8 @@ fn saved_header(file: PageFile) -> Header {
 pub fn Pager.verify_file(self) { @file.verify(saved_header(@file).page_count) }
 
 pub fn Pager.folder(self) -> read io.Folder { @file.folder }
+
+pub fn Pager.set_owner_roots(edit self, roots: OwnerRoots) { @header.owner_roots = roots }
 
 pub fn wrong_kind(number: PageNumber) -> Damaged {
   Damaged { problem: "page {number} is of the wrong kind" }

@@ -5,11 +5,11 @@ import ./offers { Offer, OfferId, Owner, Quantity, Side }
 pub type Request = change(Change) | query(Query)
 
 // A request that leaves the book as it is.
-pub type Query = show(OfferId) | levels | matches(after: Int) | check
+pub type Query = show(OfferId) | waiting(Owner) | levels | matches(after: Int) | check
 
 // What's wrong with a line of input.
 pub table BadLine  | message: Str {
-  unknown_request  | "expected buy, sell, cancel, show, levels, matches or check, and its operands"
+  unknown_request  | "expected buy, sell, cancel, show, waiting, levels, matches or check, and its operands"
   bad_id           | "an id is a whole number from 0 to 9223372036854775807"
   bad_price        | "a price is a whole number from 0 to 9223372036854775807"
   bad_quantity     | "a quantity is a whole number from 1 to 9223372036854775807"
@@ -27,6 +27,7 @@ pub fn parse(line: [u8]) -> Request {
     ["sell", id, price, quantity, owner] => parse_offer(:sell, id, price, quantity, owner)
     ["cancel", id] => :change(:cancel(parse_id(id)))
     ["show", id] => :query(:show(parse_id(id)))
+    ["waiting", owner] => :query(:waiting(parse_owner(owner)))
     ["levels"] => :query(:levels)
     ["matches"] => :query(:matches(0))
     ["matches", after] =>

@@ -57,7 +57,7 @@ fn Session.run_lines(edit self, lines: [u8], edit line_number: Int) {
         @print_answer(query)
 
         // Otherwise a caller couldn't tell when it has all of a list.
-        if query is :levels | :matches(_) { @output.line("end") }
+        if query is :waiting(_) | :levels | :matches(_) { @output.line("end") }
         @output.flush()
       }
     }
@@ -101,10 +101,11 @@ pub fn Session.answer(edit self, query: Query) {
 fn Session.print_answer(edit self, query: Query) {
   match query {
     :show(id) => if @store.standing(id) is some(standing) {
-      @print_standing("offer", standing)
+      @output.standing("offer", standing)
     } else {
       @refuse_unknown(id)
     }
+    :waiting(owner) => @store.each_waiting(owner, standing => @output.standing("offer", standing))
     :levels => for side in Side.all {
       @store.each_level(side, level => {
         @output.line("level {side.name} price={level.price} quantity={level.quantity}")
@@ -123,10 +124,10 @@ fn Session.announce(edit self, outcome: Outcome) {
   match outcome {
     :placed(standing, range) => {
       @print_matches(range)
-      @print_standing("placed", standing)
+      @output.standing("placed", standing)
     }
-    :canceled(standing) => @print_standing("canceled", standing)
-    :unchanged(standing) => @print_standing("unchanged", standing)
+    :canceled(standing) => @output.standing("canceled", standing)
+    :unchanged(standing) => @output.standing("unchanged", standing)
     :id_taken(id) => @refuse("{id}: a different offer has this id")
     :unknown_id(id) => @refuse_unknown(id)
   }
@@ -141,11 +142,11 @@ fn Session.print_matches(edit self, range: MatchRange) {
   })
 }
 
-fn Session.print_standing(edit self, word: Str, standing: Standing) {
+fn Output.standing(edit self, word: Str, standing: Standing) {
   Standing { offer, matched, canceled, waiting } = standing
   quantities = quantities_text(Totals { offered: offer.quantity, matched, canceled, waiting })
   owner = owner_text("owner", offer.owner)
-  @output.line("{word} {offer.id} {offer.side.name} price={offer.price} {quantities}{owner}")
+  @line("{word} {offer.id} {offer.side.name} price={offer.price} {quantities}{owner}")
 }
 
 // The end of a line that names an owner, if there is one.

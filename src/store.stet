@@ -6,7 +6,7 @@ import io
 import ./block { Damaged }
 import ./book { Book, Change, MatchRange, Outcome, Standing, Summary }
 import ./log
-import ./offers { Match, OfferId, Side }
+import ./offers { Match, OfferId, Owner, Side }
 import ./page { Capacities, Level }
 import ./pager { CacheSize }
 
@@ -173,4 +173,8 @@ pub fn Store.each_level<E>(edit self, side: Side, visit: fn(Level) fails E) {
 
 pub fn Store.each_match<E>(edit self, range: MatchRange, visit: fn(Int, Match) fails E) {
   @book.each_match(range, visit)
+}
+
+pub fn Store.each_waiting<E>(edit self, owner: Owner, visit: fn(Standing) fails E) {
+  @book.each_waiting(owner, visit)
 }

@@ -10,7 +10,7 @@ with Fs, Disk, FileInfo, FileControl = FakeDisk.new()
 const tiny = Tuning {
   cache_size: 8,
   log_blocks: 3,
-  capacities: Capacities { branch: 3, leaf: 3, queue: 2 },
+  capacities: Capacities { branch: 3, leaf: 3, queue: 2, owned_branch: 3, owned_leaf: 2 },
 }
 
 fn buy(id: OfferId, price: Int, quantity: Int) -> Change {
