@@ -17,6 +17,7 @@ type Audit {
   found: Map<OfferId, i128> = Map(),
   // The owned offers that are in the queues.
   queued: List<OwnerKey> = [],
+  owner_of: Map<OfferId, Owner> = Map(),
 }
 
 // Each total is added up from its own source: matched from the history, waiting from the queues,
@@ -29,6 +30,7 @@ pub fn Book.audit(edit self) -> Summary {
   @audit_history(edit audit)
   @audit_index(edit audit)
   @audit_waiting(edit audit)
+  @audit_trades(edit audit)
   @audit_free_pages(edit audit)
   if audit.is_reached.find(false) is some(number) { fail damaged("nothing leads to page {number}") }
   if @buys.best(edit @pager) is some(bid)
@@ -102,6 +104,7 @@ fn Book.audit_index(edit self, edit audit: Audit) {
 
     audit.totals(placed.side).offered += placed.quantity
     audit.totals(placed.side).canceled += placed.canceled
+    if placed.owner is some(owner) { audit.owner_of[id] = owner }
   })
 
   for id, _ in audit.found { fail damaged("the index doesn't lead to offer {id}") }
@@ -117,6 +120,39 @@ fn Book.audit_waiting(edit self, edit audit: Audit) {
 
   audit.queued.sort()
   if listed != audit.queued { fail wrongly_listed() }
+}
+
+// The owners' trades have to be just the owned sides of the matches in the history.
+fn Book.audit_trades(edit self, edit audit: Audit) {
+  trades = @find_owners()?.trades
+  var unexplained = 0
+  if trades is some(listed) {
+    listed.verify(edit @pager, number => audit.reach(number))
+    listed.each(edit @pager, (_, _) => { unexplained += 1 })
+  }
+
+  if not audit.owner_of.is_empty() {
+    for number in 1..=@match_count {
+      made = @history.get(edit @pager, number) else fail damaged("match {number} is missing")
+      for (owner, trade) in audit.trades_of(made) {
+        if trade.other == owner { fail damaged("match {number} has one owner on both sides") }
+        listed = trades else fail wrong_trades()
+        if listed.get(edit @pager, OwnerKey { owner, number }) != trade { fail wrong_trades() }
+        unexplained -= 1
+      }
+    }
+  }
+
+  if unexplained != 0 { fail wrong_trades() }
+}
+
+// What a match should have added to its owners' trades, going by the index.
+fn Audit.trades_of(self, made: Match) -> List<(Owner, Trade)> {
+  Match { buyer, seller, price, quantity } = made
+  [(Side.buy, buyer, seller), (Side.sell, seller, buyer)].filter_map(((side, offer, other)) => {
+    owner = @owner_of.get(offer) else return none
+    (owner, Trade { side, offer, price, quantity, other: @owner_of.get(other) })
+  })
 }
 
 fn Book.audit_free_pages(edit self, edit audit: Audit) {
@@ -145,4 +181,5 @@ fn wrongly_listed() -> Damaged {
   damaged("an owner's waiting offers don't agree with the queues")
 }
 
+fn wrong_trades() -> Damaged { damaged("an owner's trades don't agree with the matches") }
 fn damaged(take problem: Text) -> Damaged { Damaged { problem } }

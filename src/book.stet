@@ -6,7 +6,7 @@ part audit
 
 import io
 import ./ladder { Ladder, front_of, waiting_on }
-import ./offers { Amount, Match, Offer, OfferId, Owner, Quantity, Side, opposite }
+import ./offers { Amount, Match, Offer, OfferId, Owner, Price, Quantity, Side, Trade, opposite }
 import ./owners { Owners }
 import ./page { Capacities, Level, Placed }
 import ./pager { CacheSize, Pager }
@@ -273,6 +273,7 @@ fn Book.trade_page(
     invariant @recorded == old @recorded + lots[..at].map(each => match_for(offer, level, each))
 
     @record(offer.match_with(lot.id, level.price, lot.quantity))
+    @record_trades(offer, level.price, lot)
     left -= lot.quantity
     if lot.owner is some(owner) and waiting_on(edit @pager, level.first, lot.id) is none {
       @owners().remove_waiting(edit @pager, owner, lot.id)
@@ -303,6 +304,21 @@ fn Book.record(edit self, made: Match) {
   @match_count += 1
   @history.put(edit @pager, @match_count, made)
   @recorded = proof_only(@recorded + [made])
+}
+
+// Adds the latest match to the trades of each of its offers' owners.
+fn Book.record_trades(edit self, incoming: Offer, price: Price, given: Lot) {
+  quantity = given.quantity
+  if incoming.owner is some(owner) {
+    trade = Trade { side: incoming.side, offer: incoming.id, price, quantity, other: given.owner }
+    @owners().add_trade(edit @pager, owner, @match_count, trade)
+  }
+
+  if given.owner is some(owner) {
+    side = opposite(incoming.side)
+    trade = Trade { side, offer: given.id, price, quantity, other: incoming.owner }
+    @owners().add_trade(edit @pager, owner, @match_count, trade)
+  }
 }
 
 // Cancels whatever an offer still has waiting.
@@ -405,6 +421,13 @@ pub fn Book.each_match<E>(edit self, range: MatchRange, visit: fn(Int, Match) fa
 // Visits the owner's offers that have something waiting, by rising id.
 pub fn Book.each_waiting<E>(edit self, owner: Owner, visit: fn(Standing) fails E) {
   for id in @waiting_ids(owner) { visit(@standing(id) else fail wrongly_listed()) }
+}
+
+// Visits the owner's matches that are numbered above `after`, in order.
+pub fn Book.each_trade<E>(edit self, owner: Owner, after: Amount, visit: fn(Int, Trade) fails E) {
+  if after >= @match_count { return }
+  found = @find_owners() else return
+  found.each_trade(edit @pager, owner, after + 1, visit)
 }
 
 fn Book.waiting_ids(edit self, owner: Owner) -> List<OfferId> {

@@ -48,6 +48,12 @@ fn Book.waiting(edit self, owner: Owner) -> List<Standing> {
   standings
 }
 
+fn Book.trades(edit self, owner: Owner, after: Amount) -> List<(Int, Trade)> {
+  var trades = List<(Int, Trade)>()
+  @each_trade(owner, after, (number, trade) => trades.push((number, trade)))
+  trades
+}
+
 fn totals_of(model: Model, side: Side) -> Totals {
   entries = model.entries.filter(entry => entry.offer.side == side)
   Totals {
@@ -70,6 +76,9 @@ fn Book.expect_same_as(edit self, model: Model) {
   for entry in model.entries { expect @standing(entry.offer.id) == standing_for(entry) }
   for owner in some_owners.filter_map(each => each) {
     expect @waiting(owner) == model.waiting(owner).map(standing_for)
+    for after in [0, model.matches.size / 2, Int.max_value()] {
+      expect @trades(owner, after) == model.trades(owner, after)
+    }
   }
 }
 
@@ -300,4 +309,38 @@ test "the audit finds each kind of flaw in an owner's waiting offers" {
   expect book.audit() fails Damaged {
     problem: "an owner's waiting offers don't agree with the queues",
   }
+}
+
+type TradeFlaw = missing | no_match | nobodys | wrong_terms | with_oneself
+
+test "the audit finds each kind of flaw in an owner's trades" {
+  var book = new_book()
+  book.place_all([sell(0, 100, 1, 7), sell(1, 100, 1), buy(2, 100, 2, 8)])
+  expect book.audit() succeeds
+  lists = book.owners()
+  (_, trade) = book.trades(7, 0)[0]
+  match each(TradeFlaw.all) {
+    :missing => lists.trades.remove(edit book.pager, OwnerKey { owner: each(7, 8), number: 1 })
+    :no_match => lists.add_trade(edit book.pager, 7, 3, trade)
+    :nobodys => lists.add_trade(edit book.pager, 0, 2, Trade { ..trade, offer: 1 })
+    :wrong_terms => {
+      wrong = each(
+        Trade { ..trade, side: :buy },
+        Trade { ..trade, offer: 1 },
+        Trade { ..trade, price: 99 },
+        Trade { ..trade, quantity: 2 },
+        Trade { ..trade, other: none },
+      )
+
+      lists.add_trade(edit book.pager, 7, 1, wrong)
+    }
+    :with_oneself => {
+      placed = try book.index.get(edit book.pager, 0)
+      book.index.put(edit book.pager, 0, Placed { ..placed, owner: 8 })
+      expect book.audit() fails Damaged { problem: "match 1 has one owner on both sides" }
+      return
+    }
+  }
+
+  expect book.audit() fails Damaged { problem: "an owner's trades don't agree with the matches" }
 }

@@ -22,9 +22,11 @@ type Command =
   | buy(id: OfferId, price: Price, quantity: Quantity, owner: Owner?)
   // offer to sell at this price or more
   | sell(id: OfferId, price: Price, quantity: Quantity, owner: Owner?)
-  | cancel(id: OfferId)      // cancel what an offer has waiting
-  | show(id: OfferId)        // print what has become of an offer
-  | waiting(owner: Owner)    // print an owner's offers that have something waiting
+  | cancel(id: OfferId)    // cancel what an offer has waiting
+  | show(id: OfferId)      // print what has become of an offer
+  | waiting(owner: Owner)  // print an owner's offers that have something waiting
+  // print an owner's matches, or those after this number
+  | trades(owner: Owner, after: Amount?)
   | levels                   // print the quantity at each price
   | matches(after: Amount?)  // print the matches, or those after this number
   | check                    // verify the whole book, and print its totals
@@ -75,6 +77,7 @@ fn perform(folder: Path, command: Command, tuning: Tuning) -> Bool {
     :cancel(id) => :change(:cancel(id))
     :show(id) => :query(:show(id))
     :waiting(owner) => :query(:waiting(owner))
+    :trades(owner, after) => :query(:trades(owner, after else 0))
     :levels => :query(:levels)
     :matches(after) => :query(:matches(after else 0))
     :check => :query(:check)

@@ -406,3 +406,16 @@ test "`waiting` lists both sides by rising id, and only what still waits" with s
       """
   })
 }
+
+test "`trades` gives an owner's side of each match, and the other owner if there is one"
+    with scenarios {
+  with_book(() => {
+    expect output_of("b trades 7") == "" and output_of("b run", "trades 7\n") == "end\n"
+    _ = output_of("b run", "buy 5 105 1 7\nbuy 6 100 1\nsell 7 99 3 7\nbuy 8 100 2 0\n")
+    sale = "trade 3 sell offer=7 price=99 quantity=2 with=0\n"
+    expect output_of("b trades 7") == "trade 1 buy offer=5 price=100 quantity=1\n{sale}"
+    expect output_of("b trades 7 1") == sale and output_of("b trades 7 2") == sale
+    expect output_of("b trades 7 3") == "" and output_of("b trades 7 9223372036854775807") == ""
+    expect output_of("b trades 0") == "trade 3 buy offer=8 price=99 quantity=2 with=7\n"
+  })
+}

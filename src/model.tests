@@ -1,5 +1,5 @@
 // A slow, plain book for tests to compare with. It follows SPEC.md, and calls none of the engine.
-import ./offers { Match, Offer, Side }
+import ./offers { Match, Offer, Side, Trade }
 
 pub data Entry { offer: Offer, matched: Int = 0, canceled: Int = 0, waiting: Int }
 
@@ -81,4 +81,22 @@ pub fn Model.waiting(self, owner: Int) -> List<Entry> {
   @entries
     .filter(entry => entry.offer.owner == owner and entry.waiting > 0)
     .sorted_by(entry => entry.offer.id)
+}
+
+// The owner's matches that are numbered above `after`, each with its number.
+pub fn Model.trades(self, owner: Int, after: Int) -> List<(Int, Trade)> {
+  var trades = List<(Int, Trade)>()
+  for at, made in @matches {
+    if at + 1 <= after { continue }
+    buy = @find(made.buyer)?.offer else panic("a match names offers that were placed")
+    sell = @find(made.seller)?.offer else panic("a match names offers that were placed")
+    (mine, theirs) = if buy.owner == owner { (buy, sell) } else { (sell, buy) }
+    if mine.owner != owner { continue }
+
+    Match { price, quantity, .. } = made
+    trade = Trade { side: mine.side, offer: mine.id, price, quantity, other: theirs.owner }
+    trades.push((at + 1, trade))
+  }
+
+  trades
 }

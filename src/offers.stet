@@ -12,6 +12,9 @@ pub type Side = buy | sell
 pub data Offer { id: OfferId, side: Side, price: Price, quantity: Quantity, owner: Owner? = none }
 pub data Match { buyer: OfferId, seller: OfferId, price: Price, quantity: Quantity }
 
+// A match as one of its two owners sees it. `other` is the other offer's owner.
+pub data Trade { side: Side, offer: OfferId, price: Price, quantity: Quantity, other: Owner? }
+
 pub table opposite(side: Side) -> Side {
   :buy  => :sell
   :sell => :buy

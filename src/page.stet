@@ -1,7 +1,7 @@
 // What a page can hold.
 import bytes { Bytes }
 import ./node { Node }
-import ./offers { Amount, Match, Owner, Price, Quantity, Side }
+import ./offers { Amount, Match, Owner, Price, Quantity, Side, Trade }
 import ./queue { Lot, PageNumber, Queue }
 
 pub type Page =
@@ -14,6 +14,7 @@ pub type Page =
   | free(next: PageNumber?)
   | owner_branch(Node<OwnerKey, PageNumber>)
   | waiting(Node<OwnerKey, Waiting>)
+  | trades(Node<OwnerKey, Trade>)
 
 pub Page is Bytes { is_saved = true }
 
@@ -25,7 +26,7 @@ pub data Header {
   owner_roots: OwnerRoots? = none,
 }
 
-pub data OwnerRoots { waiting: PageNumber }
+pub data OwnerRoots { waiting: PageNumber, trades: PageNumber }
 
 pub const header_page: PageNumber = 0
 
@@ -45,7 +46,7 @@ pub data Placed {
   owner: Owner? = none,
 }
 
-// Sorts by owner, and then by an offer's id.
+// Sorts by owner, and then by an offer's id or a match's number.
 pub data OwnerKey { owner: Owner, number: Amount }
 
 OwnerKey is Ordered
@@ -200,5 +201,23 @@ pub Waiting is Row {
 
   fn edit_leaf<R: Owned>(edit page: Page, change: fn(edit Node<OwnerKey, Waiting>) -> R) -> R? {
     if edit page is :waiting(leaf) { some(change(edit leaf)) } else { none }
+  }
+}
+
+pub Trade is Row {
+  Key = OwnerKey
+
+  fn fits(leaf: Node<OwnerKey, Trade>, capacities: Capacities) -> Bool {
+    leaf.keys.size <= capacities.owned_leaf
+  }
+
+  fn page_of(take leaf: Node<OwnerKey, Trade>) -> Page { :trades(leaf) }
+
+  fn leaf_in(page: Page) -> read Node<OwnerKey, Trade>? {
+    if page is :trades(leaf) { leaf } else { none }
+  }
+
+  fn edit_leaf<R: Owned>(edit page: Page, change: fn(edit Node<OwnerKey, Trade>) -> R) -> R? {
+    if edit page is :trades(leaf) { some(change(edit leaf)) } else { none }
   }
 }

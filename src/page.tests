@@ -31,6 +31,7 @@ test "a full page of the largest numbers fits in a block" {
   }
 
   trade = Match { buyer: largest, seller: largest, price: largest, quantity: largest }
+  sale = Trade { side: :sell, offer: largest, price: largest, quantity: largest, other: largest }
   lots = List.filled(capacities.queue, Lot { id: largest, quantity: largest })
   owned_lots = List.filled(capacities.owned_queue, Lot { ..lots[0], owner: largest })
   pages: List<Page> = [
@@ -43,6 +44,7 @@ test "a full page of the largest numbers fits in a block" {
     :queue(Queue { lots: owned_lots, previous: last_page, next: last_page }),
     :owner_branch(full_owner_node(capacities.owned_branch, last_page)),
     :waiting(full_owner_node(capacities.owned_branch, Waiting {})),
+    :trades(full_owner_node(capacities.owned_leaf, sale)),
   ]
 
   for page in pages {

@@ -1,15 +1,21 @@
 // What a caller can ask of a book.
 import ./book { Change }
-import ./offers { Offer, OfferId, Owner, Quantity, Side }
+import ./offers { Amount, Offer, OfferId, Owner, Quantity, Side }
 
 pub type Request = change(Change) | query(Query)
 
 // A request that leaves the book as it is.
-pub type Query = show(OfferId) | waiting(Owner) | levels | matches(after: Int) | check
+pub type Query =
+  | show(OfferId)
+  | waiting(Owner)
+  | trades(Owner, after: Amount)
+  | levels
+  | matches(after: Int)
+  | check
 
 // What's wrong with a line of input.
 pub table BadLine  | message: Str {
-  unknown_request  | "expected buy, sell, cancel, show, waiting, levels, matches or check, and its operands"
+  unknown_request  | "expected buy, sell, cancel, show, waiting, trades, levels, matches or check, and its operands"
   bad_id           | "an id is a whole number from 0 to 9223372036854775807"
   bad_price        | "a price is a whole number from 0 to 9223372036854775807"
   bad_quantity     | "a quantity is a whole number from 1 to 9223372036854775807"
@@ -28,10 +34,11 @@ pub fn parse(line: [u8]) -> Request {
     ["cancel", id] => :change(:cancel(parse_id(id)))
     ["show", id] => :query(:show(parse_id(id)))
     ["waiting", owner] => :query(:waiting(parse_owner(owner)))
+    ["trades", owner] => :query(:trades(parse_owner(owner), 0))
+    ["trades", owner, after] => :query(:trades(parse_owner(owner), parse_match_number(after)))
     ["levels"] => :query(:levels)
     ["matches"] => :query(:matches(0))
-    ["matches", after] =>
-      :query(:matches(after.parse_digits(10) else fail BadLine.bad_match_number))
+    ["matches", after] => :query(:matches(parse_match_number(after)))
     ["check"] => :query(:check)
     else => fail BadLine.unknown_request
   }
@@ -50,3 +57,7 @@ fn parse_offer(side: Side, id: [u8], price: [u8], quantity: [u8], owner: [u8]?) 
 fn parse_id(word: [u8]) -> OfferId { word.parse_digits(10) else fail BadLine.bad_id }
 fn parse_owner(word: [u8]) -> Owner { word.parse_digits(10) else fail BadLine.bad_owner }
 fn parse_quantity(word: [u8]) -> Quantity? { Quantity.of(try word.parse_digits(10)) }
+
+fn parse_match_number(word: [u8]) -> Amount {
+  word.parse_digits(10) else fail BadLine.bad_match_number
+}

@@ -8,6 +8,8 @@ test "the other requests, with any spacing" {
   expect parse(" cancel \t 7\r") == :change(:cancel(7))
   expect parse("show 0") == :query(:show(0))
   expect parse("waiting 0") == :query(:waiting(0))
+  expect parse("trades 7") == :query(:trades(7, 0))
+  expect parse("trades 7 12") == :query(:trades(7, 12))
   expect parse("levels") == :query(:levels)
   expect parse("matches") == :query(:matches(0))
   expect parse("matches 12") == :query(:matches(12))
@@ -19,10 +21,10 @@ test "each kind of bad line" {
   expect parse(each("buy -1 2 3", "cancel x", "show 9223372036854775808")) fails :bad_id
   expect parse("sell 1 2.50 3") fails :bad_price
   expect parse("sell 1 2 0") fails :bad_quantity
-  expect parse("matches -1") fails :bad_match_number
+  expect parse(each("matches -1", "trades 7 x")) fails :bad_match_number
 }
 
 test "a bad owner, in each request that takes one" {
-  request = each("buy 1 2 3", "sell 1 2 3", "waiting")
+  request = each("buy 1 2 3", "sell 1 2 3", "waiting", "trades")
   expect parse("{request} {each("ann", "-1", "9223372036854775808")}") fails :bad_owner
 }

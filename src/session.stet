@@ -1,7 +1,7 @@
 // Carries out requests on an open book, and prints the answers.
 import io
 import ./book { Change, MatchRange, Outcome, Standing, Totals }
-import ./offers { OfferId, Owner, Side }
+import ./offers { OfferId, Owner, Side, Trade }
 import ./request { BadLine, Query }
 import ./store { Store, Tuning }
 
@@ -57,7 +57,7 @@ fn Session.run_lines(edit self, lines: [u8], edit line_number: Int) {
         @print_answer(query)
 
         // Otherwise a caller couldn't tell when it has all of a list.
-        if query is :waiting(_) | :levels | :matches(_) { @output.line("end") }
+        if query is :waiting(_) | :trades(_, _) | :levels | :matches(_) { @output.line("end") }
         @output.flush()
       }
     }
@@ -106,6 +106,8 @@ fn Session.print_answer(edit self, query: Query) {
       @refuse_unknown(id)
     }
     :waiting(owner) => @store.each_waiting(owner, standing => @output.standing("offer", standing))
+    :trades(owner, after) =>
+      @store.each_trade(owner, after, (number, trade) => @output.trade(number, trade))
     :levels => for side in Side.all {
       @store.each_level(side, level => {
         @output.line("level {side.name} price={level.price} quantity={level.quantity}")
@@ -147,6 +149,11 @@ fn Output.standing(edit self, word: Str, standing: Standing) {
   quantities = quantities_text(Totals { offered: offer.quantity, matched, canceled, waiting })
   owner = owner_text("owner", offer.owner)
   @line("{word} {offer.id} {offer.side.name} price={offer.price} {quantities}{owner}")
+}
+
+fn Output.trade(edit self, number: Int, trade: Trade) {
+  terms = "offer={trade.offer} price={trade.price} quantity={trade.quantity}"
+  @line("trade {number} {trade.side.name} {terms}{owner_text("with", trade.other)}")
 }
 
 // The end of a line that names an owner, if there is one.

@@ -6,7 +6,7 @@ import io
 import ./block { Damaged }
 import ./book { Book, Change, MatchRange, Outcome, Standing, Summary }
 import ./log
-import ./offers { Match, OfferId, Owner, Side }
+import ./offers { Amount, Match, OfferId, Owner, Side, Trade }
 import ./page { Capacities, Level }
 import ./pager { CacheSize }
 
@@ -177,4 +177,8 @@ pub fn Store.each_match<E>(edit self, range: MatchRange, visit: fn(Int, Match) f
 
 pub fn Store.each_waiting<E>(edit self, owner: Owner, visit: fn(Standing) fails E) {
   @book.each_waiting(owner, visit)
+}
+
+pub fn Store.each_trade<E>(edit self, owner: Owner, after: Amount, visit: fn(Int, Trade) fails E) {
+  @book.each_trade(owner, after, visit)
 }
