@@ -33,18 +33,25 @@ pub data Standing { offer: Offer, matched: Amount, canceled: Amount, waiting: Am
 // Matches are numbered from 1. These are the ones above `after`, up to and including `last`.
 pub data MatchRange { after: Int, last: Int }
 
-pub type Change = place(Offer) | cancel(OfferId)
+pub type Change = place(Offer) | cancel(OfferId) | withdraw(Owner)
 
 pub type Outcome =
   | placed(Standing, MatchRange)
   | canceled(Standing)
+  | withdrawn(Owner, canceled: List<OfferId>)
   | unchanged(Standing)  // The same offer was placed before, or there was nothing left to cancel.
   | id_taken(OfferId)    // A different offer has this id.
   | unknown_id(OfferId)
 
+// Whether the answer says that anything was placed or canceled.
+pub spec fn Outcome.reports_change(self) -> Bool {
+  self is :placed(_, _) | :canceled(_) or (self is :withdrawn(_, ids) and ids.size > 0)
+}
+
 pub fn Outcome.has_changed_book(self) -> Bool {
   match self {
     :placed(_, _) | :canceled(_) => true
+    :withdrawn(_, ids) => not ids.is_empty()
     :unchanged(_) | :id_taken(_) | :unknown_id(_) => false
   }
 }
@@ -85,11 +92,12 @@ pub fn Book.apply(edit self, change: Change) -> Outcome {
     match change {
       :place(offer) => Book.place(_, offer) returned result
       :cancel(id) => Book.cancel(_, id) returned result
+      :withdraw(owner) => Book.withdraw(_, owner) returned result
     }
   }
 
   // A change that isn't answered as placed or canceled isn't logged, so it mustn't do anything.
-  claim if succeeds and result is not (:placed(_, _) | :canceled(_)) {
+  claim if succeeds and not result.reports_change() {
     not (Ladder.join called
       or Ladder.fill called
       or Ladder.withdraw called
@@ -100,6 +108,7 @@ pub fn Book.apply(edit self, change: Change) -> Outcome {
   match change {
     :place(offer) => @place(offer)
     :cancel(id) => @cancel(id)
+    :withdraw(owner) => @withdraw(owner)
   }
 }
 
@@ -332,7 +341,7 @@ fn Book.cancel(edit self, id: OfferId) -> Outcome {
         and standing.waiting == 0
         and if was.page is some(page) { waiting_on(_, page, id) returned none }
       :canceled(_) => found is not none
-      :placed(_, _) | :id_taken(_) => false
+      :placed(_, _) | :withdrawn(_, _) | :id_taken(_) => false
     }
   }
 
@@ -363,6 +372,17 @@ fn Book.cancel(edit self, id: OfferId) -> Outcome {
   if placed.owner is some(owner) { @owners().remove_waiting(edit @pager, owner, id) }
   @index.put(edit @pager, id, placed)
   :canceled(@standing_of(id, placed))
+}
+
+// Cancels everything that an owner has waiting, by rising id.
+fn Book.withdraw(edit self, owner: Owner) -> Outcome {
+  ids = @waiting_ids(owner)
+  for id in ids {
+    is_theirs = @cancel(id) is :canceled(standing) and standing.offer.owner == owner
+    if not is_theirs { fail wrongly_listed() }
+  }
+
+  :withdrawn(owner, ids)
 }
 
 // The standing has the terms that are in the index, and its parts add up to what was offered.

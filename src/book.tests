@@ -212,6 +212,12 @@ test "the book agrees with the model" (seed: u64) {
       expect was_waiting == (book.cancel(id) is :canceled(_))
     }
 
+    if rng.below(15) == 0 and owners[rng.below(owners.size)] is some(owner) {
+      ids = model.waiting(owner).map(entry => entry.offer.id)
+      model.withdraw(owner)
+      expect book.withdraw(owner) == :withdrawn(owner, ids)
+    }
+
     if step % 50 == 0 {
       book.checkpoint()
       book = Book.open(book_folder(), 6, tiny)
@@ -309,6 +315,13 @@ test "the audit finds each kind of flaw in an owner's waiting offers" {
   expect book.audit() fails Damaged {
     problem: "an owner's waiting offers don't agree with the queues",
   }
+}
+
+test "a withdrawal fails rather than cancel an offer that's listed under the wrong owner" {
+  var book = new_book()
+  book.place_all([sell(0, 100, 1, each(none, some(8)))])
+  book.owners().add_waiting(edit book.pager, 7, 0)
+  expect book.withdraw(7) fails Damaged { .. }
 }
 
 type TradeFlaw = missing | no_match | nobodys | wrong_terms | with_oneself

@@ -22,9 +22,10 @@ type Command =
   | buy(id: OfferId, price: Price, quantity: Quantity, owner: Owner?)
   // offer to sell at this price or more
   | sell(id: OfferId, price: Price, quantity: Quantity, owner: Owner?)
-  | cancel(id: OfferId)    // cancel what an offer has waiting
-  | show(id: OfferId)      // print what has become of an offer
-  | waiting(owner: Owner)  // print an owner's offers that have something waiting
+  | cancel(id: OfferId)     // cancel what an offer has waiting
+  | withdraw(owner: Owner)  // cancel all that an owner has waiting
+  | show(id: OfferId)       // print what has become of an offer
+  | waiting(owner: Owner)   // print an owner's offers that have something waiting
   // print an owner's matches, or those after this number
   | trades(owner: Owner, after: Amount?)
   | levels                   // print the quantity at each price
@@ -75,6 +76,7 @@ fn perform(folder: Path, command: Command, tuning: Tuning) -> Bool {
     :sell(id, price, quantity, owner) =>
       :change(:place(Offer { id, side: :sell, price, quantity, owner }))
     :cancel(id) => :change(:cancel(id))
+    :withdraw(owner) => :change(:withdraw(owner))
     :show(id) => :query(:show(id))
     :waiting(owner) => :query(:waiting(owner))
     :trades(owner, after) => :query(:trades(owner, after else 0))

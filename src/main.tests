@@ -221,6 +221,22 @@ fn whole_lines(output: Str) -> List<Text> {
   output[..(output.find_last('\n') else 0)].lines().map(line => copy line)
 }
 
+// A withdrawal's answer ends with `withdrawn`, and any other with the line after its matches.
+fn count_answered(requests: [Str], lines: [Text]) -> Size {
+  var count: Size = 0
+  for line in lines {
+    is_last = if requests[count].starts_with("withdraw ") {
+      line.starts_with("withdrawn ")
+    } else {
+      not line.starts_with("match ")
+    }
+
+    if is_last { count += 1 }
+  }
+
+  count
+}
+
 // Sends requests to a run that may fail in any way, and then follows README.md's steps. Returns the
 // matches that the caller has seen.
 fn send_through_a_fault(requests: [Str]) -> List<Text> {
@@ -228,7 +244,7 @@ fn send_through_a_fault(requests: [Str]) -> List<Text> {
   seen = first.filter(line => line.starts_with("match "))
   missed = whole_lines(output_of("b matches {seen.size}"))
 
-  unanswered = requests[first.size - seen.size..]
+  unanswered = requests[count_answered(requests, first)..]
   second = run_command("b run", unanswered.join("\n") + "\n")
   expect (second.exit_code, second.stderr) == (Int(second.stdout.contains("refused ")), "")
   seen + missed + whole_lines(second.stdout).filter(line => line.starts_with("match "))
@@ -417,5 +433,164 @@ test "`trades` gives an owner's side of each match, and the other owner if there
     expect output_of("b trades 7 1") == sale and output_of("b trades 7 2") == sale
     expect output_of("b trades 7 3") == "" and output_of("b trades 7 9223372036854775807") == ""
     expect output_of("b trades 0") == "trade 3 buy offer=8 price=99 quantity=2 with=7\n"
+  })
+}
+
+// Adds offers 5 to 7 of owner 7's, on both sides, and offer 10 of owner 8's.
+fn with_owned_book(scene: fn()) {
+  with_book(() => {
+    _ = output_of("b run", "sell 5 100 2 7\nbuy 6 90 2 7\nsell 7 99 2 7\nsell 10 100 1 8\n")
+    scene()
+  })
+}
+
+const owned_reads: List<Text> = reads + ["b waiting 7", "b waiting 8", "b trades 7"]
+
+test "whatever fails, a withdrawal happens completely or not at all" with scenarios {
+  with_owned_book(() => check_all_or_nothing("b withdraw 7", reads: owned_reads))
+}
+
+test "a withdrawal and another command at once act as if one ran after the other" with scenarios {
+  other = each("b withdraw 7", "b buy 9 100 3 8", "b sell 9 90 1 7", "b cancel 5", "b waiting 7")
+  with_owned_book(() => check_concurrent("b withdraw 7", other, owned_reads, busy: ["in use"]))
+}
+
+test "whatever fails, a resent withdrawal doesn't cancel an offer that came after it"
+    with scenarios {
+  with_owned_book(() => {
+    // Owner 9 has nothing to withdraw.
+    owner = each(7, 9)
+    requests = ["withdraw {owner}", "buy 11 80 1 8", "sell 12 100 2 {owner}"]
+    expect send_through_a_fault(requests.map(line => line[..])).is_empty()
+    expect output_of("b waiting {owner}")
+      == "offer 12 sell price=100 offered=2 matched=0 canceled=0 waiting=2 owner={owner}\n"
+  })
+}
+
+test "an unknown request's refusal names every request" with scenarios {
+  with_book(() => {
+    names = "buy, sell, cancel, withdraw, show, waiting, trades, levels, matches or check"
+    expect run_command("b run", "{each("withdraw", "waiting 1 2", "trades", "bid")}\n").stdout
+      == "refused line 1: expected {names}, and its operands\n"
+  })
+}
+
+test "a bad owner on the command line exits with 2" with scenarios {
+  with_book(() => {
+    for request in ["withdraw", "waiting", "trades"] {
+      for owner in ["", "ann", "-1", "9223372036854775808"] {
+        expect run_command("b {request} {owner}").exit_code == 2
+      }
+    }
+  })
+}
+
+test "members trade, are stopped at their own offers, and withdraw" with scenarios {
+  scenarios.run(main, autostart: false, () => {
+    expect output_of("bikes create") == ""
+
+    first = """
+      sell 30 100 2 8
+      sell 20 100 3 7
+      sell 10 100 4
+      buy 40 110 9 7
+      levels
+      buy 5 90 2 7
+      buy 41 100 1 0
+      waiting 7
+
+      """
+    expect output_of("bikes run", first) == """
+      placed 30 sell price=100 offered=2 matched=0 canceled=0 waiting=2 owner=8
+      placed 20 sell price=100 offered=3 matched=0 canceled=0 waiting=3 owner=7
+      placed 10 sell price=100 offered=4 matched=0 canceled=0 waiting=4
+      match 1 buyer=40 seller=30 price=100 quantity=2
+      placed 40 buy price=110 offered=9 matched=2 canceled=7 waiting=0 owner=7
+      level sell price=100 quantity=7
+      end
+      placed 5 buy price=90 offered=2 matched=0 canceled=0 waiting=2 owner=7
+      match 2 buyer=41 seller=20 price=100 quantity=1
+      placed 41 buy price=100 offered=1 matched=1 canceled=0 waiting=0 owner=0
+      offer 5 buy price=90 offered=2 matched=0 canceled=0 waiting=2 owner=7
+      offer 20 sell price=100 offered=3 matched=1 canceled=0 waiting=2 owner=7
+      end
+
+      """
+
+    second = """
+      buy 40 110 9 7
+      buy 40 110 9 8
+      buy 40 110 9
+      sell 10 100 4 0
+      buy 50 100 1 ann
+      withdraw 9223372036854775808
+      cancel 40
+      waiting 9223372036854775807
+      trades 99
+      withdraw 99
+
+      """
+    expect run_command("bikes run", second) == CommandResult {
+      exit_code: 1,
+      stdout: """
+        unchanged 40 buy price=110 offered=9 matched=2 canceled=7 waiting=0 owner=7
+        refused 40: a different offer has this id
+        refused 40: a different offer has this id
+        refused 10: a different offer has this id
+        refused line 5: an owner is a whole number from 0 to 9223372036854775807
+        refused line 6: an owner is a whole number from 0 to 9223372036854775807
+        unchanged 40 buy price=110 offered=9 matched=2 canceled=7 waiting=0 owner=7
+        end
+        end
+        withdrawn owner=99 offers=0
+
+        """,
+    }
+
+    expect output_of("bikes sell 42 80 6 7")
+      == "placed 42 sell price=80 offered=6 matched=0 canceled=6 waiting=0 owner=7\n"
+    expect output_of("bikes withdraw 7") == """
+      canceled 5 buy price=90 offered=2 matched=0 canceled=2 waiting=0 owner=7
+      canceled 20 sell price=100 offered=3 matched=1 canceled=2 waiting=0 owner=7
+      withdrawn owner=7 offers=2
+
+      """
+
+    third = """
+      withdraw 7
+      withdraw 0
+      sell 43 100 5 7
+      buy 44 100 1 0
+      buy 45 100 1
+      buy 46 105 2 7
+      waiting 7
+      trades 0 2
+      check
+
+      """
+    expect output_of("bikes run", third) == """
+      withdrawn owner=7 offers=0
+      withdrawn owner=0 offers=0
+      placed 43 sell price=100 offered=5 matched=0 canceled=0 waiting=5 owner=7
+      match 3 buyer=44 seller=10 price=100 quantity=1
+      placed 44 buy price=100 offered=1 matched=1 canceled=0 waiting=0 owner=0
+      match 4 buyer=45 seller=10 price=100 quantity=1
+      placed 45 buy price=100 offered=1 matched=1 canceled=0 waiting=0
+      match 5 buyer=46 seller=10 price=100 quantity=2
+      placed 46 buy price=105 offered=2 matched=2 canceled=0 waiting=0 owner=7
+      offer 43 sell price=100 offered=5 matched=0 canceled=0 waiting=5 owner=7
+      end
+      trade 3 buy offer=44 price=100 quantity=1
+      end
+      total buy offered=16 matched=7 canceled=9 waiting=0
+      total sell offered=20 matched=7 canceled=8 waiting=5
+
+      """
+    expect output_of("bikes trades 7") == """
+      trade 1 buy offer=40 price=100 quantity=2 with=8
+      trade 2 sell offer=20 price=100 quantity=1 with=0
+      trade 5 buy offer=46 price=100 quantity=2
+
+      """
   })
 }

@@ -39,6 +39,10 @@ pub fn Model.cancel(edit self, id: Int) {
   entry.waiting = 0
 }
 
+pub fn Model.withdraw(edit self, owner: Int) {
+  for entry in @waiting(owner) { @cancel(entry.offer.id) }
+}
+
 fn Model.best_partner(self, offer: Offer) -> Size? {
   var best: Size? = none
   for at, entry in @entries {

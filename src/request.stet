@@ -15,7 +15,7 @@ pub type Query =
 
 // What's wrong with a line of input.
 pub table BadLine  | message: Str {
-  unknown_request  | "expected buy, sell, cancel, show, waiting, trades, levels, matches or check, and its operands"
+  unknown_request  | "expected buy, sell, cancel, withdraw, show, waiting, trades, levels, matches or check, and its operands"
   bad_id           | "an id is a whole number from 0 to 9223372036854775807"
   bad_price        | "a price is a whole number from 0 to 9223372036854775807"
   bad_quantity     | "a quantity is a whole number from 1 to 9223372036854775807"
@@ -32,6 +32,7 @@ pub fn parse(line: [u8]) -> Request {
     ["sell", id, price, quantity] => parse_offer(:sell, id, price, quantity, none)
     ["sell", id, price, quantity, owner] => parse_offer(:sell, id, price, quantity, owner)
     ["cancel", id] => :change(:cancel(parse_id(id)))
+    ["withdraw", owner] => :change(:withdraw(parse_owner(owner)))
     ["show", id] => :query(:show(parse_id(id)))
     ["waiting", owner] => :query(:waiting(parse_owner(owner)))
     ["trades", owner] => :query(:trades(parse_owner(owner), 0))

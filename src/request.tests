@@ -6,6 +6,7 @@ test "an offer reads back from its line" (offer: Offer) {
 
 test "the other requests, with any spacing" {
   expect parse(" cancel \t 7\r") == :change(:cancel(7))
+  expect parse("withdraw 7") == :change(:withdraw(7))
   expect parse("show 0") == :query(:show(0))
   expect parse("waiting 0") == :query(:waiting(0))
   expect parse("trades 7") == :query(:trades(7, 0))
@@ -25,6 +26,6 @@ test "each kind of bad line" {
 }
 
 test "a bad owner, in each request that takes one" {
-  request = each("buy 1 2 3", "sell 1 2 3", "waiting", "trades")
+  request = each("buy 1 2 3", "sell 1 2 3", "waiting", "trades", "withdraw")
   expect parse("{request} {each("ann", "-1", "9223372036854775808")}") fails :bad_owner
 }

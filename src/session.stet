@@ -66,18 +66,25 @@ fn Session.run_lines(edit self, lines: [u8], edit line_number: Int) {
   @change(batch.changes)
 }
 
-// The changes that will share a commit, and the ids that they cancel.
-type Batch { changes: List<Change> = [], canceled_ids: Set<OfferId> = Set() }
+// The changes that will share a commit, the ids that they cancel and the owners that they withdraw.
+type Batch {
+  changes: List<Change> = [],
+  canceled_ids: Set<OfferId> = Set(),
+  withdrawn_owners: Set<Owner> = Set(),
+}
 
 // A caller sends a batch again if a crash comes between its commit and its answers. A cancel that
-// was refused, because its offer came later in the batch, would then succeed. So such an offer has
-// to wait until the cancel has been answered.
+// was refused, because its offer came later in the batch, would then succeed, and a withdrawal
+// would cancel its owner's later offers. So such an offer has to wait until those are answered.
 fn Batch.can_add(self, change: Change) -> Bool {
-  not (change is :place(offer) and @canceled_ids.has(offer.id))
+  :place(offer) = change else return true
+  is_withdrawn = offer.owner is some(owner) and @withdrawn_owners.has(owner)
+  not is_withdrawn and not @canceled_ids.has(offer.id)
 }
 
 fn Batch.add(edit self, change: Change) {
   if change is :cancel(id) { @canceled_ids.add(id) }
+  if change is :withdraw(owner) { @withdrawn_owners.add(owner) }
   @changes.push(change)
 }
 
@@ -129,6 +136,7 @@ fn Session.announce(edit self, outcome: Outcome) {
       @output.standing("placed", standing)
     }
     :canceled(standing) => @output.standing("canceled", standing)
+    :withdrawn(owner, ids) => @print_withdrawal(owner, ids)
     :unchanged(standing) => @output.standing("unchanged", standing)
     :id_taken(id) => @refuse("{id}: a different offer has this id")
     :unknown_id(id) => @refuse_unknown(id)
@@ -142,6 +150,15 @@ fn Session.print_matches(edit self, range: MatchRange) {
       "match {number} buyer={made.buyer} seller={made.seller} price={made.price} quantity={made.quantity}"
     )
   })
+}
+
+// The offers are read back from the index, where nothing changes one that has been canceled.
+fn Session.print_withdrawal(edit self, owner: Owner, ids: [OfferId]) {
+  for id in ids {
+    @output.standing("canceled", @store.standing(id) else panic("the book never forgets an offer"))
+  }
+
+  @output.line("withdrawn owner={owner} offers={ids.size}")
 }
 
 fn Output.standing(edit self, word: Str, standing: Standing) {

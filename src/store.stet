@@ -87,7 +87,7 @@ spec fn took_effect(changes: [Change], outcomes: [Outcome]) -> [Change] {
   outcome = outcomes.last() else return []
   at = outcomes.size - 1
   earlier = took_effect(changes, outcomes[..at])
-  if outcome is :placed(_, _) | :canceled(_) and changes.get(at) is some(change) {
+  if outcome.reports_change() and changes.get(at) is some(change) {
     earlier + [change]
   } else {
     earlier
@@ -101,7 +101,7 @@ pub fn Store.commit(edit self, changes: [Change]) -> List<Outcome> {
   // Each change that's answered as placed or canceled was in a commit to the log.
   claim if succeeds {
     every i in 0..changes.size {
-      if result[i] is :placed(_, _) | :canceled(_) {
+      if result[i].reports_change() {
         any log.Writer.commit(_, logged) returned _ { logged.has(changes[i]) }
       }
     }

@@ -13,12 +13,12 @@ const tiny = Tuning {
   capacities: Capacities { branch: 3, leaf: 3, queue: 2, owned_branch: 3, owned_leaf: 2 },
 }
 
-fn buy(id: OfferId, price: Int, quantity: Int) -> Change {
-  :place(Offer { id, side: :buy, price, quantity })
+fn buy(id: OfferId, price: Int, quantity: Int, owner: Owner? = none) -> Change {
+  :place(Offer { id, side: :buy, price, quantity, owner })
 }
 
-fn sell(id: OfferId, price: Int, quantity: Int) -> Change {
-  :place(Offer { id, side: :sell, price, quantity })
+fn sell(id: OfferId, price: Int, quantity: Int, owner: Owner? = none) -> Change {
+  :place(Offer { id, side: :sell, price, quantity, owner })
 }
 
 // Offer 8 consumes three pages and part of a fourth.
@@ -33,6 +33,7 @@ fn apply(edit model: Model, change: Change) {
   match change {
     :place(offer) => model.place(offer)
     :cancel(id) => model.cancel(id)
+    :withdraw(owner) => model.withdraw(owner)
   }
 }
 
@@ -151,17 +152,24 @@ test "a power cut at any step of a recovery loses nothing" {
   expect_recovery(3)
 }
 
-// Offers that mostly wait, a few that sweep, cancels and repeats. An offer's id is its position.
+// Offers that mostly wait, a few that sweep, cancels, withdrawals and repeats. An offer's id is its
+// position, and half of them have owners.
+//
+// Any stretch of it may become one commit, and a session never commits a withdrawal together with a
+// later offer of that owner's. So a member who withdraws comes back under a new number.
 fn random_history(edit rng: random.Rng, size: Size) -> List<Change> {
-  var history = List<Change>()
+  var history = List<Change>(), members = List.filled_by(8, number => number)
   for id in 0..size {
-    history.push(match rng.below(20) {
+    edit member = members[rng.below(8)]
+    owner: Owner? = if rng.below(2) == 0 { member } else { none }
+    history.push(match rng.below(21) {
       0 if id > 0 => history[rng.below(id)]
       1..=3 => :cancel(rng.below(id + 1))
-      4 => buy(id, 104, 1 + rng.below(20))
-      5 => sell(id, 96, 1 + rng.below(20))
-      6..=12 => buy(id, 100 - rng.below(5), 1 + rng.below(6))
-      else => sell(id, 100 + rng.below(5), 1 + rng.below(6))
+      4 => buy(id, 104, 1 + rng.below(20), owner)
+      5 => sell(id, 96, 1 + rng.below(20), owner)
+      6..=12 => buy(id, 100 - rng.below(5), 1 + rng.below(6), owner)
+      13 => :withdraw(replace(edit member, 8 + id))
+      else => sell(id, 100 + rng.below(5), 1 + rng.below(6), owner)
     })
   }
 
