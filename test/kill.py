@@ -2,7 +2,8 @@
 """Kills the built program again and again, and follows README.md's steps after each kill.
 
 The caller has to see the matches of a plain book that was never interrupted, in order and once each.
-At the end, every offer that still waits has to be in the place that it has in the plain book.
+At the end, every offer that still waits has to be in the place that it has in the plain book,
+and every owner has to have the same waiting offers and trades.
 """
 import heapq
 import os
@@ -11,11 +12,15 @@ import subprocess
 
 COMMAND = [os.environ["PROGRAM"], "book"]
 LINE_COUNT = 300_000
+OWNER_COUNT = 50
 
 
 def make_requests(rng):
     requests, ids = [], []
     for _ in range(LINE_COUNT):
+        if rng.random() < 0.001:
+            requests.append(("withdraw", rng.randrange(OWNER_COUNT)))
+            continue
         if ids and rng.random() < 0.2:
             requests.append(("cancel", rng.choice(ids[-5000:])))
             continue
@@ -24,19 +29,31 @@ def make_requests(rng):
         is_sweep = rng.random() < 0.0002
         eagerness = 30 if is_sweep else rng.randrange(-20, 3)
         price = 100 + (eagerness if side == "buy" else -eagerness)
-        requests.append((side, ids[-1], price, 30_000 if is_sweep else rng.randrange(1, 10)))
+        quantity = 30_000 if is_sweep else rng.randrange(1, 10)
+        owner = [rng.randrange(OWNER_COUNT)] if rng.random() < 0.5 else []
+        requests.append((side, ids[-1], price, quantity, *owner))
     return requests
 
 
 class PlainBook:
     def __init__(self):
         self.matches, self.waiting, self.queues = [], {}, {"buy": [], "sell": []}
+        self.owner_of = {}
+        self.offers_of = [[] for _ in range(OWNER_COUNT)]
+        self.trades_of = [[] for _ in range(OWNER_COUNT)]
 
     def cancel(self, offer):
         if offer in self.waiting:
             self.waiting[offer] = 0
 
-    def place(self, side, offer, price, offered):
+    def withdraw(self, owner):
+        for offer in self.offers_of[owner]:
+            self.cancel(offer)
+
+    def place(self, side, offer, price, offered, owner=None):
+        if owner is not None:
+            self.owner_of[offer] = owner
+            self.offers_of[owner].append(offer)
         waiting, is_buy = self.waiting, side == "buy"
         arrival = len(waiting)
         waiting[offer] = offered
@@ -44,6 +61,9 @@ class PlainBook:
         while waiting[offer] and opposing:
             _, _, other, other_price = opposing[0]
             if other_price > price if is_buy else other_price < price:
+                break
+            if waiting[other] and owner is not None and self.owner_of.get(other) == owner:
+                waiting[offer] = 0
                 break
             quantity = min(waiting[offer], waiting[other])
             waiting[offer] -= quantity
@@ -54,8 +74,16 @@ class PlainBook:
                 buyer, seller = (offer, other) if is_buy else (other, offer)
                 terms = f"buyer={buyer} seller={seller} price={other_price} quantity={quantity}"
                 self.matches.append(f"match {len(self.matches) + 1} {terms}")
+                self.add_trade("buy", buyer, seller, other_price, quantity)
+                self.add_trade("sell", seller, buyer, other_price, quantity)
         if waiting[offer]:
             heapq.heappush(self.queues[side], (-price if is_buy else price, arrival, offer, price))
+
+    def add_trade(self, side, offer, other, price, quantity):
+        if offer in self.owner_of:
+            line = f"trade {len(self.matches)} {side} offer={offer} price={price} quantity={quantity}"
+            partner = f" with={self.owner_of[other]}" if other in self.owner_of else ""
+            self.trades_of[self.owner_of[offer]].append(line + partner)
 
     def total_waiting(self, side):
         return sum(self.waiting[offer] for _, _, offer, _ in self.queues[side])
@@ -81,8 +109,13 @@ class Caller:
             process.wait()
         with open("out") as output:
             whole_lines = output.read().split("\n")[:-1]
+        answered = 0
         for line in whole_lines:
-            (self.matches if line.startswith("match ") else self.answers).append(line)
+            if line.startswith("match "):
+                self.matches.append(line)
+            elif not (line.startswith("canceled ") and lines[answered].startswith("withdraw ")):
+                self.answers.append(line)
+                answered += 1
 
         if process.returncode == -9:
             self.kills += 1
@@ -106,23 +139,34 @@ class Caller:
                 recovery_patience *= 0.7 if has_ended else 1.3
 
 
+def lines_of(*arguments):
+    return subprocess.check_output(COMMAND + list(map(str, arguments)), text=True).splitlines()
+
+
 def main():
     rng = random.Random(1)
     requests = make_requests(rng)
     plain, caller = PlainBook(), Caller()
-    for kind, offer, *terms in requests:
+    for kind, *operands in requests:
         if kind == "cancel":
-            plain.cancel(offer)
+            plain.cancel(*operands)
+        elif kind == "withdraw":
+            plain.withdraw(*operands)
         else:
-            plain.place(kind, offer, *terms)
+            plain.place(kind, *operands)
 
     caller.run("create")
     caller.send_through_kills([" ".join(map(str, request)) + "\n" for request in requests], rng)
     assert caller.kills >= 5, f"only {caller.kills} runs were killed"
     assert caller.matches == plain.matches, "the caller didn't see each match once, in order"
-    answered_ids = [int(answer.split()[1]) for answer in caller.answers]
+    answered_ids = [int(answer.split()[1].removeprefix("owner=")) for answer in caller.answers]
     assert answered_ids == [request[1] for request in requests], "an answer is missing or repeated"
     subprocess.run(COMMAND + ["check"], check=True)
+    for owner in range(OWNER_COUNT):
+        waiting = [int(line.split()[1]) for line in lines_of("waiting", owner)]
+        expected = sorted(offer for offer in plain.offers_of[owner] if plain.waiting[offer])
+        assert waiting == expected, f"owner {owner} has the wrong offers waiting"
+        assert lines_of("trades", owner) == plain.trades_of[owner], f"owner {owner}'s trades differ"
 
     # An offer that takes a whole side lists the offers there in order, with what each had left.
     for side, opposite, offer, price in [("buy", "sell", 1, 1000), ("sell", "buy", 2, 0)]:
@@ -132,7 +176,7 @@ def main():
         caller.run(side, offer, price, quantity)
         assert caller.matches == plain.matches, f"an offer to {opposite} lost its place"
 
-    history = subprocess.check_output(COMMAND + ["matches"], text=True).splitlines()
+    history = lines_of("matches")
     assert history == plain.matches, "the history isn't that of an unbroken run"
     assert subprocess.check_output(COMMAND + ["levels"]) == b"", "something else was waiting"
     print(f"{caller.kills} kills, {len(history)} matches")
