@@ -102,6 +102,7 @@ pub fn Book.apply(edit self, change: Change) -> Outcome {
       or Ladder.fill called
       or Ladder.withdraw called
       or Book.record called
+      or Book.owners called
       or Tree<Placed>.put called)
   }
 
@@ -241,6 +242,17 @@ fn Book.trade(edit self, offer: Offer) -> Remainder {
     }
   }
 
+  // The rest is canceled only if the next offer that it would take is its owner's, and then all is.
+  claim if succeeds and result.canceled > 0 {
+    result.waiting == 0
+      and is_best_current()
+      and last Ladder.best returned some(level)
+      and offer.accepts(level.price)
+      and last front_of(_, level) returned next
+      and next.owner is some(owner)
+      and offer.owner == owner
+  }
+
   // No quantity is taken without its match, and no match is made without its quantity.
   claim never uses Ladder.fill except [Book.trade_page]
   claim never uses Book.record except [Book.trade_page]
@@ -273,6 +285,11 @@ fn Book.trade_page(
   claim if succeeds {
     last Ladder.fill(opposing, _, level, wanted, offer.owner) returned lots
       and @recorded == old @recorded + lots.map(lot => match_for(offer, level, lot))
+  }
+
+  // None of them has the incoming offer's owner.
+  claim if succeeds and offer.owner is some(owner) {
+    last Ladder.fill returned lots and lots.all(lot => lot.owner != owner)
   }
 
   var left: Amount = wanted
@@ -376,8 +393,30 @@ fn Book.cancel(edit self, id: OfferId) -> Outcome {
 
 // Cancels everything that an owner has waiting, by rising id.
 fn Book.withdraw(edit self, owner: Owner) -> Outcome {
+  // It cancels each offer that's listed for the owner and no other, and its answer names just
+  // those.
+  claim if succeeds {
+    last Book.waiting_ids(_, owner) returned listed
+      and result == :withdrawn(owner, listed)
+      and Book.cancel.calls.size == listed.size
+      and every id in listed { Book.cancel(_, id) returned :canceled(_) }
+  }
+
+  // It never succeeds after canceling someone else's offer.
+  claim if succeeds {
+    every Book.cancel returned outcome {
+      outcome is :canceled(standing) and standing.offer.owner == owner
+    }
+  }
+
+  claim never uses Ladder.withdraw except [Book.cancel]
+  claim never uses Book.record
+
   ids = @waiting_ids(owner)
-  for id in ids {
+  for at, id in ids {
+    invariant Book.cancel.calls.size == at
+    invariant every done in ids[..at] { Book.cancel(_, done) returned :canceled(_) }
+
     is_theirs = @cancel(id) is :canceled(standing) and standing.offer.owner == owner
     if not is_theirs { fail wrongly_listed() }
   }

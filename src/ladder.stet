@@ -84,6 +84,7 @@ pub fn Ladder.fill(
   taker: Owner?,
 ) -> List<Lot> {
   claim if succeeds { total(result) <= wanted }
+  claim if succeeds and taker is not none { result.all(lot => lot.owner != taker) }
 
   // The lots come from the level's first page, and the level loses just their total.
   claim Queue.fill.calls.size <= 1
@@ -203,6 +204,10 @@ fn unlink(edit pager: Pager, page: PageNumber, previous: PageNumber?, next: Page
 
 // The lot that's next to be taken at a level.
 pub fn front_of(edit pager: Pager, level: Level) -> Lot {
+  claim if succeeds {
+    queue_at(pager, level.first) is some(queue) and queue.lots.first() == result
+  }
+
   pager.read(level.first, contents => {
     :queue(queue) = contents else fail wrong_kind(level.first)
     queue.lots[0]

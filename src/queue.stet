@@ -60,6 +60,9 @@ pub fn Queue.join(edit self, lot: Lot) {
 // Takes up to `wanted` from the front of the page, and returns what each offer gave. It stops at a
 // lot of the taker's own.
 pub fn Queue.fill(edit self, wanted: Quantity, taker: Owner?) -> List<Lot> {
+  // Nobody takes from themselves.
+  claim if taker is not none { result.all(lot => lot.owner != taker) }
+
   // It takes all that it can, and no quantity is made or lost.
   claim total(result) == min(wanted, total(ahead_of(taker, old @lots)))
   claim total(result) + total(@lots) == total(old @lots)
@@ -67,6 +70,7 @@ pub fn Queue.fill(edit self, wanted: Quantity, taker: Owner?) -> List<Lot> {
   // Offers give in order of arrival, and only the last to give may keep anything.
   claim result.size <= old @lots.size
   claim every i in 0..result.size { result[i].id == (old @lots)[i].id }
+  claim every i in 0..result.size { result[i].owner == (old @lots)[i].owner }
   claim every i in 1..result.size { result[i - 1] == (old @lots)[i - 1] }
 
   // What that one keeps stays at the front, and the others wait behind it as they were.
@@ -83,6 +87,7 @@ pub fn Queue.fill(edit self, wanted: Quantity, taker: Owner?) -> List<Lot> {
       and @lots[emptied].quantity <= left
       and not @lots[emptied].belongs_to(taker) {
     invariant emptied <= @lots.size and left >= 0 and left + total(@lots[..emptied]) == wanted
+    invariant every i in 0..emptied { not @lots[i].belongs_to(taker) }
 
     left -= @lots[emptied].quantity
     emptied += 1

@@ -37,6 +37,8 @@ pub fn Session.run(edit self) {
 }
 
 fn Session.run_lines(edit self, lines: [u8], edit line_number: Int) {
+  claim before Session.change(_, changes) { is_safe_to_resend(changes) }
+
   var batch = Batch {}
   for line in lines.split('\n') {
     line_number += 1
@@ -72,6 +74,29 @@ type Batch {
   canceled_ids: Set<OfferId> = Set(),
   withdrawn_owners: Set<Owner> = Set(),
 }
+  claim is_safe_to_resend(@changes)
+  claim every change in @changes {
+    match change {
+      :place(_) => true
+      :cancel(id) => @canceled_ids.has(id)
+      :withdraw(owner) => @withdrawn_owners.has(owner)
+    }
+  }
+
+// No offer comes after a change that would cancel it, if that were sent again.
+spec fn is_safe_to_resend(changes: [Change]) -> Bool {
+  every later in 0..changes.size {
+    every earlier in 0..later { not would_cancel(changes[earlier], changes[later]) }
+  }
+}
+
+spec fn would_cancel(resent: Change, other: Change) -> Bool {
+  match (resent, other) {
+    (:cancel(id), :place(offer)) => offer.id == id
+    (:withdraw(owner), :place(offer)) => offer.owner == owner
+    else => false
+  }
+}
 
 // A caller sends a batch again if a crash comes between its commit and its answers. A cancel that
 // was refused, because its offer came later in the batch, would then succeed, and a withdrawal
@@ -83,6 +108,8 @@ fn Batch.can_add(self, change: Change) -> Bool {
 }
 
 fn Batch.add(edit self, change: Change) {
+  proved require @can_add(change)
+
   if change is :cancel(id) { @canceled_ids.add(id) }
   if change is :withdraw(owner) { @withdrawn_owners.add(owner) }
   @changes.push(change)
@@ -94,6 +121,9 @@ fn Batch.take_changes(edit self) -> List<Change> { replace(edit self, Batch {}).
 pub fn Session.change(edit self, changes: [Change]) {
   // Nothing is announced until the commit is over.
   claim before io.write_stdout(_) { Store.commit returned _ }
+
+  // Nor is any answer held back while the next commit is made.
+  claim if succeeds { @output.text.is_empty() }
 
   for outcome in @store.commit(changes) { @announce(outcome) }
   @output.flush()
