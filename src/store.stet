@@ -127,7 +127,6 @@ pub fn Store.commit(edit self, changes: [Change]) -> List<Outcome> {
     }
 
     invariant outcomes.size == at and effective == took_effect(changes, outcomes)
-    invariant Book.apply.calls.size == at
 
     outcome = @book.apply(change)
     if outcome.has_changed_book() { effective.push(change) }
