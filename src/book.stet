@@ -263,7 +263,10 @@ fn Book.trade(edit self, offer: Offer) -> Remainder {
     invariant volume(@recorded) - volume(old @recorded) + left == offer.quantity
     invariant @match_count - old @match_count == @recorded.size - (old @recorded).size
 
-    if front_of(edit @pager, level).belongs_to(offer.owner) { return Remainder { canceled: left } }
+    if offer.owner is not none and front_of(edit @pager, level).belongs_to(offer.owner) {
+      return Remainder { canceled: left }
+    }
+
     left = @trade_page(offer, opposing, level, left)
   }
 

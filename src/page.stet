@@ -69,9 +69,19 @@ pub data Capacities {
 
 pub type Capacity = Int where it >= 2
 
+spec fn Capacities.allow(self, lots: [Lot]) -> Bool {
+  lots.size <= @queue and (lots.size <= @owned_queue or lots.all(lot => lot.owner is none))
+}
+
 pub fn Capacities.has_room(self, queue: Queue, lot: Lot) -> Bool {
-  queue.lots.size < @queue
-    and (queue.lots.size < @owned_queue or (lot.owner is none and not queue.has_owners()))
+  claim if @allow(queue.lots) { result == @allow(queue.lots + [lot]) }
+
+  size = queue.lots.size
+  if size >= @queue { return false }
+  if size < @owned_queue { return true }
+
+  // A page that has grown past `owned_queue` has no owners, so it isn't searched again.
+  lot.owner is none and (size > @owned_queue or not queue.has_owners())
 }
 
 // A kind of key that a tree can be sorted by. `branch_in` and `edit_branch` return none for a page
