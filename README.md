@@ -27,31 +27,60 @@ Build it with `stet release -o out/offers`, and put out/ on your PATH.
 | `offers BOOK …` | What it does |
 |-|-|
 | `create` | Makes an empty book in the folder BOOK |
-| `buy ID PRICE QUANTITY`, `sell …` | Places an offer, under an id that you choose. A match is at the waiting offer's price |
+| `buy ID PRICE QUANTITY [OWNER]`, `sell …` | Places an offer, under an id that you choose. A match is at the waiting offer's price |
 | `cancel ID` | Cancels what the offer has waiting |
+| `withdraw OWNER` | Cancels all that the owner has waiting, in one commit. It prints each `canceled` line, by rising id, and then `withdrawn` |
 | `show ID` | Prints what has become of an offer |
+| `waiting OWNER` | Prints each of the owner's offers that has something waiting, by rising id |
+| `trades OWNER [AFTER]` | Prints the owner's matches, or those after this number |
 | `levels` | Prints the quantity at each price: buys and then sells, each best first |
 | `matches [AFTER]` | Prints every match, or those after this number |
 | `check` | Verifies every page of the book, and prints its totals |
-| `run` | Takes the commands from `buy` to `check` on standard input, a line each. `levels` and `matches` finish with `end` |
+| `run` | Takes the commands from `buy` to `check` on standard input, a line each. `waiting`, `trades`, `levels` and `matches` finish with `end` |
 
-Ids, prices and quantities are whole numbers up to 2^63 - 1, and a quantity is at least 1.
+Ids, prices, quantities and owners are whole numbers up to 2^63 - 1, and a quantity is at least 1.
+
+**Nobody trades with themselves.** When the next offer that an incoming one would take has the same
+owner, the incoming offer stops, and the rest of it is canceled. The waiting offer keeps its place.
+An offer without an owner belongs to nobody, as do all those in a book from before owners.
+
+    $ offers bikes sell 4 100 2 8
+    placed 4 sell price=100 offered=2 matched=0 canceled=0 waiting=2 owner=8
+    $ offers bikes sell 5 100 3 7
+    placed 5 sell price=100 offered=3 matched=0 canceled=0 waiting=3 owner=7
+    $ offers bikes buy 6 110 9 7
+    match 3 buyer=6 seller=4 price=100 quantity=2
+    placed 6 buy price=110 offered=9 matched=2 canceled=7 waiting=0 owner=7
+    $ offers bikes trades 7
+    trade 3 buy offer=6 price=100 quantity=2 with=8
+    $ offers bikes withdraw 7
+    canceled 5 sell price=100 offered=3 matched=0 canceled=3 waiting=0 owner=7
+    withdrawn owner=7 offers=1
 
 The exit code is 1 if a request was `refused`, 2 if the command line is wrong or the book is missing,
 already there or in use, 3 if a read or write failed, 4 if the book is damaged, and 141 if the
 output pipe was closed.
 
 **After a kill, or a code of 3 or 141,** a request that wasn't answered may or may not have taken
-effect. Ignore a last line that has no line end, and ask for `matches N`, where N is the last match
-that you saw. Then send the unanswered requests again. One that had taken effect answers
-`unchanged`, and prints no match.
+effect.
+1. Read all that was printed, but ignore a last line that has no line end. A withdrawal is answered
+   only by its `withdrawn` line.
+2. Ask for `matches N`, where N is the last match that you saw.
+3. Send the unanswered requests again, in order, and before any new one. An offer or a cancel that had
+   taken effect answers `unchanged`, and prints no match. Such a withdrawal answers `offers=0`, and
+   `show` tells what became of each offer.
+
+A withdrawal cancels whatever is waiting when it arrives. `run` answers one before it commits a later
+offer of that owner's, so these steps never cancel that offer. If you post through another command,
+wait for `withdrawn` yourself. If you lost some output unread, as in a closed pipe, `show` the owner's
+next new offer first. If the book has it, the withdrawal is done, so don't send it again.
 
 ## How it's stored
 
 | File | Holds |
 |-|-|
-| `pages` | Pages of 4 KB with checksums: a B+ tree of price levels for each side, a linked queue of pages for each level, a B+ tree that indexes offers by id, and one of matches |
-| `log` | The requests since the last checkpoint. A match of any size is one entry, so it commits with one sync |
+| `pages` | Pages of 4 KB with checksums: a B+ tree of price levels for each side, a linked queue of pages for each level, a B+ tree that indexes offers by id, and one of matches. With its first owned offer, a book gets two more, of each owner's waiting offers and trades |
+| `log` | The requests since the last checkpoint. A match or a withdrawal of any size is one entry, so it commits with one sync |
 | `log_end` | How much of the log has been synced, so that a damaged log isn't taken for a torn one |
 | `staging` | Changed pages that have left the cache. A crash discards them |
 | `checkpoint` | `staging`, once it's complete and synced, while it's copied into `pages` |
@@ -65,9 +94,11 @@ reported as damage.
 
 To read the code, start with src/book.stet for matching, and src/store.stet for commits and recovery.
 
-On a test machine, `run` took 2 million mixed requests in 4 s with rising ids, and in 10 s with
-random ones. One offer consumed 2 million others in 1.1 s. Each stayed under 100 MB, since the cache
-has a fixed size. `check` needs memory for every offer, about 150 MB for those books.
+On a test machine, `run` took 2 million mixed requests in 1.5 s with rising ids, in 4.3 s with random
+ones, and in 3.4 s with rising ids and 1,000 owners. One offer consumed 2 million others in 0.6 s, and
+a million were withdrawn in 1.4 s. Each stayed within 120 MB, since the cache has a fixed size, though
+`waiting` and `withdraw` also hold the ids that they print. `check` needs memory for every offer, up
+to 270 MB for those books.
 
 ## What's proved, and what's only tested
 
@@ -78,7 +109,8 @@ Proved, of priority:
 - A better price has a lower sort key. Each page of a tree keeps its keys in order, and each value
   with its key.
 - An incoming offer always takes from the first page of the level that's first in the opposing tree
-  at that moment. It stops only when it's filled, or that level is beyond its price, or there's none.
+  at that moment. It stops only when it's filled, or that level is beyond its price, or there's none,
+  or the offer at that level's front has the same owner.
 - Within a queue page, earlier offers are taken first, a remainder stays at the front, and a cancel
   removes just its own offer and keeps the others in order.
 - What's left of an offer joins the back of the last page at its own side and price. A new page is
@@ -88,13 +120,22 @@ Proved, of priority:
 Of prices and quantities:
 - An incoming offer never trades beyond its price. Each offer that it takes from gets one match, which
   names both, has the quantity that was taken, and is at the price of the level where it waited.
-- An offer's matches and the quantity that it queues add up to what it offered. Its result gives
-  those two amounts, and the numbers of just its own matches.
+- An offer's matches, and the quantity that it queues or has canceled, add up to what it offered. Its
+  result gives those amounts, and the numbers of just its own matches.
 - A cancel counts as canceled just what it took out of the queue, in the index and in its result.
 - A level's quantity changes by just what joined or left its queue. A level is removed when its only
   page is emptied, and not before.
 - An offer is placed if, and only if, the index says that its id is new. A request that's refused or
   `unchanged` doesn't match, queue, cancel or index anything.
+
+Of owners:
+- An offer is queued and indexed under its owner. An incoming offer takes nothing that's queued under
+  its own owner, or behind that on the page. The rest of it is canceled only when such an offer is
+  next, and then none of it waits.
+- A withdrawal cancels each offer that's listed as waiting for its owner, and no other, and its result
+  names just those. That each one really is that owner's is checked on every withdrawal.
+- No commit of `run` has an offer after a withdrawal of its owner, or after a cancel of its id. A
+  commit leaves none of its answers in the output buffer.
 
 Of commits and recovery:
 - A commit applies its requests in order, once each. Those that placed or canceled something, and no
@@ -111,18 +152,23 @@ Only tested:
   lowest key, and that a step leaves the rest of the book alone. So priority, a waiting offer's price
   and the sums, over an offer's whole life, rest on comparisons with a plain book. `check` also
   verifies those sums for every offer in a real book.
+- That an owner's lists have just their waiting offers and their trades, and so that a withdrawal
+  misses none. `check` verifies both lists in a real book, and that no match has one owner on both
+  sides. A script tests that an owner's past doesn't slow `waiting`, `trades` or `withdraw`.
+- That a book from before owners opens, with full pages and after a kill.
 - That recovery finds the log, that a block reads back as it was written, and that recovery applies
   all of the requests in it.
 - That a checkpoint has every changed page, and copies each to its place.
 - That damage, or an older copy of `pages`, is reported, and that a command keeps to its own book when
   the folder is renamed.
-- That recovery restores everything that was announced, repeats no match and keeps each offer's
-  place. Tests try a kill, a power cut and a disk error at each file operation of sample runs. They
-  also tear a commit of several blocks, and put generated histories through series of power cuts and
-  disk errors.
+- That recovery restores everything that was announced, repeats no match, keeps each offer's place
+  and leaves no withdrawal half done. Tests try a kill, a power cut and a disk error at each file
+  operation of sample runs. They also tear a commit of several blocks, and put generated histories
+  through series of power cuts and disk errors.
 - That a caller who follows the steps under "After a kill" sees each match exactly once. A script
-  kills the built program at random, follows them, and then compares the place of every waiting offer.
-- Reading requests, grouping them into commits, wording answers, and two commands at once.
+  kills the built program at random, follows them, and then compares the place of every waiting offer,
+  and each owner's offers and trades.
+- Reading requests, passing each to a commit, wording answers, and two commands at once.
 
 Checksums are checked whenever a page or the log is read. A log that's damaged, cut short or missing
 after a kill is reported, with a code of 4. But `log_end` isn't synced, so after a power cut it may
