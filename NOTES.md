@@ -1,10 +1,14 @@
 # Notes
 
 ## Open questions about the spec
-- **What if another command posts an owner's offer while their withdrawal is unanswered?** A
-  withdrawal has no id, so the book can't tell a resent one from a new one, and it would cancel that
-  offer. One `run` keeps the two apart by itself. Across commands, README.md's steps have the caller
-  wait for `withdrawn` before posting for that owner.
+- **What if a new price reaches an offer of the same owner's?** The ticket says that the rest joins
+  the queue, and that the move isn't counted as canceled. But rule 7 forbids taking that offer or
+  passing it over, and waiting would leave a bid at or above an ask. So the repriced offer stops there
+  as a new one would, and the rest of it is canceled. Its `repriced` line shows that.
+- **What if another command reprices an offer while an earlier request for it is unanswered?** A
+  reprice has no id of its own, so a resent one would move the offer back, and a resent `buy` or `sell`
+  would be refused for its old price. As with withdrawals, one `run` keeps them apart by itself, and
+  README.md's steps have any other caller wait for the answer.
 
 ### Decided by the project's owner
 - A match is at the price of the offer that was waiting.
@@ -22,12 +26,16 @@
   that two folders share by a hard link. Either can lose announced offers.
 - There's no limit to the disk or the memory that a caller may use. 200,000 offers at different prices
   take 800 MB of disk, and `run` holds a line of any length in memory.
+- A withdrawal has no id, so a resent one cancels whatever its owner has waiting by then. One `run`
+  keeps it apart from that owner's later offers. Across commands, README.md's steps have the caller
+  wait for `withdrawn` before posting for that owner.
 
 ## Rules that must always hold
-1. A better price matches first, and at the same price the earlier offer does.
-2. Nobody pays more, or gets less, than the price that they posted.
+1. A better price matches first, and at the same price the offer that came to it earlier does.
+2. Nobody pays more, or gets less, than the price that their offer has at the time of the match.
 3. What I offered is exactly what was matched, plus what was canceled, plus what is waiting.
-4. Once I've been told of an offer, a match or a cancellation, no kill or power cut undoes it.
+4. Once I've been told of an offer, a match, a new price or a cancellation, no kill or power cut
+   undoes it.
 5. A kill never repeats a match that was announced, even if I send my offer again.
 6. A kill never costs an offer its place, or leaves an offer half matched, however many pages it
    consumes.
@@ -35,15 +43,22 @@
 8. A withdrawal cancels all of my waiting offers or, after a kill, possibly none, and never anyone
    else's.
 9. If I follow README.md's steps after a kill, I end with the book that I'd have had without it. So a
-   resent withdrawal never cancels an offer that I sent after it.
+   resent withdrawal never cancels an offer that I sent after it, and a resent reprice never moves an
+   offer a second time.
+10. Changing my price never changes how much I've offered, or any match that I've already made.
+11. A repriced offer never gets ahead of one that was already waiting at its new price.
 
 ## Other rules
 - An offer that's sent again is `unchanged` only if its side, price, quantity and owner are the same.
-  Otherwise it's refused, even if the first has been filled or canceled.
+  Otherwise it's refused, even if the first has been filled or canceled. The price that counts is the
+  one that it has now, so after a reprice the line that first placed it is refused.
 - Canceling an offer that has nothing waiting is `unchanged`. Canceling an unknown id is refused and
   isn't remembered, so it doesn't stop a later offer with that id. `run` prints that refusal before
   it commits such an offer, so that a caller never has to send the cancel again once it would succeed.
-- An offer can't be edited. Cancel it and place another, which joins the back of the queue.
+- Only an offer's price can be changed. One that's moved away and back has lost its place.
+- Repricing an unknown id is refused and isn't remembered, as for a cancel.
+- `run` never commits a reprice together with another reprice, `buy` or `sell` of the same id. It
+  answers the earlier one first, so each such pair costs a sync.
 - A price may be 0.
 - An offer without an owner can match any other. It's in nobody's `waiting`, `trades` or withdrawal,
   and can't be given an owner later.
@@ -51,7 +66,9 @@
   offers.
 - `run` answers a withdrawal before it commits a later offer of that owner's, so the two never share
   a sync.
-- Once this version has changed a book, a version from before owners reports it as damaged.
+- Once this version has changed a book, a version from before owners reports it as damaged. A
+  version from before `reprice` can open a book that was closed normally, but can't recover a log that
+  has a reprice.
 - `run` skips blank lines, and goes on after a line that it refuses. It refuses a last line that has
   no line end, since that may have been cut short.
 - Each request in `run` is all or nothing, but a crash may keep just the first few of those that
