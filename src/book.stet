@@ -33,24 +33,26 @@ pub data Standing { offer: Offer, matched: Amount, canceled: Amount, waiting: Am
 // Matches are numbered from 1. These are the ones above `after`, up to and including `last`.
 pub data MatchRange { after: Int, last: Int }
 
-pub type Change = place(Offer) | cancel(OfferId) | withdraw(Owner)
+pub type Change = place(Offer) | cancel(OfferId) | withdraw(Owner) | reprice(OfferId, Price)
 
 pub type Outcome =
   | placed(Standing, MatchRange)
+  | repriced(Standing, MatchRange)
   | canceled(Standing)
   | withdrawn(Owner, canceled: List<OfferId>)
-  | unchanged(Standing)  // The same offer was placed before, or there was nothing left to cancel.
+  | unchanged(Standing)  // The offer was already as asked, or it had nothing waiting.
   | id_taken(OfferId)    // A different offer has this id.
   | unknown_id(OfferId)
 
-// Whether the answer says that anything was placed or canceled.
+// Whether the answer says that anything was placed, repriced or canceled.
 pub spec fn Outcome.reports_change(self) -> Bool {
-  self is :placed(_, _) | :canceled(_) or (self is :withdrawn(_, ids) and ids.size > 0)
+  self is :placed(_, _) | :repriced(_, _) | :canceled(_)
+    or (self is :withdrawn(_, ids) and ids.size > 0)
 }
 
 pub fn Outcome.has_changed_book(self) -> Bool {
   match self {
-    :placed(_, _) | :canceled(_) => true
+    :placed(_, _) | :repriced(_, _) | :canceled(_) => true
     :withdrawn(_, ids) => not ids.is_empty()
     :unchanged(_) | :id_taken(_) | :unknown_id(_) => false
   }
@@ -93,10 +95,11 @@ pub fn Book.apply(edit self, change: Change) -> Outcome {
       :place(offer) => Book.place(_, offer) returned result
       :cancel(id) => Book.cancel(_, id) returned result
       :withdraw(owner) => Book.withdraw(_, owner) returned result
+      :reprice(id, price) => Book.reprice(_, id, price) returned result
     }
   }
 
-  // A change that isn't answered as placed or canceled isn't logged, so it mustn't do anything.
+  // A request whose answer reports no change isn't logged, so it mustn't do anything.
   claim if succeeds and not result.reports_change() {
     not (Ladder.join called
       or Ladder.fill called
@@ -110,6 +113,7 @@ pub fn Book.apply(edit self, change: Change) -> Outcome {
     :place(offer) => @place(offer)
     :cancel(id) => @cancel(id)
     :withdraw(owner) => @withdraw(owner)
+    :reprice(id, price) => @reprice(id, price)
   }
 }
 
@@ -350,6 +354,32 @@ fn Book.record_trades(edit self, incoming: Offer, price: Price, given: Lot) {
   }
 }
 
+// Takes what an offer has waiting out of its queue, and brings that in again at a new price, as an
+// incoming offer. So if it reaches an offer of its owner's, the rest is canceled.
+fn Book.reprice(edit self, id: OfferId, price: Price) -> Outcome {
+  was = @index.get(edit @pager, id) else return :unknown_id(id)
+  earlier = @standing_of(id, was)
+  if earlier.waiting == 0 or was.price == price { return :unchanged(earlier) }
+
+  page = was.page else panic("an offer that's waiting has a page")
+  own = @ladder(was.side)
+  moved = own.withdraw(edit @pager, was.price, page, id)
+  offer = Offer { ..earlier.offer, price }
+  after = @match_count
+  Remainder { canceled, waiting } = @trade(Offer { ..offer, quantity: moved })
+  var now = Placed { ..was, price, canceled: was.canceled + canceled, page: none }
+  if waiting > 0 {
+    now.page = own.join(edit @pager, price, Lot { id, quantity: waiting, owner: was.owner })
+  } else if was.owner is some(owner) {
+    @owners().remove_waiting(edit @pager, owner, id)
+  }
+
+  @index.put(edit @pager, id, now)
+  matched = offer.quantity - now.canceled - waiting
+  standing = Standing { offer, matched, canceled: now.canceled, waiting }
+  :repriced(standing, MatchRange { after, last: @match_count })
+}
+
 // Cancels whatever an offer still has waiting.
 fn Book.cancel(edit self, id: OfferId) -> Outcome {
   // It cancels if, and only if, the offer is found on the page that the index names.
@@ -361,7 +391,7 @@ fn Book.cancel(edit self, id: OfferId) -> Outcome {
         and standing.waiting == 0
         and if was.page is some(page) { waiting_on(_, page, id) returned none }
       :canceled(_) => found is not none
-      :placed(_, _) | :withdrawn(_, _) | :id_taken(_) => false
+      :placed(_, _) | :repriced(_, _) | :withdrawn(_, _) | :id_taken(_) => false
     }
   }
 

@@ -169,6 +169,54 @@ test "an offer of one's own that isn't reached changes nothing" {
     == Standing { offer, matched: 2, canceled: 0, waiting: offer.quantity - 2 }
 }
 
+test "a repriced offer joins the back of its new queue, from any place in its old one" {
+  var book = new_book()
+
+  // Five offers at each of three prices, which are on three pages each.
+  book.place_all(List.filled_by(15, id => sell(id, 100 + id / 5, 1)))
+  (moved, price) = (each(5..10), each(100, 102))
+  standing = Standing { offer: sell(moved, price, 1), matched: 0, canceled: 0, waiting: 1 }
+  expect book.reprice(moved, price) == :repriced(standing, MatchRange { after: 0, last: 0 })
+
+  book.place_all([buy(15, 102, 15)])
+  var sellers = List.filled_by(15, id => id).filter(id => id != moved)
+  sellers.insert(if price == 100 { 5 } else { 14 }, moved)
+  expect book.matches().map(made => made.seller) == sellers
+}
+
+test "an offer loses its place by moving away and back, and not by keeping its price" {
+  var book = new_book()
+  book.place_all([sell(1, 100, 1), sell(2, 100, 1), sell(3, 100, 1)])
+  for price in [101, 100] { expect book.reprice(1, price) is :repriced(_, _) }
+  expect book.reprice(2, 100) is :unchanged(Standing { waiting: 1, .. })
+  book.place_all([buy(4, 100, 3)])
+  expect book.matches().map(made => made.seller) == [2, 3, 1]
+}
+
+test "a reprice moves only what is waiting, and leaves earlier matches as they were" {
+  var book = new_book()
+  book.place_all([sell(1, 120, 5, 7), buy(2, 120, 2), buy(3, 95, 9), buy(4, 100, 1)])
+  standing = Standing { offer: sell(1, 90, 5, 7), matched: 5, canceled: 0, waiting: 0 }
+  expect book.reprice(1, 90) == :repriced(standing, MatchRange { after: 1, last: 3 })
+  expect book.matches().map(made => (made.price, made.quantity)) == [(120, 2), (100, 1), (95, 2)]
+  expect book.waiting(7).is_empty() and book.levels(:buy) == [(95, 7)]
+
+  expect book.reprice(1, 80) == :unchanged(standing)
+  expect book.reprice(9, 80) == :unknown_id(9)
+  expect book.place(sell(1, 90, 5, 7)) == :unchanged(standing)
+  expect book.place(sell(1, 120, 5, 7)) == :id_taken(1)
+}
+
+test "a repriced offer stops at its owner's own, and the rest of it is canceled" {
+  var book = new_book()
+  book.place_all([buy(1, 90, 9, 7), sell(2, 100, 2, 8), sell(3, 100, 2, 7), sell(4, 100, 2, 8)])
+  standing = Standing { offer: buy(1, 100, 9, 7), matched: 2, canceled: 7, waiting: 0 }
+  expect book.reprice(1, 100) == :repriced(standing, MatchRange { after: 0, last: 1 })
+  expect book.reprice(1, 90) == :unchanged(standing)
+  expect book.levels(:buy).is_empty() and book.levels(:sell) == [(100, 4)]
+  expect book.waiting(7).map(listed => listed.offer.id) == [3]
+}
+
 test "the largest prices and quantities add up exactly" {
   var book = new_book()
   most = Int.max_value()
@@ -210,6 +258,23 @@ test "the book agrees with the model" (seed: u64) {
       was_waiting = model.find(id)?.waiting != 0
       model.cancel(id)
       expect was_waiting == (book.cancel(id) is :canceled(_))
+    }
+
+    for _ in 0..rng.below(3) {
+      // Recent offers are the likeliest to be waiting, and most stay away from the other side.
+      recent = model.entries.last_items(10)
+      was = recent[rng.below(recent.size)]
+      is_lower_half = (was.offer.side == :buy) != (rng.below(6) == 0)
+      new_price = rng.below(price_count) + if is_lower_half { 0 } else { price_count - 1 }
+      earlier_count = model.matches.size
+      model.reprice(was.offer.id, new_price)
+      now = standing_for(try model.find(was.offer.id))
+      expect book.reprice(was.offer.id, new_price)
+        == if was.waiting == 0 or was.offer.price == new_price {
+          :unchanged(standing_for(was))
+        } else {
+          :repriced(now, MatchRange { after: earlier_count, last: model.matches.size })
+        }
     }
 
     if rng.below(15) == 0 and owners[rng.below(owners.size)] is some(owner) {

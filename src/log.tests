@@ -83,6 +83,7 @@ test "a full block of the largest changes fits" {
   changes = each(
     List.filled(changes_per_block, Change.place(offer)),
     List.filled(owned_changes_per_block, Change.place(Offer { ..offer, owner: most })),
+    List.filled(changes_per_block, Change.reprice(most, most)),
   )
 
   expect block.encode(0, Record { generation: most, commit_start: 1 << 56, changes }).size

@@ -3,7 +3,7 @@ import ./offers { Match, Offer, Side, Trade }
 
 pub data Entry { offer: Offer, matched: Int = 0, canceled: Int = 0, waiting: Int }
 
-// The entries are in order of arrival.
+// The entries are in order of arrival at their present prices.
 pub data Model { entries: List<Entry> = [], matches: List<Match> = [] }
 
 pub fn Model.find(self, id: Int) -> Entry? {
@@ -13,7 +13,21 @@ pub fn Model.find(self, id: Int) -> Entry? {
 // Places an offer, unless its id is taken.
 pub fn Model.place(edit self, offer: Offer) {
   if @find(offer.id) is not none { return }
-  var incoming = Entry { offer, waiting: offer.quantity }
+  @arrive(Entry { offer, waiting: offer.quantity })
+}
+
+// Moves what an offer has waiting to a new price, where it's the latest to arrive.
+pub fn Model.reprice(edit self, id: Int, price: Int) {
+  at = @entries.find_where(entry => entry.offer.id == id) else return
+  if @entries[at].waiting == 0 or @entries[at].offer.price == price { return }
+  var entry = @entries.remove(at)
+  entry.offer.price = price
+  @arrive(entry)
+}
+
+fn Model.arrive(edit self, entry: Entry) {
+  offer = entry.offer
+  var incoming = entry
   while incoming.waiting > 0 and @best_partner(offer) is some(at) {
     edit partner = @entries[at]
     if offer.owner is some(mine) and partner.offer.owner is some(theirs) and mine == theirs {

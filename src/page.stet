@@ -33,7 +33,7 @@ pub const header_page: PageNumber = 0
 // A price at which offers wait, their total quantity, and the two ends of their queue.
 pub data Level { price: Price, quantity: i128, first: PageNumber, last: PageNumber }
 
-// The index's record of an offer. `page` is the queue page that it joined, if it had to wait.
+// The index's record of an offer. `page` is the queue page that it last joined, if it had to wait.
 //
 // A match doesn't update this record, so `page` may since have been freed or reused. Ids are never
 // reused, so the offer is waiting exactly if that page is still a queue that has its id.

@@ -77,7 +77,7 @@ type Batch {
   claim is_safe_to_resend(@changes)
   claim every change in @changes {
     match change {
-      :place(_) => true
+      :place(_) | :reprice(_, _) => true
       :cancel(id) => @canceled_ids.has(id)
       :withdraw(owner) => @withdrawn_owners.has(owner)
     }
@@ -164,6 +164,10 @@ fn Session.announce(edit self, outcome: Outcome) {
     :placed(standing, range) => {
       @print_matches(range)
       @output.standing("placed", standing)
+    }
+    :repriced(standing, range) => {
+      @print_matches(range)
+      @output.standing("repriced", standing)
     }
     :canceled(standing) => @output.standing("canceled", standing)
     :withdrawn(owner, ids) => @print_withdrawal(owner, ids)

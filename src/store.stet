@@ -82,7 +82,7 @@ pub fn Store.open(path: Path, tuning: Tuning) -> Store {
   store
 }
 
-// The changes whose outcomes say that they were placed or canceled, in order.
+// The changes whose outcomes say that they took effect, in order.
 spec fn took_effect(changes: [Change], outcomes: [Outcome]) -> [Change] {
   outcome = outcomes.last() else return []
   at = outcomes.size - 1
@@ -98,7 +98,7 @@ spec fn took_effect(changes: [Change], outcomes: [Outcome]) -> [Change] {
 pub fn Store.commit(edit self, changes: [Change]) -> List<Outcome> {
   claim if succeeds { result.size == changes.size }
 
-  // Each change that's answered as placed or canceled was in a commit to the log.
+  // Each change that's answered as placed, repriced or canceled was in a commit to the log.
   claim if succeeds {
     every i in 0..changes.size {
       if result[i].reports_change() {

@@ -34,6 +34,7 @@ fn apply(edit model: Model, change: Change) {
     :place(offer) => model.place(offer)
     :cancel(id) => model.cancel(id)
     :withdraw(owner) => model.withdraw(owner)
+    :reprice(id, price) => model.reprice(id, price)
   }
 }
 
