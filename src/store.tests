@@ -44,7 +44,7 @@ fn model_of(changes: [Change]) -> Model {
   model
 }
 
-// All that was offered and canceled. Each change that has an effect adds to it.
+// All that was offered and canceled. Each change that has an effect adds to it, except a reprice.
 fn progress_of(model: Model) -> i128 {
   model.entries.sum(entry => i128(entry.offer.quantity) + entry.canceled)
 }
@@ -153,23 +153,29 @@ test "a power cut at any step of a recovery loses nothing" {
   expect_recovery(3)
 }
 
-// Offers that mostly wait, a few that sweep, cancels, withdrawals and repeats. An offer's id is its
-// position, and half of them have owners.
+// Offers that mostly wait, a few that sweep, cancels, withdrawals, reprices and repeats. An offer's
+// id is its position, and half of them have owners.
 //
 // Any stretch of it may become one commit, and a session never commits a withdrawal together with a
-// later offer of that owner's. So a member who withdraws comes back under a new number.
+// later offer of that owner's. So a member who withdraws comes back under a new number. Nor does it
+// commit a reprice together with a later offer or reprice of that id. So no reprice comes before
+// its offer, and each offer has just one new price.
 fn random_history(edit rng: random.Rng, size: Size) -> List<Change> {
   var history = List<Change>(), members = List.filled_by(8, number => number)
   for id in 0..size {
     edit member = members[rng.below(8)]
     owner: Owner? = if rng.below(2) == 0 { member } else { none }
-    history.push(match rng.below(21) {
+    history.push(match rng.below(24) {
       0 if id > 0 => history[rng.below(id)]
       1..=3 => :cancel(rng.below(id + 1))
       4 => buy(id, 104, 1 + rng.below(20), owner)
       5 => sell(id, 96, 1 + rng.below(20), owner)
       6..=12 => buy(id, 100 - rng.below(5), 1 + rng.below(6), owner)
       13 => :withdraw(replace(edit member, 8 + id))
+      14..=16 => {
+        moved = id - rng.below(min(id, 20) + 1)
+        :reprice(moved, 96 + moved % 9)
+      }
       else => sell(id, 100 + rng.below(5), 1 + rng.below(6), owner)
     })
   }
@@ -201,7 +207,8 @@ fn Caller.expect_recovery(edit self) {
   var store = Store.open("book", @tuning)
   progress = store.progress()
   for change in @history[@acknowledged..@sent] {
-    if progress_of(@model) < progress { apply(edit @model, change) }
+    if progress_of(@model) >= progress and store.agrees_with(@model) { break }
+    apply(edit @model, change)
   }
 
   @sent = @acknowledged
