@@ -22,6 +22,8 @@ type Command =
   | buy(id: OfferId, price: Price, quantity: Quantity, owner: Owner?)
   // offer to sell at this price or more
   | sell(id: OfferId, price: Price, quantity: Quantity, owner: Owner?)
+  // move what an offer has waiting to a new price
+  | reprice(id: OfferId, price: Price)
   | cancel(id: OfferId)     // cancel what an offer has waiting
   | withdraw(owner: Owner)  // cancel all that an owner has waiting
   | show(id: OfferId)       // print what has become of an offer
@@ -75,6 +77,7 @@ fn perform(folder: Path, command: Command, tuning: Tuning) -> Bool {
       :change(:place(Offer { id, side: :buy, price, quantity, owner }))
     :sell(id, price, quantity, owner) =>
       :change(:place(Offer { id, side: :sell, price, quantity, owner }))
+    :reprice(id, price) => :change(:reprice(id, price))
     :cancel(id) => :change(:cancel(id))
     :withdraw(owner) => :change(:withdraw(owner))
     :show(id) => :query(:show(id))

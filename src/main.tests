@@ -594,3 +594,43 @@ test "members trade, are stopped at their own offers, and withdraw" with scenari
       """
   })
 }
+
+test "`reprice` prints its matches and then the offer, or says why it did nothing" with scenarios {
+  with_owned_book(() => {
+    terms = "6 buy price=99 offered=2 matched=0 canceled=2 waiting=0 owner=7"
+    expect output_of("b reprice 6 99") == "repriced {terms}\n"
+    expect output_of("b reprice 6 90") == "unchanged {terms}\n"
+
+    _ = output_of("b buy 8 90 3")
+    expect output_of("b reprice 8 99") == """
+      match 1 buyer=8 seller=7 price=99 quantity=2
+      repriced 8 buy price=99 offered=3 matched=2 canceled=0 waiting=1
+
+      """
+    expect output_of("b reprice 8 99")
+      == "unchanged 8 buy price=99 offered=3 matched=2 canceled=0 waiting=1\n"
+
+    expect run_command("b reprice 9 100")
+      == CommandResult { exit_code: 1, stdout: "refused 9: no offer has this id\n" }
+    for operands in ["8", "x 99", "-1 99", "8 -1", "8 1.5", "8 9223372036854775808", "8 99 1"] {
+      expect run_command("b reprice {operands}").exit_code == 2
+    }
+  })
+}
+
+// Adds offer 8, which at 100 would take three pages of offers and still have some left to queue.
+fn with_large_bid(scene: fn()) {
+  with_owned_book(() => {
+    _ = output_of("b buy 8 90 12 9")
+    scene()
+  })
+}
+
+test "whatever fails, a reprice happens completely or not at all" with scenarios {
+  with_large_bid(() => check_all_or_nothing("b reprice 8 100", reads: owned_reads))
+}
+
+test "a reprice and another command at once act as if one ran after the other" with scenarios {
+  other = each("b reprice 8 100", "b reprice 8 95", "b sell 9 90 5", "b cancel 8", "b withdraw 9")
+  with_large_bid(() => check_concurrent("b reprice 8 100", other, owned_reads, busy: ["in use"]))
+}
