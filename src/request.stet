@@ -1,6 +1,6 @@
 // What a caller can ask of a book.
 import ./book { Change }
-import ./offers { Amount, Offer, OfferId, Owner, Quantity, Side }
+import ./offers { Amount, Offer, OfferId, Owner, Price, Quantity, Side }
 
 pub type Request = change(Change) | query(Query)
 
@@ -15,7 +15,7 @@ pub type Query =
 
 // What's wrong with a line of input.
 pub table BadLine  | message: Str {
-  unknown_request  | "expected buy, sell, cancel, withdraw, show, waiting, trades, levels, matches or check, and its operands"
+  unknown_request  | "expected buy, sell, reprice, cancel, withdraw, show, waiting, trades, levels, matches or check, and its operands"
   bad_id           | "an id is a whole number from 0 to 9223372036854775807"
   bad_price        | "a price is a whole number from 0 to 9223372036854775807"
   bad_quantity     | "a quantity is a whole number from 1 to 9223372036854775807"
@@ -31,6 +31,7 @@ pub fn parse(line: [u8]) -> Request {
     ["buy", id, price, quantity, owner] => parse_offer(:buy, id, price, quantity, owner)
     ["sell", id, price, quantity] => parse_offer(:sell, id, price, quantity, none)
     ["sell", id, price, quantity, owner] => parse_offer(:sell, id, price, quantity, owner)
+    ["reprice", id, price] => :change(:reprice(parse_id(id), parse_price(price)))
     ["cancel", id] => :change(:cancel(parse_id(id)))
     ["withdraw", owner] => :change(:withdraw(parse_owner(owner)))
     ["show", id] => :query(:show(parse_id(id)))
@@ -49,13 +50,14 @@ fn parse_offer(side: Side, id: [u8], price: [u8], quantity: [u8], owner: [u8]?) 
   :change(:place(Offer {
     id: parse_id(id),
     side,
-    price: price.parse_digits(10) else fail BadLine.bad_price,
+    price: parse_price(price),
     quantity: parse_quantity(quantity) else fail BadLine.bad_quantity,
     owner: if owner is some(word) { parse_owner(word) } else { none },
   }))
 }
 
 fn parse_id(word: [u8]) -> OfferId { word.parse_digits(10) else fail BadLine.bad_id }
+fn parse_price(word: [u8]) -> Price { word.parse_digits(10) else fail BadLine.bad_price }
 fn parse_owner(word: [u8]) -> Owner { word.parse_digits(10) else fail BadLine.bad_owner }
 fn parse_quantity(word: [u8]) -> Quantity? { Quantity.of(try word.parse_digits(10)) }
 

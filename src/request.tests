@@ -6,6 +6,7 @@ test "an offer reads back from its line" (offer: Offer) {
 
 test "the other requests, with any spacing" {
   expect parse(" cancel \t 7\r") == :change(:cancel(7))
+  expect parse("reprice 7 0") == :change(:reprice(7, 0))
   expect parse("withdraw 7") == :change(:withdraw(7))
   expect parse("show 0") == :query(:show(0))
   expect parse("waiting 0") == :query(:waiting(0))
@@ -28,4 +29,10 @@ test "each kind of bad line" {
 test "a bad owner, in each request that takes one" {
   request = each("buy 1 2 3", "sell 1 2 3", "waiting", "trades", "withdraw")
   expect parse("{request} {each("ann", "-1", "9223372036854775808")}") fails :bad_owner
+}
+
+test "a bad reprice" {
+  expect parse(each("reprice", "reprice 1", "reprice 1 2 3")) fails :unknown_request
+  expect parse(each("reprice x 5", "reprice -1 x")) fails :bad_id
+  expect parse("reprice 1 {each("-1", "2.50", "9223372036854775808")}") fails :bad_price
 }

@@ -68,25 +68,31 @@ fn Session.run_lines(edit self, lines: [u8], edit line_number: Int) {
   @change(batch.changes)
 }
 
-// The changes that will share a commit, the ids that they cancel and the owners that they withdraw.
+// The changes that will share a commit, and the ids and owners that each kind of them names.
 type Batch {
   changes: List<Change> = [],
+  placed_ids: Set<OfferId> = Set(),
+  repriced_ids: Set<OfferId> = Set(),
   canceled_ids: Set<OfferId> = Set(),
   withdrawn_owners: Set<Owner> = Set(),
 }
   claim is_safe_to_resend(@changes)
   claim every change in @changes {
     match change {
-      :place(_) | :reprice(_, _) => true
+      :place(offer) => @placed_ids.has(offer.id)
+      :reprice(id, _) => @repriced_ids.has(id)
       :cancel(id) => @canceled_ids.has(id)
       :withdraw(owner) => @withdrawn_owners.has(owner)
     }
   }
 
-// No offer comes after a change that would cancel it, if that were sent again.
+// No change is followed by one that would make it act differently, if it were sent again.
 spec fn is_safe_to_resend(changes: [Change]) -> Bool {
   every later in 0..changes.size {
-    every earlier in 0..later { not would_cancel(changes[earlier], changes[later]) }
+    every earlier in 0..later {
+      not would_cancel(changes[earlier], changes[later])
+        and not would_find_another_price(changes[earlier], changes[later])
+    }
   }
 }
 
@@ -98,20 +104,41 @@ spec fn would_cancel(resent: Change, other: Change) -> Bool {
   }
 }
 
+spec fn would_find_another_price(resent: Change, other: Change) -> Bool {
+  match (resent, other) {
+    (:reprice(id, _), :reprice(other_id, _)) => id == other_id
+    (:reprice(id, _), :place(offer)) => offer.id == id
+    (:place(offer), :reprice(id, _)) => offer.id == id
+    else => false
+  }
+}
+
 // A caller sends a batch again if a crash comes between its commit and its answers. A cancel that
 // was refused, because its offer came later in the batch, would then succeed, and a withdrawal
-// would cancel its owner's later offers. So such an offer has to wait until those are answered.
+// would cancel its owner's later offers. A reprice would move an offer that was placed or repriced
+// after it, and an offer that has since been repriced would be refused. So the later change of such
+// a pair has to wait until the earlier one is answered.
 fn Batch.can_add(self, change: Change) -> Bool {
-  :place(offer) = change else return true
-  is_withdrawn = offer.owner is some(owner) and @withdrawn_owners.has(owner)
-  not is_withdrawn and not @canceled_ids.has(offer.id)
+  match change {
+    :place(offer) => {
+      is_withdrawn = offer.owner is some(owner) and @withdrawn_owners.has(owner)
+      not is_withdrawn and not @canceled_ids.has(offer.id) and not @repriced_ids.has(offer.id)
+    }
+    :reprice(id, _) => not @placed_ids.has(id) and not @repriced_ids.has(id)
+    :cancel(_) | :withdraw(_) => true
+  }
 }
 
 fn Batch.add(edit self, change: Change) {
   proved require @can_add(change)
 
-  if change is :cancel(id) { @canceled_ids.add(id) }
-  if change is :withdraw(owner) { @withdrawn_owners.add(owner) }
+  match change {
+    :place(offer) => @placed_ids.add(offer.id)
+    :reprice(id, _) => @repriced_ids.add(id)
+    :cancel(id) => @canceled_ids.add(id)
+    :withdraw(owner) => @withdrawn_owners.add(owner)
+  }
+
   @changes.push(change)
 }
 
