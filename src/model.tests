@@ -1,4 +1,5 @@
 // A slow, plain book for tests to compare with. It follows SPEC.md, and calls none of the engine.
+import ./book { Change }
 import ./offers { Match, Offer, Side, Trade }
 
 pub data Entry { offer: Offer, matched: Int = 0, canceled: Int = 0, waiting: Int }
@@ -8,6 +9,15 @@ pub data Model { entries: List<Entry> = [], matches: List<Match> = [] }
 
 pub fn Model.find(self, id: Int) -> Entry? {
   try @entries.first_where(entry => entry.offer.id == id)
+}
+
+pub fn Model.apply(edit self, change: Change) {
+  match change {
+    :place(offer) => @place(offer)
+    :cancel(id) => @cancel(id)
+    :withdraw(owner) => @withdraw(owner)
+    :reprice(id, price) => @reprice(id, price)
+  }
 }
 
 // Places an offer, unless its id is taken.

@@ -29,18 +29,9 @@ const commits: List<List<Change>> = [
   [sell(9, 101, 2), buy(10, 99, 1)],
 ]
 
-fn apply(edit model: Model, change: Change) {
-  match change {
-    :place(offer) => model.place(offer)
-    :cancel(id) => model.cancel(id)
-    :withdraw(owner) => model.withdraw(owner)
-    :reprice(id, price) => model.reprice(id, price)
-  }
-}
-
 fn model_of(changes: [Change]) -> Model {
   var model = Model {}
-  for change in changes { apply(edit model, change) }
+  for change in changes { model.apply(change) }
   model
 }
 
@@ -197,7 +188,7 @@ fn Caller.send(edit self, edit store: Store, count: Size) {
   @sent = min(@acknowledged + count, @history.size)
   changes = copy @history[@acknowledged..@sent]
   _ = store.commit(changes)
-  for change in changes { apply(edit @model, change) }
+  for change in changes { @model.apply(change) }
   @acknowledged = @sent
   store.checkpoint_if_due()
 }
@@ -208,7 +199,7 @@ fn Caller.expect_recovery(edit self) {
   progress = store.progress()
   for change in @history[@acknowledged..@sent] {
     if progress_of(@model) >= progress and store.agrees_with(@model) { break }
-    apply(edit @model, change)
+    @model.apply(change)
   }
 
   @sent = @acknowledged
