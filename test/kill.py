@@ -6,6 +6,7 @@ At the end, every offer that still waits has to be in the place that it has in t
 and every owner has to have the same waiting offers and trades.
 """
 import heapq
+import itertools
 import os
 import random
 import subprocess
@@ -15,8 +16,12 @@ LINE_COUNT = 300_000
 OWNER_COUNT = 50
 
 
+def price_for(side, eagerness):
+    return 100 + (eagerness if side == "buy" else -eagerness)
+
+
 def make_requests(rng):
-    requests, ids = [], []
+    requests, ids, side_of = [], [], {}
     for _ in range(LINE_COUNT):
         if rng.random() < 0.001:
             requests.append(("withdraw", rng.randrange(OWNER_COUNT)))
@@ -24,11 +29,17 @@ def make_requests(rng):
         if ids and rng.random() < 0.2:
             requests.append(("cancel", rng.choice(ids[-5000:])))
             continue
+        if ids and rng.random() < 0.1:
+            # Now and then the newest offer moves twice in a row, which a resend mustn't do again.
+            # That's kept rare, since it ends a commit, and there's a kill for every few commits.
+            moved = [ids[-1]] * 2 if rng.random() < 0.003 else [rng.choice(ids[-20_000:-2000] or ids)]
+            for offer in moved:
+                requests.append(("reprice", offer, price_for(side_of[offer], rng.randrange(-20, 6))))
+            continue
         ids.append(rng.getrandbits(62))
-        side = rng.choice(["buy", "sell"])
+        side = side_of[ids[-1]] = rng.choice(["buy", "sell"])
         is_sweep = rng.random() < 0.0002
-        eagerness = 30 if is_sweep else rng.randrange(-20, 3)
-        price = 100 + (eagerness if side == "buy" else -eagerness)
+        price = price_for(side, 30 if is_sweep else rng.randrange(-20, 3))
         quantity = 30_000 if is_sweep else rng.randrange(1, 10)
         owner = [rng.randrange(OWNER_COUNT)] if rng.random() < 0.5 else []
         requests.append((side, ids[-1], price, quantity, *owner))
@@ -38,7 +49,9 @@ def make_requests(rng):
 class PlainBook:
     def __init__(self):
         self.matches, self.waiting, self.queues = [], {}, {"buy": [], "sell": []}
-        self.owner_of = {}
+        self.owner_of, self.terms_of = {}, {}
+        # A repriced offer leaves its old entry in a queue. Only that of its latest arrival counts.
+        self.arrivals, self.arrival_of = itertools.count(), {}
         self.offers_of = [[] for _ in range(OWNER_COUNT)]
         self.trades_of = [[] for _ in range(OWNER_COUNT)]
 
@@ -54,12 +67,24 @@ class PlainBook:
         if owner is not None:
             self.owner_of[offer] = owner
             self.offers_of[owner].append(offer)
-        waiting, is_buy = self.waiting, side == "buy"
-        arrival = len(waiting)
-        waiting[offer] = offered
+        self.waiting[offer] = offered
+        self.arrive(side, offer, price)
+
+    def reprice(self, offer, price):
+        side, old_price = self.terms_of[offer]
+        if self.waiting[offer] and price != old_price:
+            self.arrive(side, offer, price)
+
+    def arrive(self, side, offer, price):
+        waiting, is_buy, owner = self.waiting, side == "buy", self.owner_of.get(offer)
+        self.terms_of[offer] = side, price
+        arrival = self.arrival_of[offer] = next(self.arrivals)
         opposing = self.queues["sell" if is_buy else "buy"]
         while waiting[offer] and opposing:
-            _, _, other, other_price = opposing[0]
+            _, other_arrival, other, other_price = opposing[0]
+            if other_arrival != self.arrival_of[other]:
+                heapq.heappop(opposing)
+                continue
             if other_price > price if is_buy else other_price < price:
                 break
             if waiting[other] and owner is not None and self.owner_of.get(other) == owner:
@@ -86,7 +111,7 @@ class PlainBook:
             self.trades_of[self.owner_of[offer]].append(line + partner)
 
     def total_waiting(self, side):
-        return sum(self.waiting[offer] for _, _, offer, _ in self.queues[side])
+        return sum(left for offer, left in self.waiting.items() if self.terms_of[offer][0] == side)
 
 
 class Caller:
@@ -152,6 +177,8 @@ def main():
             plain.cancel(*operands)
         elif kind == "withdraw":
             plain.withdraw(*operands)
+        elif kind == "reprice":
+            plain.reprice(*operands)
         else:
             plain.place(kind, *operands)
 
