@@ -1,5 +1,5 @@
 #!/bin/sh
-# A book from before owners opens after a kill, and takes owned offers.
+# A book from before owners opens after a kill, takes owned offers, and lets its own be repriced.
 #
 # The last version without owners made the book in old_book.tar.gz. Offers 1 to 3 have traded in full,
 # and 310 others sell the largest quantity at the largest price, under the even ids from $first on. So
@@ -31,4 +31,24 @@ END
 diff - out <<END
 total buy offered=6 matched=6 canceled=0 waiting=0
 total sell offered=2868468703461835275982 matched=6 canceled=0 waiting=2868468703461835275976
+END
+
+# The first offer is on the full page, and the last was only in the log.
+last=$((first + 618))
+"$PROGRAM" book run > out <<END
+buy 5 90 2
+reprice $last 80
+reprice $first 80
+buy 6 80 1
+check
+END
+diff - out <<END
+placed 5 buy price=90 offered=2 matched=0 canceled=0 waiting=2
+match 4 buyer=5 seller=$last price=90 quantity=2
+repriced $last sell price=80 offered=$most matched=2 canceled=0 waiting=$((most - 2))
+repriced $first sell price=80 offered=$most matched=1 canceled=0 waiting=$((most - 1))
+match 5 buyer=6 seller=$last price=80 quantity=1
+placed 6 buy price=80 offered=1 matched=1 canceled=0 waiting=0
+total buy offered=9 matched=9 canceled=0 waiting=0
+total sell offered=2868468703461835275982 matched=9 canceled=0 waiting=2868468703461835275973
 END
