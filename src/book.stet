@@ -357,6 +357,66 @@ fn Book.record_trades(edit self, incoming: Offer, price: Price, given: Lot) {
 // Takes what an offer has waiting out of its queue, and brings that in again at a new price, as an
 // incoming offer. So if it reaches an offer of its owner's, the rest is canceled.
 fn Book.reprice(edit self, id: OfferId, price: Price) -> Outcome {
+  // It moves if, and only if, it has another price and is found on the page that the index names.
+  claim if succeeds {
+    last Tree<Placed>.get(@index, _, id) returned found and match result {
+      :unknown_id(unknown) => unknown == id and found is none
+      :unchanged(standing) => found is some(was)
+        and describes(standing, id, was)
+        and if was.price != price and was.page is some(page) {
+          waiting_on(_, page, id) returned none
+        }
+      :repriced(_, _) => found is some(was) and was.price != price
+      :placed(_, _) | :canceled(_) | :withdrawn(_, _) | :id_taken(_) => false
+    }
+  }
+
+  // It keeps its side, owner and offered quantity, in the index and in the answer. The index gets
+  // its new price and the page where it now waits.
+  claim Tree<Placed>.put.calls.size <= 1
+  claim if succeeds and result is :repriced(standing, _) {
+    last Tree<Placed>.get(@index, _, id) returned some(was)
+      and last Tree<Placed>.put(@index, _, id, now) returned _
+      and now == Placed { ..was, price, canceled: now.canceled, page: now.page }
+      and describes(standing, id, now)
+      and if now.page is some(page) { Ladder.join returned page } else { standing.waiting == 0 }
+  }
+
+  // Just what left its old queue is traded at the new price, so nothing is sold twice. The move
+  // itself cancels nothing.
+  claim Ladder.withdraw.calls.size <= 1 and Book.trade.calls.size <= 1
+  claim if succeeds and result is :repriced(standing, _) {
+    last Tree<Placed>.get(@index, _, id) returned some(was)
+      and was.page is some(page)
+      and last Ladder.withdraw(own, _, was.price, page, id) returned moved
+      and own == (if was.side == :buy { @buys } else { @sells })
+      and last Book.trade(_, Offer { ..standing.offer, quantity: moved }) returned rest
+      and standing.waiting == rest.waiting
+      and standing.canceled == was.canceled + rest.canceled
+      and volume(@recorded) - volume(old @recorded) + rest.canceled + rest.waiting == moved
+  }
+
+  // What's left joins the queue at the new price as any new offer does, and so goes to its back.
+  claim if succeeds and result is :repriced(standing, _) {
+    if standing.waiting == 0 {
+      Ladder.join never called
+    } else {
+      Ladder.join.calls.size == 1
+        and last Ladder.join(own, _, price, lot) returned _
+        and own == (if standing.offer.side == :buy { @buys } else { @sells })
+        and lot == Lot { id, quantity: standing.waiting, owner: standing.offer.owner }
+    }
+  }
+
+  // No earlier match or trade is written over, and the answer announces just the new matches.
+  claim before Tree<Match>.put(_, _, number, _) { number > old @match_count }
+  claim before Tree<Trade>.put(_, _, key, _) { key.number > old @match_count }
+  claim if succeeds and result is :repriced(_, range) {
+    range.after == old @match_count
+      and range.last == @match_count
+      and range.last - range.after == @recorded.size - (old @recorded).size
+  }
+
   was = @index.get(edit @pager, id) else return :unknown_id(id)
   earlier = @standing_of(id, was)
   if earlier.waiting == 0 or was.price == price { return :unchanged(earlier) }
