@@ -8,7 +8,8 @@
 - **What if another command reprices an offer while an earlier request for it is unanswered?** A
   reprice has no id of its own, so a resent one would move the offer back, and a resent `buy` or `sell`
   would be refused for its old price. As with withdrawals, one `run` keeps them apart by itself, and
-  README.md's steps have any other caller wait for the answer.
+  README.md's steps have any other caller wait for the answer. A caller that loses output unread has
+  to `show` the offer before it resends.
 
 ### Decided by the project's owner
 - A match is at the price of the offer that was waiting.

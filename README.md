@@ -28,6 +28,7 @@ Build it with `stet release -o out/offers`, and put out/ on your PATH.
 |-|-|
 | `create` | Makes an empty book in the folder BOOK |
 | `buy ID PRICE QUANTITY [OWNER]`, `sell …` | Places an offer, under an id that you choose. A match is at the waiting offer's price |
+| `reprice ID PRICE` | Moves what the offer has waiting to a new price. It prints any matches, and then `repriced` |
 | `cancel ID` | Cancels what the offer has waiting |
 | `withdraw OWNER` | Cancels all that the owner has waiting, in one commit. It prints each `canceled` line, by rising id, and then `withdrawn` |
 | `show ID` | Prints what has become of an offer |
@@ -57,6 +58,19 @@ An offer without an owner belongs to nobody, as do all those in a book from befo
     canceled 5 sell price=100 offered=3 matched=0 canceled=3 waiting=0 owner=7
     withdrawn owner=7 offers=1
 
+**A repriced offer comes in again,** with just what it had waiting. It takes the opposing offers that
+its new price reaches, and the rest joins the back of the queue there. Like a new offer, it stops at
+one of its owner's, and then the rest is canceled. The amounts that it prints are for its whole life.
+If it already has that price, or has nothing waiting, it's `unchanged`.
+
+    $ offers bikes sell 7 120 5
+    placed 7 sell price=120 offered=5 matched=0 canceled=0 waiting=5
+    $ offers bikes buy 8 115 2
+    placed 8 buy price=115 offered=2 matched=0 canceled=0 waiting=2
+    $ offers bikes reprice 7 110
+    match 4 buyer=8 seller=7 price=115 quantity=2
+    repriced 7 sell price=110 offered=5 matched=2 canceled=0 waiting=3
+
 The exit code is 1 if a request was `refused`, 2 if the command line is wrong or the book is missing,
 already there or in use, 3 if a read or write failed, 4 if the book is damaged, and 141 if the
 output pipe was closed.
@@ -66,14 +80,21 @@ effect.
 1. Read all that was printed, but ignore a last line that has no line end. A withdrawal is answered
    only by its `withdrawn` line.
 2. Ask for `matches N`, where N is the last match that you saw.
-3. Send the unanswered requests again, in order, and before any new one. An offer or a cancel that had
-   taken effect answers `unchanged`, and prints no match. Such a withdrawal answers `offers=0`, and
-   `show` tells what became of each offer.
+3. Send the unanswered requests again, in order, and before any new one. An offer, a reprice or a
+   cancel that had taken effect answers `unchanged`, and prints no match. Such a withdrawal answers
+   `offers=0`, and `show` tells what became of each offer.
 
 A withdrawal cancels whatever is waiting when it arrives. `run` answers one before it commits a later
 offer of that owner's, so these steps never cancel that offer. If you post through another command,
 wait for `withdrawn` yourself. If you lost some output unread, as in a closed pipe, `show` the owner's
 next new offer first. If the book has it, the withdrawal is done, so don't send it again.
+
+Likewise, a reprice moves an offer from whatever price it has by then, and a resent `buy` or `sell` is
+refused once its offer has another price. So when a reprice and another `reprice`, `buy` or `sell` name
+one id, `run` answers the earlier before it commits the later. Across commands, wait for that answer
+yourself. If you lost some output unread, `show` such an offer first, and resend only its requests
+after the one that gave it that price. That can't tell two with the same price apart, so if you might
+lose output, wait for the answers before you move an offer back to a price that it has had.
 
 ## How it's stored
 
@@ -96,9 +117,9 @@ To read the code, start with src/book.stet for matching, and src/store.stet for 
 
 On a test machine, `run` took 2 million mixed requests in 1.5 s with rising ids, in 4.3 s with random
 ones, and in 3.4 s with rising ids and 1,000 owners. One offer consumed 2 million others in 0.6 s, and
-a million were withdrawn in 1.4 s. Each stayed within 120 MB, since the cache has a fixed size, though
-`waiting` and `withdraw` also hold the ids that they print. `check` needs memory for every offer, up
-to 270 MB for those books.
+a million were withdrawn in 1.4 s. Two million were repriced in 3.9 s. Each stayed within 120 MB, since
+the cache has a fixed size, though `waiting` and `withdraw` also hold the ids that they print. `check`
+needs memory for every offer, up to 270 MB for those books.
 
 ## What's proved, and what's only tested
 
@@ -120,7 +141,7 @@ Proved, of priority:
 Of prices and quantities:
 - An incoming offer never trades beyond its price. Each offer that it takes from gets one match, which
   names both, has the quantity that was taken, and is at the price of the level where it waited.
-- An offer's matches, and the quantity that it queues or has canceled, add up to what it offered. Its
+- A new offer's matches, and the quantity that it queues or has canceled, add up to what it offered. Its
   result gives those amounts, and the numbers of just its own matches.
 - A cancel counts as canceled just what it took out of the queue, in the index and in its result.
 - A level's quantity changes by just what joined or left its queue. A level is removed when its only
@@ -137,9 +158,18 @@ Of owners:
 - No commit of `run` has an offer after a withdrawal of its owner, or after a cancel of its id. A
   commit leaves none of its answers in the output buffer.
 
+Of repricing:
+- An offer moves if, and only if, the index has it at another price and it's found on the page that the
+  index names. It keeps its side, owner and offered quantity, in the index and in its result.
+- Just what left its old queue comes in at the new price, under the rules above for an incoming offer.
+  Its new matches, and what it then queues or has canceled, add up to that quantity.
+- What's left joins the back of the last page at its own side and new price, once.
+- It writes matches and trades only under new numbers, and its result names just those matches.
+- No commit of `run` has a reprice together with another reprice or an offer of the same id.
+
 Of commits and recovery:
-- A commit applies its requests in order, once each. Those that placed or canceled something, and no
-  others, are written to the log's next blocks in that order, once each, under the number of the
+- A commit applies its requests in order, once each. Those that placed, repriced or canceled something,
+  and no others, are written to the log's next blocks in that order, once each, under the number of the
   current checkpoint. The log is then synced, and only then are the answers printed.
 - Recovery replays the log's blocks in order, once each, up to the first that it can't read. It
   fails if that's fewer than `log_end` counts. It replays none from before the last checkpoint, and
@@ -151,19 +181,21 @@ Only tested:
 - That the trees, the cache and the files keep what they're given, that a tree's first level has its
   lowest key, and that a step leaves the rest of the book alone. So priority, a waiting offer's price
   and the sums, over an offer's whole life, rest on comparisons with a plain book. `check` also
-  verifies those sums for every offer in a real book.
+  verifies those sums for every offer in a real book. Those comparisons also show that after a reprice,
+  earlier matches read back the same, and the offers that were already at its new price match first.
 - That an owner's lists have just their waiting offers and their trades, and so that a withdrawal
   misses none. `check` verifies both lists in a real book, and that no match has one owner on both
   sides. A script tests that an owner's past doesn't slow `waiting`, `trades` or `withdraw`.
-- That a book from before owners opens, with full pages and after a kill.
+- That a book from before owners opens, with full pages and after a kill, and its offers can be
+  repriced.
 - That recovery finds the log, that a block reads back as it was written, and that recovery applies
   all of the requests in it.
 - That a checkpoint has every changed page, and copies each to its place.
 - That damage, or an older copy of `pages`, is reported, and that a command keeps to its own book when
   the folder is renamed.
 - That recovery restores everything that was announced, repeats no match, keeps each offer's place
-  and leaves no withdrawal half done. Tests try a kill, a power cut and a disk error at each file
-  operation of sample runs. They also tear a commit of several blocks, and put generated histories
+  and leaves no withdrawal or reprice half done. Tests try a kill, a power cut and a disk error at each
+  file operation of sample runs. They also tear a commit of several blocks, and put generated histories
   through series of power cuts and disk errors.
 - That a caller who follows the steps under "After a kill" sees each match exactly once. A script
   kills the built program at random, follows them, and then compares the place of every waiting offer,
