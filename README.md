@@ -124,14 +124,14 @@ needs memory for every offer, up to 270 MB for those books.
 ## What's proved, and what's only tested
 
 The proofs are about one step at a time: what it does with the levels, pages and blocks that it
-reads. That it reads back what earlier steps stored is only tested.
+reads. That it reads back what earlier steps stored is only tested. So is the printing: an "answer"
+below is what the book works out, before it's put into words. A "level" is one price on one side, with
+its queue, and the "index" is the book's record of each offer, by id.
 
 Proved, of priority:
-- A better price has a lower sort key. Each page of a tree keeps its keys in order, and each value
-  with its key.
-- An incoming offer always takes from the first page of the level that's first in the opposing tree
-  at that moment. It stops only when it's filled, or that level is beyond its price, or there's none,
-  or the offer at that level's front has the same owner.
+- A better price sorts first. Each page of a tree keeps its entries in order.
+- An incoming offer always takes from the front of the opposing tree's first level. It stops only when
+  it's filled, no level is left, that level is beyond its price, or the next offer has the same owner.
 - Within a queue page, earlier offers are taken first, a remainder stays at the front, and a cancel
   removes just its own offer and keeps the others in order.
 - What's left of an offer joins the back of the last page at its own side and price. A new page is
@@ -142,8 +142,8 @@ Of prices and quantities:
 - An incoming offer never trades beyond its price. Each offer that it takes from gets one match, which
   names both, has the quantity that was taken, and is at the price of the level where it waited.
 - A new offer's matches, and the quantity that it queues or has canceled, add up to what it offered. Its
-  result gives those amounts, and the numbers of just its own matches.
-- A cancel counts as canceled just what it took out of the queue, in the index and in its result.
+  answer gives those amounts, and just its own matches.
+- A cancel counts as canceled just what it took out of the queue, in the index and in its answer.
 - A level's quantity changes by just what joined or left its queue. A level is removed when its only
   page is emptied, and not before.
 - An offer is placed if, and only if, the index says that its id is new. A request that's refused or
@@ -152,25 +152,25 @@ Of prices and quantities:
 Of owners:
 - An offer is queued and indexed under its owner. An incoming offer takes nothing that's queued under
   its own owner, or behind that on the page. The rest of it is canceled only when such an offer is
-  next, and then none of it waits.
-- A withdrawal cancels each offer that's listed as waiting for its owner, and no other, and its result
+  next, and then none of it waits. That a waiting offer keeps its owner when part of it is taken is
+  only tested.
+- A withdrawal cancels each offer that's listed as waiting for its owner, and no other, and its answer
   names just those. That each one really is that owner's is checked on every withdrawal.
-- No commit of `run` has an offer after a withdrawal of its owner, or after a cancel of its id. A
-  commit leaves none of its answers in the output buffer.
 
 Of repricing:
-- An offer moves if, and only if, the index has it at another price and it's found on the page that the
-  index names. It keeps its side, owner and offered quantity, in the index and in its result.
-- Just what left its old queue comes in at the new price, under the rules above for an incoming offer.
-  Its new matches, and what it then queues or has canceled, add up to that quantity.
-- What's left joins the back of the last page at its own side and new price, once.
-- It writes matches and trades only under new numbers, and its result names just those matches.
-- No commit of `run` has a reprice together with another reprice or an offer of the same id.
+- An offer moves if, and only if, the price is a different one and the offer is found waiting where the
+  index says. It keeps its side, owner and offered quantity, in the index and in its answer.
+- Only what it had waiting comes in at the new price, under the rules above for an incoming offer. Its
+  new matches, and what it then queues or has canceled, add up to that quantity.
+- What's left joins the back of the queue at its new price, once.
+- It writes over no earlier match or trade, and its answer has just the new matches.
 
 Of commits and recovery:
-- A commit applies its requests in order, once each. Those that placed, repriced or canceled something,
-  and no others, are written to the log's next blocks in that order, once each, under the number of the
-  current checkpoint. The log is then synced, and only then are the answers printed.
+- A commit applies its requests in order, once each. Those that changed the book, and no others, are
+  added to the log in that order, once each. Nothing is printed for them until the log is synced.
+- In `run`, an offer never shares a commit with an earlier withdrawal of its owner, or an earlier cancel
+  of its id. A reprice never shares one with a `buy`, a `sell` or another `reprice` of the same id.
+  Nothing that a commit prints is held back until the next.
 - Recovery replays the log's blocks in order, once each, up to the first that it can't read. It
   fails if that's fewer than `log_end` counts. It replays none from before the last checkpoint, and
   prints no answers.
@@ -179,10 +179,15 @@ Of commits and recovery:
 
 Only tested:
 - That the trees, the cache and the files keep what they're given, that a tree's first level has its
-  lowest key, and that a step leaves the rest of the book alone. So priority, a waiting offer's price
-  and the sums, over an offer's whole life, rest on comparisons with a plain book. `check` also
-  verifies those sums for every offer in a real book. Those comparisons also show that after a reprice,
-  earlier matches read back the same, and the offers that were already at its new price match first.
+  best price, and that a step leaves the rest of the book alone. So these rules, over an offer's whole
+  life, rest on comparisons with a plain book:
+  - Better prices and earlier offers match first, and a repriced offer comes after those that were
+    already at its new price.
+  - A waiting offer trades at its own price, and never with its own owner.
+  - What was matched, canceled and left waiting adds up to what was offered, and is what `show` prints.
+    `check` also verifies that sum for every offer in a real book.
+  - Earlier matches read back the same after a reprice.
+- That an offer that's sent again is `unchanged` if its terms are the same, and refused if they aren't.
 - That an owner's lists have just their waiting offers and their trades, and so that a withdrawal
   misses none. `check` verifies both lists in a real book, and that no match has one owner on both
   sides. A script tests that an owner's past doesn't slow `waiting`, `trades` or `withdraw`.
@@ -191,18 +196,20 @@ Only tested:
 - That recovery finds the log, that a block reads back as it was written, and that recovery applies
   all of the requests in it.
 - That a checkpoint has every changed page, and copies each to its place.
-- That damage, or an older copy of `pages`, is reported, and that a command keeps to its own book when
-  the folder is renamed.
+- That damage, or an older `pages` among newer files, is reported, and that a command keeps to its own
+  book when the folder is renamed.
 - That recovery restores everything that was announced, repeats no match, keeps each offer's place
   and leaves no withdrawal or reprice half done. Tests try a kill, a power cut and a disk error at each
   file operation of sample runs. They also tear a commit of several blocks, and put generated histories
   through series of power cuts and disk errors.
 - That a caller who follows the steps under "After a kill" sees each match exactly once. A script
   kills the built program at random, follows them, and then compares the place of every waiting offer,
-  and each owner's offers and trades.
-- Reading requests, passing each to a commit, wording answers, and two commands at once.
+  and each owner's offers and trades. The steps for output that was lost unread aren't tested, and
+  REVIEWS.md has two cases where they go wrong.
+- Reading requests, passing each to a commit, printing every answer, and two commands at once.
 
 Checksums are checked whenever a page or the log is read. A log that's damaged, cut short or missing
-after a kill is reported, with a code of 4. But `log_end` isn't synced, so after a power cut it may
-not count the latest commits. Damage to those can then look like a torn write, which drops them from
-there on, with no message.
+after a kill is reported, with a code of 4, as long as `log_end` is intact. If both files are lost, the
+book goes back to its last checkpoint, with no message. And `log_end` isn't synced, so after a power
+cut it may not count the latest commits. Damage to those can then look like a torn write, which drops
+them from there on, also with no message.
