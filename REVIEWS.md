@@ -1,5 +1,90 @@
 # Reviews
 
+## 2027-01-08, at 09ea8df (a second look: recovery, damage and backups)
+Two bugs. Each needs a kill and then a second mishap, a restored backup or a damaged file. I found none
+in matching, or in recovery from kills and disk errors alone. The code is the same as at the review
+below, so its bug is still open.
+
+### Bug 1: a log is replayed on a backup that it doesn't follow from, and an announced match changes
+**Input.** Put back one backup, go on trading, have a kill, and then put back a later backup:
+
+    $ offers h create
+    $ offers h sell 1 100 5; cp -r h monday
+    $ offers h sell 2 90 5;  cp -r h tuesday
+    $ cp monday/* h/
+    $ offers h sell 3 120 5
+    $ (echo 'buy 4 100 5'; sleep 2) | timeout 1 offers h run
+    match 1 buyer=4 seller=1 price=100 quantity=5
+    placed 4 buy price=100 offered=5 matched=5 canceled=0 waiting=0
+    $ cp tuesday/* h/
+    $ offers h matches
+
+**Right answer.** The book is reported as damaged, with a code of 4. README.md says that if you put
+back an older `pages`, any files that are too new for it are reported as damage. This log is newer than
+Tuesday's backup, and follows an offer that the backup never had.
+
+**What happened.** The code is 0, `check` passes, and match 1 has another seller and another price. It's
+neither Tuesday's book nor the latest one, and nobody was ever told of this trade:
+
+    match 1 buyer=4 seller=2 price=90 quantity=5
+
+I saw it where as many commands had changed the book since Monday in both histories. A `checkpoint`
+that a kill left was accepted in the same way, and was copied over the restored `pages`.
+
+### Bug 2: refusing a damaged `checkpoint` spoils `pages`, which was intact
+**Input.** A kill comes just before a checkpoint is copied, and that file is then cut short. One changed
+byte in it, at offset 8300, does the same.
+
+    $ offers c create
+    $ offers c sell 1 100 5
+    $ strace -f -o /dev/null -e inject=ftruncate:signal=KILL offers c buy 2 100 5
+    match 1 buyer=2 seller=1 price=100 quantity=5
+    placed 2 buy price=100 offered=5 matched=5 canceled=0 waiting=0
+    $ truncate -s 8192 c/checkpoint
+    $ offers c levels
+    offers: the book is damaged: its checkpoint can't be read
+
+**Right answer.** That refusal, with the files as they were. NOTES.md says that a damaged book is
+refused, and its files are kept. Here `pages` and `log` still held everything: a copy of the folder from
+before `levels` recovered in full once its `checkpoint` was removed.
+
+**What happened.** `levels` exited with 4, but had overwritten part of `pages`, so the same rescue no
+longer works. With `checkpoint` removed, the next command drops the log and sells offer 1 a second
+time, with a code of 0:
+
+    $ offers c buy 3 100 5
+    match 1 buyer=3 seller=1 price=100 quantity=5
+
+### For the owner to decide
+1. **Putting back the latest backup after a kill doesn't undo the killed run.** Copy the book, start a
+   `run` with the wrong input, stop it, and `cp -r backup/. BOOK/`. The next command replays that run's
+   log, with a code of 0 and no message. An exit of 141 leaves such a log too. A test expects this, but
+   README.md reads as if the log would be reported. It could say to empty the folder first.
+2. **If `checkpoint` is lost after a kill, a lot can be sold twice without a word.** README.md says not
+   to delete it, but names only the loss of both log files as going unreported. I killed bug 2's `buy 2`
+   at each of the five writes of the copy, and removed `checkpoint`. In three, `buy 3 100 5` then took
+   offer 1 again, with a code of 0. `log` and `log_end` were intact.
+3. **A book piped into itself can't work once the output outgrows the pipes.** This adds to item 6
+   below. With 20,000 offers, `waiting 7 | awk … | run` repriced nothing whichever command got the book
+   first. Also, `offers b run < f >> f` refuses its own answers without end, and wrote 548 MB in 3 s.
+
+### What I tried, and found right
+- A kill, an I/O error and an interrupted call at each file call of the recovery itself, from nine
+  states that a kill leaves, 3,879 tries in all. The next command always gave the same book.
+- In those states, each file removed, and each block changed, zeroed or cut short, 1,139 tries. No
+  wrong answer came of it, except that a commit that was never announced could be dropped. That was
+  with `check` among the requests, and it didn't reach the cases in item 2.
+- 1.5 million mixed requests on a book four times the size of the cache, with five kills, four of them
+  in a checkpoint, and two more in recovery. After README.md's steps, the matches, queues and owners'
+  lists were those of an unbroken run.
+- Odd names and paths for BOOK, a book inside another, odd numbers on the command line, CRLF and
+  control characters, non-blocking streams, a sync that took 70 s, and 16 callers posting for 40 s.
+- A million offers with falling ids, ids that are multiples of 2^20 to 2^43, or an owner each. No run
+  took over 5 s. Five million with random ids and 100,000 owners took 88 s and 104 MB, and `check`
+  took 25 s on that book of 1.2 GB.
+
+I didn't try a real power cut, or a user who lacks permission for the folder.
+
 ## 2027-01-07, at 2228a05 (after `reprice`)
 One small bug, in the steps for output that was lost. I found none in matching, repricing or recovery.
 
