@@ -1,15 +1,7 @@
 # Notes
 
 ## Open questions about the spec
-- **What if a new price reaches an offer of the same owner's?** The ticket says that the rest joins
-  the queue, and that the move isn't counted as canceled. But rule 7 forbids taking that offer or
-  passing it over, and waiting would leave a bid at or above an ask. So the repriced offer stops there
-  as a new one would, and the rest of it is canceled. Its `repriced` line shows that.
-- **What if another command reprices an offer while an earlier request for it is unanswered?** A
-  reprice has no id of its own, so a resent one would move the offer back, and a resent `buy` or `sell`
-  would be refused for its old price. As with withdrawals, one `run` keeps them apart by itself, and
-  README.md's steps have any other caller wait for the answer. A caller that loses output unread has
-  to `show` the offer before it resends.
+None.
 
 ### Decided by the project's owner
 - A match is at the price of the offer that was waiting.
@@ -30,6 +22,12 @@
 - A withdrawal has no id, so a resent one cancels whatever its owner has waiting by then. One `run`
   keeps it apart from that owner's later offers. Across commands, README.md's steps have the caller
   wait for `withdrawn` before posting for that owner.
+- A repriced offer that reaches one of its owner's stops there, as a new one would, and the rest of it
+  is canceled. Its `repriced` line shows that.
+- A reprice has no id either, so a resent one would move the offer back, and a resent `buy` or `sell`
+  would be refused for its old price. One `run` keeps them apart, and README.md's steps have any other
+  caller wait for the answer. A caller that loses output unread has to `show` the offer before it
+  resends.
 
 ## Rules that must always hold
 1. A better price matches first, and at the same price the offer that came to it earlier does.
