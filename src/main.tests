@@ -2,8 +2,9 @@
 import file_details
 import server/scenarios {
   CommandResult, HostProcess, check_all_or_nothing, check_concurrent, read_file_bytes, run_command,
-  start_command, becomes_true, power_loss, write_file,
+  start_command, becomes_true, main_host, power_loss, remove_file, write_file,
 }
+import ./helpers { Files, files_in }
 import ./page { Capacities }
 
 // With these, a few offers spill from the cache, split pages and bring on checkpoints.
@@ -765,5 +766,68 @@ test "whatever fails, a resent offer isn't refused for a reprice that came after
     _ = output_of("b run", requests[count_answered(requests, first)..].join("\n") + "\n")
     expect output_of("b show 5")
       == "offer 5 buy price=95 offered=2 matched=0 canceled=0 waiting=2\n"
+  })
+}
+
+fn book_files() -> Files { main_host().edit_disk(disk => files_in(disk, "b")) }
+
+// Runs a command, and then leaves the files as a kill would have, after `step` changes to the disk.
+// Returns false if it made no more than that.
+fn kill_at(step: Int, arguments: Str) -> Bool {
+  main_host().edit_disk(disk => { disk.snapshot_at = step })
+  _ = output_of(arguments)
+  main_host().edit_disk(disk => {
+    was_killed = disk.has_snapshot()
+    disk = disk.at_snapshot()
+    was_killed
+  })
+}
+
+fn put_back(files: Files) {
+  for name, _ in book_files() { remove_file("b/{name}") }
+  for name, contents in files { write_file("b/{name}", contents) }
+}
+
+// Kills a command as soon as it has made its checkpoint, and so before that's copied.
+fn kill_before_copy(arguments: Str) {
+  before = book_files()
+  for step in 0..50 {
+    expect kill_at(step, arguments)
+    if book_files().has("checkpoint") { return }
+    put_back(before)
+  }
+
+  panic("the command makes a checkpoint")
+}
+
+// Runs a scene with the real sizes of pages, and a book in which offer 1 sells 5 at 100.
+fn with_one_lot(scene: fn()) {
+  scenarios.run(main, autostart: false, () => {
+    for command in ["b create", "b sell 1 100 5"] { _ = output_of(command) }
+    scene()
+  })
+}
+
+fn damaged(problem: Str) -> CommandResult {
+  CommandResult { exit_code: 4, stderr: "offers: the book is damaged: {problem}\n" }
+}
+
+test "a damaged checkpoint is refused as it is, and removing it gives the whole book"
+    with scenarios {
+  with_one_lot(() => {
+    kill_before_copy("b buy 2 100 5")
+    var checkpoint = read_file_bytes("b/checkpoint") else panic("the kill left it")
+    if each(true, false) { checkpoint.truncate(8192) } else { checkpoint[8300] ^= 1 }
+    write_file("b/checkpoint", checkpoint)
+
+    before = book_files()
+    expect run_command("b levels") == damaged("its checkpoint can't be read")
+    is_untouched = book_files() == before
+    expect is_untouched
+
+    remove_file("b/checkpoint")
+    expect output_of("b matches") == "match 1 buyer=2 seller=1 price=100 quantity=5\n"
+    expect output_of("b buy 3 100 5")
+      == "placed 3 buy price=100 offered=5 matched=0 canceled=0 waiting=5\n"
   })
 }
