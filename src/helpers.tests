@@ -1,6 +1,5 @@
 // What the tests of several modules share.
 import io
-import system { FakeDisk }
 
 // Opens the folder `book`, and makes it if it's missing.
 pub fn book_folder() -> io.Folder {
@@ -11,9 +10,10 @@ pub fn book_folder() -> io.Folder {
 // The contents of each file in a folder, by name.
 pub type Files = Map<Text, List<u8>>
 
-pub fn files_in(disk: FakeDisk, folder: Str) -> Files {
+// Picks a folder's files out of all those on a fake disk.
+pub fn files_in(all: Map<Text, List<u8>>, folder: Str) -> Files {
   var files = Map<Text, List<u8>>()
-  for path, contents in disk.files {
+  for path, contents in all {
     if path.strip_prefix("{folder}/") is some(name) { files[name] = contents }
   }
 

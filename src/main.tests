@@ -769,7 +769,7 @@ test "whatever fails, a resent offer isn't refused for a reprice that came after
   })
 }
 
-fn book_files() -> Files { main_host().edit_disk(disk => files_in(disk, "b")) }
+fn book_files() -> Files { main_host().edit_disk(disk => files_in(disk.files, "b")) }
 
 // Runs a command, and then leaves the files as a kill would have, after `step` changes to the disk.
 // Returns false if it made no more than that.

@@ -1,6 +1,6 @@
 import random
 import system { FakeDisk }
-import ./helpers { book_folder }
+import ./helpers { Files, book_folder, files_in }
 import ./model { Entry, Model }
 import ./offers { Offer }
 
@@ -474,4 +474,55 @@ test "real pages and log blocks hold any mix of the largest offers, with and wit
   _ = store.commit(if each(true, false) { changes.reversed() } else { changes })
   store.close()
   expect Store.open("book", Tuning {}).agrees_with(model_of(changes))
+}
+
+fn book_files() -> Files { files_in(Disk.files, "book") }
+
+fn put_back(files: Files) {
+  for name, _ in book_files() { io.remove("book/{name}") }
+  for name, contents in files { io.save("book/{name}", contents) }
+}
+
+// Runs `work`, and returns the files that a kill would have left after `step` changes to the disk.
+fn killed_at(step: Int, work: fn() fails io.Error | Damaged | Unavailable) -> Files {
+  Disk.snapshot_at = step
+  work()
+  files_in(Disk.at_snapshot().files, "book")
+}
+
+// More than the number of changes that one of `commits` and its checkpoint make to the disk.
+const checkpoint_steps = 50
+
+// Returns the book if it opens and passes its audit. A refusal has to leave the files as they were.
+fn open_or_refuse() -> Store? {
+  before = book_files()
+  {
+    var store = Store.open("book", tiny)
+    _ = store.audit()
+    some(store)
+  } catch Damaged(_) {
+    is_untouched = book_files() == before
+    expect is_untouched
+    none
+  }
+}
+
+test "wherever a kill comes and whichever block is then harmed, a refusal changes no file" {
+  set_time_limit(120s)
+  create("book")
+  commit_and_close(first_commits(2))
+  step = each(0..=checkpoint_steps)
+  left = killed_at(step, () => commit_and_close(commits[2]))
+  if step == checkpoint_steps { expect left.keys() == ["pages"] }
+
+  for name, contents in left {
+    for at in 0..contents.size by block.block_size {
+      for harm in [Harm.flip_bit, :cut_short] {
+        put_back(left)
+        do_harm(harm, "book/{name}", at + 14)
+        var store = open_or_refuse() else continue
+        expect [2, 3].any(count => store.agrees_with(model_of(first_commits(count))))
+      }
+    }
+  }
 }
