@@ -46,6 +46,7 @@ None.
    offer a second time.
 10. Changing my price never changes how much I've offered, or any match that I've already made.
 11. A repriced offer never gets ahead of one that was already waiting at its new price.
+12. Being told that a file is damaged never costs me what the others still held.
 
 ## Other rules
 - An offer that's sent again is `unchanged` only if its side, price, quantity and owner are the same.
@@ -78,4 +79,6 @@ None.
   changed. BOOK may be a link, but the files in it may not be symbolic links.
 - Any command may have to recover the book, so each needs permission to write it, and after a crash,
   room on the disk for a checkpoint.
+- Recovery reads every page before it changes a file, so it takes longer on a larger book. After a
+  crash, damage to any page makes every request fail, even one that doesn't need that page.
 - Freed pages are reused, but the file never shrinks. Each price that has offers takes at least 4 KB.

@@ -208,6 +208,10 @@ Only tested:
   REVIEWS.md has two cases where they go wrong.
 - Reading requests, passing each to a commit, printing every answer, and two commands at once.
 
+Recovery reads all of `pages`, `checkpoint` and the log before it changes a file. If it finds damage, it
+leaves them byte for byte as they were. So if `checkpoint` is damaged and its copy hadn't begun,
+removing it gives the whole book.
+
 Checksums are checked whenever a page or the log is read. A log that's damaged, cut short or missing
 after a kill is reported, with a code of 4, as long as `log_end` is intact. If both files are lost, the
 book goes back to its last checkpoint, with no message. And `log_end` isn't synced, so after a power

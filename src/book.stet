@@ -80,6 +80,11 @@ pub fn Book.open(take folder: io.Folder, cache_size: CacheSize, capacities: Capa
 
 pub fn Book.folder(self) -> read io.Folder { @pager.folder() }
 
+pub fn Book.verify_file(self) { @pager.verify_file() }
+
+// Tidies up the pages after a crash. That has to come before the first change.
+pub fn Book.recover(edit self) { @pager.recover() }
+
 pub fn Book.checkpoint(edit self) {
   claim if succeeds { Pager.checkpoint returned _ }
 

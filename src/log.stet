@@ -142,6 +142,11 @@ fn open_if_there(folder: io.Folder, name: Str) -> io.File? {
   if folder.exists(name) { folder.open(name) } else { none }
 }
 
+// Fails if `replay` would find damage.
+pub fn Reader.verify(self, generation: Int) {
+  @replay(generation, _ => {})
+}
+
 // Passes on the changes that follow a checkpoint, in order, up to where a crash tore the log.
 // It fails with `Damaged` if that's short of the marked end.
 pub fn Reader.replay<E>(self, generation: Int, apply: fn(Change) fails E) {

@@ -2,17 +2,25 @@
 //
 // A changed page is first written to the file `staging`, which a crash discards. A checkpoint syncs
 // that file and renames it to `checkpoint`, and only then copies its pages into `pages`. After a
-// crash, the copy is made again.
+// crash, the pages are read through that file until `recover` makes the copy again.
 import bytes { Anywhere, Bytes }
 import io
 import ./block { Damaged, block_size }
 import ./queue { PageNumber }
 
 // Files are reached through the open folder, since its path may come to lead to another book.
-pub type PageFile { pub readonly folder: io.Folder, file: io.File, staging: Staging? = none }
+pub type PageFile {
+  pub readonly folder: io.Folder,
+  file: io.File,
+  unfinished: Checkpoint? = none,
+  staging: Staging? = none,
+}
 
 // `positions` says where each staged page is in the file. Position 0 is kept for the manifest.
 type Staging { file: io.File, positions: Map<PageNumber, Size> = Map() }
+
+// The file `checkpoint`, once all of it has been found intact.
+type Checkpoint { file: io.File, manifest: Manifest, positions: Map<PageNumber, Size> }
 
 // The first block of a checkpoint. `kept_bytes` is the size that `pages` had before it.
 //
@@ -25,20 +33,26 @@ Manifest is Bytes { is_saved = true }
 // Makes the file with these pages. It fails with `exists` if there is one.
 pub fn create(folder: io.Folder, blocks: [u8]) { folder.save_new("pages", blocks) }
 
-// Opens the file as of its last checkpoint. The caller has to hold the folder's lock.
+// Opens the file as of its last checkpoint. The caller has to hold the folder's lock, and after a
+// crash, to call `recover` before it stages a page.
 pub fn PageFile.open(take folder: io.Folder) -> PageFile {
+  claim never uses files except [files.read, io.Folder.open_to_write]
+
   file = folder.open_to_write("pages", create: false)
-  pages = PageFile { folder, file }
-  if pages.folder.exists("checkpoint") {
+  var pages = PageFile { folder, file }
+  if pages.folder.exists("checkpoint") { pages.unfinished = pages.read_checkpoint() }
+  pages
+}
+
+// Finishes or discards the checkpoint that a crash interrupted.
+pub fn PageFile.recover(edit self) {
+  if @unfinished.take() is some(checkpoint) {
     // The run that renamed it may have been killed before the new name was durable.
-    pages.folder.sync()
-    pages.finish_checkpoint()
+    @folder.sync()
+    @finish_checkpoint(checkpoint)
   }
 
-  // If this isn't a book, a file with that name is someone else's.
-  pages.verify(1)
-  pages.folder.remove("staging", durable: false)
-  pages
+  @folder.remove("staging", durable: false)
 }
 
 // Returns the latest value of a page, whether or not it has been through a checkpoint.
@@ -46,7 +60,8 @@ pub fn PageFile.read<T: Bytes<Anywhere> + Owned>(self, number: PageNumber) -> T 
   value = if @staging is some(staging) and staging.positions.get(number) is some(position) {
     block.read<T>(staging.file, position, number)
   } else {
-    block.read<T>(@file, number, number)
+    Place { file, position } = @saved_place(number)
+    block.read<T>(file, position, number)
   }
 
   value else fail unreadable(number)
@@ -55,8 +70,20 @@ pub fn PageFile.read<T: Bytes<Anywhere> + Owned>(self, number: PageNumber) -> T 
 // Fails unless the first `page_count` pages of the last checkpoint are intact, and in their places.
 pub fn PageFile.verify(self, page_count: PageNumber) {
   for number in 0..page_count {
-    page = block.read_intact(@file, number) else fail unreadable(number)
+    Place { file, position } = @saved_place(number)
+    page = block.read_intact(file, position) else fail unreadable(number)
     if block.number_of(page) != number { fail unreadable(number) }
+  }
+}
+
+type Place { file: read io.File, position: Size }
+
+// Where a page is, as of the last checkpoint.
+fn PageFile.saved_place(self, number: PageNumber) -> Place {
+  if @unfinished is some(checkpoint) and checkpoint.positions.get(number) is some(position) {
+    Place { file: checkpoint.file, position }
+  } else {
+    Place { file: @file, position: number }
   }
 }
 
@@ -84,7 +111,7 @@ pub fn PageFile.checkpoint(edit self) {
   }
 
   claim before block.write<Manifest>(_, _, _, _) { not io.File.sync called }
-  claim before PageFile.finish_checkpoint(_) { io.Folder.rename returned _ }
+  claim before PageFile.finish_checkpoint(_, _) { io.Folder.rename returned _ }
 
   // It succeeds only if they have all been copied.
   claim if succeeds and (old self).has_staged() { PageFile.finish_checkpoint returned _ }
@@ -100,20 +127,13 @@ pub fn PageFile.checkpoint(edit self) {
   file.sync()
   file.close()
   @folder.rename("staging", "checkpoint")
-  @finish_checkpoint()
+  @finish_checkpoint(@read_checkpoint())
 }
 
-fn PageFile.finish_checkpoint(self) {
-  // The checkpoint is kept until its pages are safely in place.
-  claim before io.Folder.remove(_, _, _) {
-    any io.File.sync(file) returned _ { file.name == @file.name }
-  }
-
-  claim before io.File.write_at(_, _, _) { not io.File.sync called }
-  claim if succeeds { io.Folder.remove returned _ }
-
-  checkpoint = @folder.open("checkpoint")
-  manifest = block.read<Manifest>(checkpoint, 0, 0) else fail damaged_checkpoint()
+// Fails unless the whole checkpoint can be read, and follows from the pages.
+fn PageFile.read_checkpoint(self) -> Checkpoint {
+  file = @folder.open("checkpoint")
+  manifest = block.read<Manifest>(file, 0, 0) else fail damaged_checkpoint()
 
   // A page 0 that isn't intact was torn by an earlier try.
   if block.checksum_at(@file, 0) is some(sum)
@@ -122,12 +142,30 @@ fn PageFile.finish_checkpoint(self) {
     fail Damaged { problem: "its checkpoint doesn't follow from its pages" }
   }
 
+  var positions = Map<PageNumber, Size>()
+  for position in 1..=manifest.page_count {
+    page = block.read_intact(file, position) else fail damaged_checkpoint()
+    positions[block.number_of(page)] = position
+  }
+
+  Checkpoint { file, manifest, positions }
+}
+
+fn PageFile.finish_checkpoint(self, checkpoint: Checkpoint) {
+  // The checkpoint is kept until its pages are safely in place.
+  claim before io.Folder.remove(_, _, _) {
+    any io.File.sync(file) returned _ { file.name == @file.name }
+  }
+
+  claim before io.File.write_at(_, _, _) { not io.File.sync called }
+  claim if succeeds { io.Folder.remove returned _ }
+
   // If an earlier try failed to sync, a disk may lose the blocks that it added to the file, even if
   // they're written again. Cutting them off first gets new ones.
-  @file.resize(manifest.kept_bytes)
-  for position in 1..=manifest.page_count {
-    page = block.read_intact(checkpoint, position) else fail damaged_checkpoint()
-    @file.write_at(Int(block.number_of(page)) * block_size, page)
+  @file.resize(checkpoint.manifest.kept_bytes)
+  for number, position in checkpoint.positions {
+    page = block.read_intact(checkpoint.file, position) else fail damaged_checkpoint()
+    @file.write_at(Int(number) * block_size, page)
   }
 
   @file.sync()

@@ -5,13 +5,19 @@ with Fs, Disk, FileInfo, FileControl = FakeDisk.new()
 
 data Sample is Bytes { version: Int }
 
+fn recovered_file() -> PageFile {
+  var pages = PageFile.open(book_folder())
+  pages.recover()
+  pages
+}
+
 // Makes a file of two pages, which are both at version 0.
 fn new_file() -> PageFile {
   create(
     book_folder(),
     block.encode(0, Sample { version: 0 }) + block.encode(1, Sample { version: 0 }),
   )
-  PageFile.open(book_folder())
+  recovered_file()
 }
 
 fn PageFile.versions(self, count: PageNumber) -> List<Int> {
@@ -29,7 +35,7 @@ test "a staged page reads back, and is gone after a reopen" {
   pages.stage(1, Sample { version: 4 })
   pages.stage(1, Sample { version: 5 })
   expect pages.versions(2) == [0, 5]
-  expect PageFile.open(book_folder()).versions(2) == [0, 0]
+  expect recovered_file().versions(2) == [0, 0]
 }
 
 test "a checkpoint is whole or absent, wherever the power fails" {
@@ -47,7 +53,7 @@ test "a checkpoint is whole or absent, wherever the power fails" {
   if changes == 20 { expect is_done }  // So no step was left out.
   Disk.restart(each(0..8))
 
-  recovered = PageFile.open(book_folder())
+  recovered = recovered_file()
   if is_done or recovered.versions(1) == [1] {
     expect recovered.versions(3) == [1, 1, 1]
   } else {
@@ -63,9 +69,9 @@ test "a checkpoint whose copy failed to sync is finished by the next run, and la
   pages.upgrade() catch _ {}
   Disk.syncs_before_failure = none
 
-  is_upgraded = PageFile.open(book_folder()).versions(1) == [1]
+  is_upgraded = recovered_file().versions(1) == [1]
   Disk.restart(0)
-  recovered = PageFile.open(book_folder())
+  recovered = recovered_file()
   if is_upgraded {
     expect recovered.versions(3) == [1, 1, 1]
   } else {
@@ -101,7 +107,7 @@ test "a power cut during the recovery from a kill leaves a checkpoint whole or a
   changes = each(0..=12)
   Disk.power_loss_after = changes
   is_done = {
-    _ = PageFile.open(book_folder())
+    _ = recovered_file()
     true
   } catch _ {
     false
@@ -110,7 +116,7 @@ test "a power cut during the recovery from a kill leaves a checkpoint whole or a
   if changes == 12 { expect is_done }
   Disk.restart(each(0..8))
 
-  recovered = PageFile.open(book_folder())
+  recovered = recovered_file()
   expect recovered.versions(2) == [0, 0] or recovered.versions(3) == [1, 1, 1]
 }
 
@@ -118,6 +124,6 @@ test "a damaged checkpoint is reported, and kept" {
   leave_unfinished_checkpoint()
   position = each(0..4)
   Fs.files["book/checkpoint"][position * block_size + 20] ^= 1
-  expect PageFile.open(book_folder()) fails Damaged { problem: "its checkpoint can't be read" }
+  expect recovered_file() fails Damaged { problem: "its checkpoint can't be read" }
   expect io.exists("book/checkpoint")
 }

@@ -44,6 +44,8 @@ fn saved_header(file: PageFile) -> Header {
 // Reads the whole file. The cache can hide damage there, which the next run would meet.
 pub fn Pager.verify_file(self) { @file.verify(saved_header(@file).page_count) }
 
+pub fn Pager.recover(edit self) { @file.recover() }
+
 pub fn Pager.folder(self) -> read io.Folder { @file.folder }
 
 pub fn Pager.set_owner_roots(edit self, roots: OwnerRoots) { @header.owner_roots = roots }

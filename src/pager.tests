@@ -40,6 +40,7 @@ test "the pages agree with a map, and a reopen goes back to the last checkpoint"
       }
       :reopen => {
         pager = Pager.open(book_folder(), cache_size)
+        pager.recover()
         model = saved
       }
     }

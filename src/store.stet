@@ -31,15 +31,18 @@ pub table Unavailable | message: Str {
 
 const lock_wait = 10s
 
+// Whether the folder has any file that's only left by a run that didn't close its book.
+fn has_leftovers(folder: io.Folder) -> Bool {
+  ["log", "log_end", "staging", "checkpoint"].any(name => folder.exists(name))
+}
+
 // Makes an empty book, and its folder.
 pub fn create(path: Path) {
   folder = io.Folder.open_or_create(path)
   _lock = lock_folder(folder)
 
-  // Any of these counts, since a new book mustn't recover from what another has left.
-  if ["pages", "log", "log_end", "staging", "checkpoint"].any(name => folder.exists(name)) {
-    fail Unavailable.exists
-  }
+  // A new book mustn't recover from what another has left.
+  if folder.exists("pages") or has_leftovers(folder) { fail Unavailable.exists }
 
   book.create(folder)
 }
@@ -53,12 +56,27 @@ pub fn Store.open(path: Path, tuning: Tuning) -> Store {
   // Recovery works out the logged matches again, but never announces them.
   claim never uses Stdout
 
-  // A log is always replayed, on the checkpoint that the pages are at, before it's given up.
-  claim if succeeds {
-    log.Reader.open returned none or log.Reader.replay returned _
+  // No file is changed until all of the pages and the log have been read, and found sound. So a
+  // refusal leaves what the undamaged files hold.
+  claim never uses files except [
+    files.read,
+    io.Folder.open_to_edit,
+    io.Folder.lock,
+    Book.open,
+    Book.recover,
+    Book.apply,
+    Store.checkpoint,
+  ]
+
+  claim before Book.recover(_) {
+    Book.verify_file returned _ and (log.Reader.open returned none or log.Reader.verify returned _)
   }
 
-  claim before Store.checkpoint(_) { log.Reader.replay returned _ }
+  claim before Book.apply(_, _) { Book.recover returned _ }
+
+  // A log is always replayed, on the checkpoint that the pages are at, before it's given up.
+  claim if succeeds { log.Reader.open returned none or has_replayed() }
+  claim before Store.checkpoint(_) { has_replayed() }
   claim before log.Reader.replay(_, generation, _) {
     any Book.open returned opened { generation == opened.generation() }
   }
@@ -68,7 +86,14 @@ pub fn Store.open(path: Path, tuning: Tuning) -> Store {
   lock = lock_folder(folder)
   var store = Store { tuning, book: Book.open(folder, tuning.cache_size, tuning.capacities), lock }
 
-  if log.Reader.open(store.book.folder()) is some(reader) {
+  left_log = log.Reader.open(store.book.folder())
+  if left_log is none and not has_leftovers(store.book.folder()) { return store }
+
+  store.book.verify_file()
+  if left_log is some(reader) { reader.verify(store.book.generation()) }
+  store.book.recover()
+
+  if left_log is some(reader) {
     reader.replay(store.book.generation(), change => {
       if not store.book.apply(change).has_changed_book() {
         fail Damaged { problem: "its log doesn't follow from its pages" }
@@ -80,6 +105,11 @@ pub fn Store.open(path: Path, tuning: Tuning) -> Store {
   }
 
   store
+}
+
+// The replay that verifies a log doesn't count.
+spec fn has_replayed() -> Bool {
+  Book.recover returned _ and after Book.recover(_) returned _ { log.Reader.replay returned _ }
 }
 
 // The changes whose outcomes say that they took effect, in order.
