@@ -831,3 +831,23 @@ test "a damaged checkpoint is refused as it is, and removing it gives the whole 
       == "placed 3 buy price=100 offered=5 matched=0 canceled=0 waiting=5\n"
   })
 }
+
+test "wherever a buy is killed, losing the checkpoint doesn't sell its lot again" with scenarios {
+  with_one_lot(() => {
+    step = each(0..=30)
+    was_killed = kill_at(step, "b buy 2 100 5")
+    if step == 30 { expect not was_killed }
+    if not book_files().has("checkpoint") { return }
+    remove_file("b/checkpoint")
+
+    answer = run_command("b buy 3 100 5")
+    if answer.exit_code == 4 {
+      for request in ["levels", "matches", "show 1", "waiting 7", "cancel 9", "check", "run"] {
+        expect run_command("b {request}") == answer
+      }
+    } else {
+      expect answer.stdout == "placed 3 buy price=100 offered=5 matched=0 canceled=0 waiting=5\n"
+      expect output_of("b matches") == "match 1 buyer=2 seller=1 price=100 quantity=5\n"
+    }
+  })
+}
