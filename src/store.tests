@@ -526,3 +526,52 @@ test "wherever a kill comes and whichever block is then harmed, a refusal change
     }
   }
 }
+
+// Expects a book that I had, or else that it can't even be opened, whichever files are lost along
+// with the checkpoint. `left` is from a crash on the way from `saved` commits to three.
+fn expect_no_half_copy(left: Files, saved: Size) {
+  if not left.has("checkpoint") { return }
+  for also_lost in [List<Text>(), ["log"], ["log_end"], ["log", "log_end"]] {
+    put_back(left)
+    for name in also_lost + ["checkpoint"] { io.remove("book/{name}") }
+    has_end =
+      io.exists("book/log_end") and block.read_intact(io.open("book/log_end"), 0) is not none
+    var store = Store.open("book", tiny) catch Damaged(_) { continue }
+    if store.agrees_with(model_of(first_commits(3))) { continue }
+
+    // Nothing is left to show that there was a log.
+    expect also_lost.has("log") and not has_end
+    expect store.agrees_with(model_of(first_commits(saved)))
+  }
+}
+
+test "wherever a crash comes, a book that has lost its checkpoint is whole or can't be opened" {
+  set_time_limit(120s)
+  create("book")
+  commit_and_close(first_commits(2))
+  step = each(0..=checkpoint_steps)
+  if each(true, false) {
+    expect_no_half_copy(killed_at(step, () => commit_and_close(commits[2])), saved: 2)
+  } else {
+    _ = with_fault(:power_cut, step, each(0..8), () => commit_and_close(commits[2]))
+    expect_no_half_copy(book_files(), saved: 2)
+  }
+}
+
+test "wherever its recovery crashes too, such a book is still whole or can't be opened" {
+  set_time_limit(120s)
+  create("book")
+  commit_and_close(commits[0])
+
+  // This checkpoint adds pages, which a second try cuts off.
+  first = killed_at(each(0..=checkpoint_steps), () => commit_and_close(commits[1] + commits[2]))
+  if not first.has("checkpoint") { return }
+  put_back(first)
+  step = each(0..=checkpoint_steps)
+  has_finished = with_fault(each(Fault.failed_change, :power_cut), step, step, () => {
+    _ = Store.open("book", tiny)
+  })
+
+  if step == checkpoint_steps { expect has_finished }
+  expect_no_half_copy(book_files(), saved: 1)
+}
