@@ -47,6 +47,8 @@ None.
 10. Changing my price never changes how much I've offered, or any match that I've already made.
 11. A repriced offer never gets ahead of one that was already waiting at its new price.
 12. Being told that a file is damaged never costs me what the others still held.
+13. Recovery gives me a book that I really had, or says that it's damaged. It never invents a match, or
+    trades on a half-copied checkpoint.
 
 ## Other rules
 - An offer that's sent again is `unchanged` only if its side, price, quantity and owner are the same.

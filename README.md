@@ -104,7 +104,7 @@ lose output, wait for the answers before you move an offer back to a price that 
 | `log` | The requests since the last checkpoint. A match or a withdrawal of any size is one entry, so it commits with one sync |
 | `log_end` | How much of the log has been synced, so that a damaged log isn't taken for a torn one |
 | `staging` | Changed pages that have left the cache. A crash discards them |
-| `checkpoint` | `staging`, once it's complete and synced, while it's copied into `pages` |
+| `checkpoint` | `staging`, once it's complete and synced, while it's copied into `pages`. Until that's done, the first block of `pages` says that it's half copied |
 
 A run that ends normally leaves only `pages`. Don't delete the others. **The folder is the book's
 alone,** so keep nothing else in it.
@@ -210,7 +210,7 @@ Only tested:
 
 Recovery reads all of `pages`, `checkpoint` and the log before it changes a file. If it finds damage, it
 leaves them byte for byte as they were. So if `checkpoint` is damaged and its copy hadn't begun,
-removing it gives the whole book.
+removing it gives the whole book. If it's lost once the copy has begun, every request reports damage.
 
 Checksums are checked whenever a page or the log is read. A log that's damaged, cut short or missing
 after a kill is reported, with a code of 4, as long as `log_end` is intact. If both files are lost, the

@@ -834,9 +834,9 @@ test "a damaged checkpoint is refused as it is, and removing it gives the whole 
 
 test "wherever a buy is killed, losing the checkpoint doesn't sell its lot again" with scenarios {
   with_one_lot(() => {
-    step = each(0..=30)
+    step = each(0..=40)
     was_killed = kill_at(step, "b buy 2 100 5")
-    if step == 30 { expect not was_killed }
+    if step == 40 { expect not was_killed }
     if not book_files().has("checkpoint") { return }
     remove_file("b/checkpoint")
 

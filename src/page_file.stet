@@ -3,6 +3,9 @@
 // A changed page is first written to the file `staging`, which a crash discards. A checkpoint syncs
 // that file and renames it to `checkpoint`, and only then copies its pages into `pages`. After a
 // crash, the pages are read through that file until `recover` makes the copy again.
+//
+// While the copy is under way, the checkpoint's manifest takes the place of page 0. So if
+// `checkpoint` is lost, a file that's half copied can't pass for a whole one.
 import bytes { Anywhere, Bytes }
 import io
 import ./block { Damaged, block_size }
@@ -30,6 +33,9 @@ data Manifest { kept_bytes: Size, page_count: Size, header_sums: List<u32> = [] 
 
 Manifest is Bytes { is_saved = true }
 
+// The manifest has this number while it's in the place of page 0.
+const half_copied_number = u32.max_value() - 1
+
 // Makes the file with these pages. It fails with `exists` if there is one.
 pub fn create(folder: io.Folder, blocks: [u8]) { folder.save_new("pages", blocks) }
 
@@ -40,7 +46,12 @@ pub fn PageFile.open(take folder: io.Folder) -> PageFile {
 
   file = folder.open_to_write("pages", create: false)
   var pages = PageFile { folder, file }
-  if pages.folder.exists("checkpoint") { pages.unfinished = pages.read_checkpoint() }
+  if pages.folder.exists("checkpoint") {
+    pages.unfinished = pages.read_checkpoint()
+  } else if pages.copy_under_way() is not none {
+    fail Damaged { problem: "its checkpoint was lost while it was being copied" }
+  }
+
   pages
 }
 
@@ -102,7 +113,7 @@ pub fn PageFile.stage<T: Bytes<Anywhere>>(edit self, number: PageNumber, value: 
   block.write(staging.file, staging.positions.get_or_insert(number, next_position), number, value)
 }
 
-// Makes every staged page durable, all at once.
+// Makes every staged page durable, all at once. Page 0 has to be one of them.
 pub fn PageFile.checkpoint(edit self) {
   // No page is overwritten until all of the new ones are safely on disk under their final name.
   claim before io.Folder.rename(_, _, _, _, _) {
@@ -110,7 +121,10 @@ pub fn PageFile.checkpoint(edit self) {
       and any io.File.sync(file) returned _ { file.name == staged.file.name }
   }
 
-  claim before block.write<Manifest>(_, _, _, _) { not io.File.sync called }
+  claim before block.write<Manifest>(_, _, number, _) {
+    number == half_copied_number or not io.File.sync called
+  }
+
   claim before PageFile.finish_checkpoint(_, _) { io.Folder.rename returned _ }
 
   // It succeeds only if they have all been copied.
@@ -119,9 +133,8 @@ pub fn PageFile.checkpoint(edit self) {
   Staging { file, positions } = @staging.take() else return
   var manifest = Manifest { kept_bytes: @file.size(), page_count: positions.size }
   if block.checksum_at(@file, 0) is some(before) { manifest.header_sums.push(before) }
-  if positions.get(0) is some(position) {
-    manifest.header_sums.push(block.checksum_at(file, position) else fail damaged_checkpoint())
-  }
+  header_at = positions.get(0) else panic("every checkpoint changes page 0")
+  manifest.header_sums.push(block.checksum_at(file, header_at) else fail damaged_checkpoint())
 
   block.write(file, 0, 0, manifest)
   file.sync()
@@ -134,11 +147,7 @@ pub fn PageFile.checkpoint(edit self) {
 fn PageFile.read_checkpoint(self) -> Checkpoint {
   file = @folder.open("checkpoint")
   manifest = block.read<Manifest>(file, 0, 0) else fail damaged_checkpoint()
-
-  // A page 0 that isn't intact was torn by an earlier try.
-  if block.checksum_at(@file, 0) is some(sum)
-      and not manifest.header_sums.is_empty()
-      and not manifest.header_sums.has(sum) {
+  if not @leads_to(manifest) {
     fail Damaged { problem: "its checkpoint doesn't follow from its pages" }
   }
 
@@ -148,28 +157,67 @@ fn PageFile.read_checkpoint(self) -> Checkpoint {
     positions[block.number_of(page)] = position
   }
 
+  if not positions.has(0) { fail damaged_checkpoint() }
   Checkpoint { file, manifest, positions }
+}
+
+// Whether page 0 is as it would be before, during or after the copy of this checkpoint.
+fn PageFile.leads_to(self, manifest: Manifest) -> Bool {
+  if @copy_under_way() is some(begun) { return begun == manifest }
+
+  // A page 0 that isn't intact was torn by an earlier try.
+  sum = block.checksum_at(@file, 0) else return true
+  manifest.header_sums.is_empty() or manifest.header_sums.has(sum)
+}
+
+fn PageFile.copy_under_way(self) -> Manifest? { block.read<Manifest>(@file, 0, half_copied_number) }
+
+// Nothing has been written to a file since the last sync.
+spec fn is_synced() -> Bool {
+  after io.File.write_at(_, _, _) returned _ { io.File.sync returned _ }
 }
 
 fn PageFile.finish_checkpoint(self, checkpoint: Checkpoint) {
   // The checkpoint is kept until its pages are safely in place.
-  claim before io.Folder.remove(_, _, _) {
-    any io.File.sync(file) returned _ { file.name == @file.name }
-  }
-
-  claim before io.File.write_at(_, _, _) { not io.File.sync called }
+  claim before io.Folder.remove(_, _, _) { PageFile.copy_page(_, _, 0) returned _ and is_synced() }
+  claim before io.File.sync(file) { file.name == @file.name }
   claim if succeeds { io.Folder.remove returned _ }
 
+  // The file is marked before any page is overwritten. Page 0, which ends the mark, is copied only
+  // when the others are on the disk.
+  claim before PageFile.copy_page(_, _, number) {
+    PageFile.mark_half_copied returned _
+      and not PageFile.copy_page(_, _, 0) called
+      and (number != 0 or is_synced())
+  }
+
   // If an earlier try failed to sync, a disk may lose the blocks that it added to the file, even if
-  // they're written again. Cutting them off first gets new ones.
+  // they're written again. Cutting them off first gets new ones. That try may have ended its mark.
+  if @file.size() > checkpoint.manifest.kept_bytes { @mark_half_copied(checkpoint.manifest) }
   @file.resize(checkpoint.manifest.kept_bytes)
-  for number, position in checkpoint.positions {
-    page = block.read_intact(checkpoint.file, position) else fail damaged_checkpoint()
-    @file.write_at(Int(number) * block_size, page)
+
+  @mark_half_copied(checkpoint.manifest)
+  for number, _ in checkpoint.positions {
+    if number != 0 { @copy_page(checkpoint, number) }
   }
 
   @file.sync()
+  @copy_page(checkpoint, 0)
+  @file.sync()
   @folder.remove("checkpoint")
+}
+
+fn PageFile.mark_half_copied(self, manifest: Manifest) {
+  claim if succeeds { block.write returned _ and is_synced() }
+
+  block.write(@file, 0, half_copied_number, manifest)
+  @file.sync()
+}
+
+fn PageFile.copy_page(self, checkpoint: Checkpoint, number: PageNumber) {
+  position = checkpoint.positions[number]
+  page = block.read_intact(checkpoint.file, position) else fail damaged_checkpoint()
+  @file.write_at(Int(number) * block_size, page)
 }
 
 fn unreadable(number: PageNumber) -> Damaged { Damaged { problem: "page {number} can't be read" } }
