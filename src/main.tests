@@ -851,3 +851,44 @@ test "wherever a buy is killed, losing the checkpoint doesn't sell its lot again
     }
   })
 }
+
+// Copies files over those in the folder, as `cp` would.
+fn copy_in(files: Files) {
+  for name, contents in files { write_file("b/{name}", contents) }
+}
+
+fn kill_once_answered(change: Str) {
+  process = start_command("b run")
+  send(process, change)
+  process.signal(:kill)
+  expect process.wait_for_exit(1s) == 137
+}
+
+test "a log isn't replayed on a backup from another history" with scenarios {
+  with_one_lot(() => {
+    monday = book_files()
+    _ = output_of("b sell 2 90 5")
+    tuesday = book_files()
+    copy_in(monday)
+    _ = output_of("b sell 3 120 5")
+    own_pages = book_files()
+    kill_once_answered("buy 4 100 5")
+
+    copy_in(tuesday)
+    for request in ["matches", "check"] {
+      expect run_command("b {request}") == damaged("its log doesn't follow from its pages")
+    }
+
+    copy_in(own_pages)
+    expect output_of("b matches") == "match 1 buyer=4 seller=1 price=100 quantity=5\n"
+  })
+}
+
+test "a checkpoint isn't copied into another book's pages" with scenarios {
+  with_one_lot(() => {
+    for command in ["c create", "c sell 2 90 5"] { _ = output_of(command) }
+    kill_before_copy("b buy 3 100 5")
+    write_file("b/pages", read_file_bytes("c/pages") else panic("the book was made"))
+    expect run_command("b matches") == damaged("its checkpoint doesn't follow from its pages")
+  })
+}
