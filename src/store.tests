@@ -575,3 +575,81 @@ test "wherever its recovery crashes too, such a book is still whole or can't be 
   if step == checkpoint_steps { expect has_finished }
   expect_no_half_copy(book_files(), saved: 1)
 }
+
+// A closed book, and what it holds.
+type Backup { pages: List<u8>, model: Model }
+
+// A run that led from one backup to another, and the files that a crash in it could leave.
+type Run { from: Size, to: Size, log_files: Files, checkpoint: List<u8> }
+
+// The pasts of some books, each of which has been put back to earlier backups and gone on again.
+type Archive { backups: List<Backup> = [], runs: List<Run> = [] }
+
+fn Archive.add_book(edit self) {
+  put_back(Map())
+  create("book")
+  @backups.push(Backup { pages: io.read("book/pages"), model: Model {} })
+}
+
+fn Archive.add_run(edit self, from: Size, change: Change) {
+  put_back(Map.of_pairs([("pages", @backups[from].pages)]))
+  var store = Store.open("book", Tuning {})
+  _ = store.commit([change])
+  var log_files = book_files()
+  log_files.retain((name, _) => name != "pages")
+
+  // This checkpoint fails after its rename, and is then finished as it is.
+  Disk.syncs_before_failure = 3
+  expect store.close() fails io.Error { .. }
+  Disk.syncs_before_failure = none
+  checkpoint = io.read("book/checkpoint")
+  for name, _ in log_files { io.remove("book/{name}") }
+  _ = Store.open("book", Tuning {})
+
+  var model = copy @backups[from].model
+  model.apply(change)
+  @runs.push(Run { from, to: @backups.size, log_files, checkpoint })
+  @backups.push(Backup { pages: io.read("book/pages"), model })
+}
+
+// Where a run's file takes the book, or none if it doesn't belong with that backup.
+fn Run.end_from(self, backup: Size?) -> Size? {
+  if backup == @from or backup == @to { @to } else { none }
+}
+
+test "files from any books and histories are recovered if they belong together, and else refused" (
+  seed: u64,
+) {
+  set_time_limit(120s)
+  io.make_folders("book")
+  var rng = random.new(seed), archive = Archive {}
+  for _ in 0..2 { archive.add_book() }
+  for id in 0..6 {
+    change = if rng.below(2) == 0 { buy(id, 100, 1 + id) } else { sell(id, 100 - id, 1 + id) }
+    archive.add_run(rng.below(archive.backups.size), change)
+  }
+
+  for backup, Backup { pages, .. } in archive.backups {
+    for logged in archive.runs {
+      var files: Files = Map.of_pairs([("pages", pages)]), expected: Size? = backup
+      if rng.below(2) == 0 {
+        interrupted = archive.runs[rng.below(archive.runs.size)]
+        files["checkpoint"] = interrupted.checkpoint
+        expected = interrupted.end_from(expected)
+      }
+
+      if rng.below(4) > 0 {
+        files["log"] = logged.log_files["log"]
+        if rng.below(4) > 0 { files["log_end"] = logged.log_files["log_end"] }
+        expected = logged.end_from(expected)
+      }
+
+      put_back(files)
+      var opened = open_or_refuse()
+      expect (opened is none) == (expected is none)
+      if edit opened is some(store) {
+        expect store.agrees_with(archive.backups[try expected].model)
+      }
+    }
+  }
+}
