@@ -68,9 +68,9 @@ None.
   offers.
 - `run` answers a withdrawal before it commits a later offer of that owner's, so the two never share
   a sync.
-- Once this version has changed a book, a version from before owners reports it as damaged. A
-  version from before `reprice` can open a book that was closed normally, but can't recover a log that
-  has a reprice.
+- Once this version has made or changed a book, every earlier version reports it as damaged.
+- Files belong together only if they come from the same runs. A log from a copy of the book that was
+  sent the same requests is refused, and so is one from before the run that made `pages`.
 - `run` skips blank lines, and goes on after a line that it refuses. It refuses a last line that has
   no line end, since that may have been cut short.
 - Each request in `run` is all or nothing, but a crash may keep just the first few of those that

@@ -100,8 +100,8 @@ lose output, wait for the answers before you move an offer back to a price that 
 
 | File | Holds |
 |-|-|
-| `pages` | Pages of 4 KB with checksums: a B+ tree of price levels for each side, a linked queue of pages for each level, a B+ tree that indexes offers by id, and one of matches. With its first owned offer, a book gets two more, of each owner's waiting offers and trades |
-| `log` | The requests since the last checkpoint. A match or a withdrawal of any size is one entry, so it commits with one sync |
+| `pages` | Pages of 4 KB with checksums: a B+ tree of price levels for each side, a linked queue of pages for each level, a B+ tree that indexes offers by id, and one of matches. With its first owned offer, a book gets two more, of each owner's waiting offers and trades. Its header has a seal: a digest of the other pages, and the random id of the last log that it took in |
+| `log` | The requests since the last checkpoint, with that checkpoint's seal. A match or a withdrawal of any size is one entry, so it commits with one sync |
 | `log_end` | How much of the log has been synced, so that a damaged log isn't taken for a torn one |
 | `staging` | Changed pages that have left the cache. A crash discards them |
 | `checkpoint` | `staging`, once it's complete and synced, while it's copied into `pages`. Until that's done, the first block of `pages` says that it's half copied |
@@ -110,8 +110,9 @@ A run that ends normally leaves only `pages`. Don't delete the others. **The fol
 alone,** so keep nothing else in it.
 
 **A backup** is a real copy of the folder, never a hard link. Make it, or put it back, only while no
-command has the book. If you put back just an older `pages`, any files that are too new for it are
-reported as damage.
+command has the book. **If you want just the backup, empty the folder first.** Otherwise, a log or a
+checkpoint that a killed run left there is still recovered, if it follows from that backup. One from a
+later state, another history or another book is reported as damage.
 
 To read the code, start with src/book.stet for matching, and src/store.stet for commits and recovery.
 

@@ -28,12 +28,12 @@ pub fn write<T: Bytes<Anywhere>>(file: io.File, position: Size, number: u32, val
 // Returns the block at `position` in a file, unless it's cut short or fails its checksum.
 pub fn read_intact(file: io.File, position: Size) -> List<u8>? {
   block = try file.read_exact(position * block_size, block_size)
-  if block.load_le32(0) == checksum(block) { block } else { none }
+  if checksum_of(block) == checksum(block) { block } else { none }
 }
 
 // Returns the checksum of the block at `position` in a file, if it's intact.
 pub fn checksum_at(file: io.File, position: Size) -> u32? {
-  (try read_intact(file, position)).load_le32(0)
+  checksum_of(try read_intact(file, position))
 }
 
 // Returns the value at `position` in a file, if its block is intact and has this number.
@@ -43,6 +43,7 @@ pub fn read<T: Bytes<Anywhere> + Owned>(file: io.File, position: Size, number: u
   bytes.try_decode<T>(try block.slice(value_at, value_at + Int(block.load_le32(size_at))))
 }
 
+pub fn checksum_of(block: [u8]) -> u32 { block.load_le32(0) }
 pub fn number_of(block: [u8]) -> u32 { block.load_le32(number_at) }
 
 pub fn encode<T: Bytes<Anywhere>>(number: u32, value: T) -> List<u8> {

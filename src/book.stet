@@ -8,8 +8,8 @@ import io
 import ./ladder { Ladder, front_of, waiting_on }
 import ./offers { Amount, Match, Offer, OfferId, Owner, Price, Quantity, Side, Trade, opposite }
 import ./owners { Owners }
-import ./page { Capacities, Level, Placed }
-import ./pager { CacheSize, Pager }
+import ./page { Capacities, Level, LogId, Placed }
+import ./pager { Base, CacheSize, Pager }
 import ./queue { Lot }
 import ./tree { Tree, empty_root }
 
@@ -85,14 +85,16 @@ pub fn Book.verify_file(self) { @pager.verify_file() }
 // Tidies up the pages after a crash. That has to come before the first change.
 pub fn Book.recover(edit self) { @pager.recover() }
 
-pub fn Book.checkpoint(edit self) {
+pub fn Book.checkpoint(edit self, log_id: LogId?) {
   claim if succeeds { Pager.checkpoint returned _ }
 
-  @pager.checkpoint()
+  @pager.checkpoint(log_id)
 }
 
 // The number of checkpoints so far.
 pub fn Book.generation(self) -> Int { @pager.header.generation }
+
+pub fn Book.base(self) -> Base { @pager.base() }
 
 pub fn Book.apply(edit self, change: Change) -> Outcome {
   claim if succeeds {

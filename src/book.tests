@@ -284,7 +284,7 @@ test "the book agrees with the model" (seed: u64) {
     }
 
     if step % 50 == 0 {
-      book.checkpoint()
+      book.checkpoint(none)
       book = Book.open(book_folder(), 6, tiny)
     }
 

@@ -8,18 +8,26 @@
 // A log that has lost its last blocks looks just like one that a crash tore. So after each commit,
 // the file `log_end` says how many blocks have been synced. That file isn't synced itself, so a
 // power cut may leave it behind the log or unreadable, but never ahead.
+//
+// Other books and histories count their checkpoints alike. So a log has an id of its own, and gives
+// the seal of the checkpoint that it follows. The checkpoint that takes it in gives that id.
 import bytes { Bytes }
 import io
 import ./block { Damaged, block_size }
 import ./book { Change }
+import ./page { LogId, Seal, new_log_id }
+import ./pager { Base }
 
 // This many of the largest changes fit in a block, or fewer if offers have owners.
-const changes_per_block = 90
-const owned_changes_per_block = 76
+const changes_per_block = 89
+const owned_changes_per_block = 75
 
-// `generation` names the checkpoint that the changes follow, and `commit_start` is the position of
-// the first block that was synced together with this one.
-data Record { generation: Int, commit_start: Size, changes: List<Change> }
+// `generation` counts the checkpoints that the changes follow, and `commit_start` is the position
+// of the first block that was synced together with this one. A log from before seals has no
+// `origin`.
+data Record { generation: Int, commit_start: Size, changes: List<Change>, origin: Origin? = none }
+
+data Origin { log_id: LogId, follows: Seal }
 
 Record is Bytes { is_saved = true }
 
@@ -34,33 +42,41 @@ const end_number = u32.max_value()
 pub type Writer {
   file: io.File,
   end_file: io.File,
+  origin: Origin,
   pub readonly generation: Int,
   pub readonly block_count: Size = 0,
   // The changes in the blocks that have been written, from the first block to the last.
   written: ProofOnly<List<Change>> = proof_only([]),
 }
 
-pub fn Writer.create(folder: io.Folder, generation: Int) -> Writer {
+pub fn Writer.create(folder: io.Folder, base: Base) -> Writer {
   // The log's name is on the disk before anything is committed to it.
   claim if succeeds {
     after io.Folder.create_new returned _ { io.Folder.sync(_, "") returned _ }
   }
 
   claim if succeeds { io.Folder.sync returned _ }
-  claim if succeeds { result.generation == generation and result.block_count == 0 }
+  claim if succeeds {
+    result.generation == base.generation and result.block_count == 0
+  }
 
   file = folder.create_new("log", replacing: "pages")
   end_file = folder.create_new("log_end", replacing: "pages")
   folder.sync()
-  Writer { file, end_file, generation }
+  origin = Origin { log_id: new_log_id(), follows: base.seal }
+  Writer { file, end_file, origin, generation: base.generation }
 }
+
+pub fn Writer.id(self) -> LogId { @origin.log_id }
 
 // Adds changes to the log, and returns once they're on the disk.
 pub fn Writer.commit(edit self, changes: [Change]) {
   // The blocks that it adds hold just these changes, in order.
   claim if succeeds { @written == old @written + changes }
   claim before Writer.append(_, record) {
-    record.generation == old @generation and record.commit_start == old @block_count
+    record.generation == old @generation
+      and record.commit_start == old @block_count
+      and record.origin == old @origin
   }
 
   claim never uses files except [Writer.append, io.File.sync, Writer.mark_end]
@@ -81,7 +97,7 @@ pub fn Writer.commit(edit self, changes: [Change]) {
   for part in changes.chunks(if has_owners { owned_changes_per_block } else { changes_per_block }) {
     invariant @written + _rest.remaining().flat_map(rest => rest) == old @written + changes
 
-    @append(Record { generation: @generation, commit_start, changes: part })
+    @append(Record { generation: @generation, commit_start, changes: part, origin: @origin })
   }
 
   @file.sync()
@@ -124,16 +140,18 @@ pub fn remove(folder: io.Folder) {
   folder.remove("log")
 }
 
-// The log that an earlier run left.
-pub type Reader { file: io.File?, end: End? }
+// The log that an earlier run left. If `first` can't be read, nothing is replayed.
+pub type Reader { file: io.File?, first: Record?, end: End? }
 
 // Returns none if there's nothing to recover.
 pub fn Reader.open(folder: io.Folder) -> Reader? {
   file = open_if_there(folder, "log")
   end_file = open_if_there(folder, "log_end")
   if file is none and end_file is none { return none }
+  first = if file is some(logged) { block.read<Record>(logged, 0, 0) } else { none }
   Reader {
     file,
+    first,
     end: if end_file is some(marked) { block.read<End>(marked, 0, end_number) } else { none },
   }
 }
@@ -142,9 +160,32 @@ fn open_if_there(folder: io.Folder, name: Str) -> io.File? {
   if folder.exists(name) { folder.open(name) } else { none }
 }
 
-// Fails if `replay` would find damage.
-pub fn Reader.verify(self, generation: Int) {
-  @replay(generation, _ => {})
+pub fn Reader.id(self) -> LogId? { (try @first).id() }
+
+fn Record.id(self) -> LogId? { @origin?.log_id }
+
+// Fails if `replay` would find damage, or if the log doesn't belong with this checkpoint.
+pub fn Reader.verify(self, base: Base) {
+  @replay(base.generation, _ => {})
+  first = @first else return
+  if first.is_taken_in_by(base) { return }
+  if not first.follows(base) { fail not_following() }
+
+  file = @file else panic("its first block was read")
+  for position in 1..file.size() / block_size {
+    record = read_record(file, position, base.generation) else continue
+    if record.origin != first.origin { fail not_following() }
+  }
+}
+
+fn Record.follows(self, base: Base) -> Bool {
+  @generation == base.generation
+    and if @origin is some(origin) { origin.follows == base.seal } else { not base.is_sealed }
+}
+
+// A crash may come after a checkpoint and before its log is removed.
+fn Record.is_taken_in_by(self, base: Base) -> Bool {
+  @generation < base.generation and @id() == base.seal.log_id
 }
 
 // Passes on the changes that follow a checkpoint, in order, up to where a crash tore the log.
@@ -235,4 +276,5 @@ fn unreadable(position: Size) -> Damaged {
   Damaged { problem: "block {position} of its log can't be read" }
 }
 
+pub fn not_following() -> Damaged { Damaged { problem: "its log doesn't follow from its pages" } }
 fn newer_than_pages() -> Damaged { Damaged { problem: "its log is newer than its pages" } }

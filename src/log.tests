@@ -4,12 +4,14 @@ import ./offers { Offer }
 
 with Fs, Disk, FileInfo, FileControl = FakeDisk.new()
 
+const base = Base { generation: 5, seal: Seal { digest: 1, log_id: 2 }, is_sealed: true }
+
 fn cancels(count: Size) -> List<Change> { List.filled_by(count, id => :cancel(id)) }
 
 // Writes generation 5, with a commit in block 0 and then one in blocks 1 to 3.
 // `log_end` is left as it was after the first `marked` of them, as a power cut may leave it.
 fn write_log(marked: Size = 2) {
-  var writer = Writer.create(book_folder(), 5), ends: List<List<u8>> = [[]]
+  var writer = Writer.create(book_folder(), base), ends: List<List<u8>> = [[]]
   for changes in [cancels(10), copy cancels(200)[10..]] {
     writer.commit(changes)
     ends.push(io.read("book/log_end"))
@@ -23,6 +25,11 @@ fn replayed(generation: Int) -> List<Change> {
   reader = Reader.open(book_folder()) else panic("a log was written")
   reader.replay(generation, change => changes.push(change))
   changes
+}
+
+fn verify(on: Base) {
+  reader = Reader.open(book_folder()) else panic("a log was written")
+  reader.verify(on)
 }
 
 fn damage_block(position: Int) { Fs.files["book/log"][position * block_size + 20] ^= 1 }
@@ -86,6 +93,56 @@ test "a full block of the largest changes fits" {
     List.filled(changes_per_block, Change.reprice(most, most)),
   )
 
-  expect block.encode(0, Record { generation: most, commit_start: 1 << 56, changes }).size
-    == block_size
+  origin = Origin { log_id: most, follows: Seal { digest: u64.max_value(), log_id: most } }
+  record = Record { generation: most, commit_start: 1 << 56, changes, origin }
+  expect block.encode(0, record).size == block_size
+}
+
+test "a log belongs only with the checkpoint that it follows, and the one that took it in" {
+  write_log()
+  own_id = Reader.open(book_folder())?.id()
+  verify(base)
+  verify(Base { ..base, generation: each(6, 7), seal: Seal { digest: 3, log_id: own_id } })
+
+  seal = each(Seal { ..base.seal, digest: 3 }, Seal { ..base.seal, log_id: each(none, some(3)) })
+  expect verify(Base { ..base, generation: each(5, 6), seal }) fails Damaged {
+    problem: "its log doesn't follow from its pages",
+  }
+}
+
+test "a block of another log isn't replayed with this one" {
+  write_log()
+  other = io.read("book/log")
+  remove(book_folder())
+  write_log()
+  at = each(0..4) * block_size
+  io.open_to_write("book/log").write_at(at, other[at..at + block_size])
+  expect verify(base) fails Damaged { problem: "its log doesn't follow from its pages" }
+}
+
+test "an older log's block that a power cut exposes in the last commit is taken for a tear" {
+  write_log(marked: 1)
+  stale = Record { generation: 2, commit_start: 0, changes: cancels(1) }
+  block.write(io.open_to_write("book/log"), 1, 1, stale)
+  verify(base)
+  expect replayed(5) == cancels(10)
+}
+
+test "a log from before seals follows only pages from before seals" {
+  block.write(book_folder().open_to_write("log"), 0, 0, Record {
+    generation: 5,
+    commit_start: 0,
+    changes: cancels(1),
+  })
+
+  seal = Seal { digest: 1, log_id: none }
+  verify(Base { generation: 5, seal, is_sealed: false })
+  verify(Base { generation: 6, seal, is_sealed: each(true, false) })
+  expect verify(Base { generation: 5, seal, is_sealed: true }) fails Damaged {
+    problem: "its log doesn't follow from its pages",
+  }
+
+  expect verify(Base { ..base, generation: 6 }) fails Damaged {
+    problem: "its log doesn't follow from its pages",
+  }
 }

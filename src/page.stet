@@ -19,12 +19,23 @@ pub type Page =
 pub Page is Bytes { is_saved = true }
 
 // `generation` counts the checkpoints. A book gets its `owner_roots` with its first owned offer.
+// One from before seals gets its `seal` with its next checkpoint.
 pub data Header {
   generation: Int,
   page_count: PageNumber,
   first_free: PageNumber?,
   owner_roots: OwnerRoots? = none,
+  seal: Seal? = none,
 }
+
+// Tells one checkpoint from any other, of any book or history. `digest` covers every page but the
+// header, and `log_id` names the log that the checkpoint took in, if that had a name.
+pub data Seal { digest: u64, log_id: LogId? }
+
+// It's drawn at random.
+pub type LogId = Int where it >= 0
+
+pub fn new_log_id() -> LogId { Random.below(Int.max_value()) }
 
 pub data OwnerRoots { waiting: PageNumber, trades: PageNumber }
 

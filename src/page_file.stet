@@ -79,12 +79,43 @@ pub fn PageFile.read<T: Bytes<Anywhere> + Owned>(self, number: PageNumber) -> T 
 }
 
 // Fails unless the first `page_count` pages of the last checkpoint are intact, and in their places.
-pub fn PageFile.verify(self, page_count: PageNumber) {
+// Returns their digest.
+pub fn PageFile.verify(self, page_count: PageNumber) -> u64 {
+  var digest = u64(0)
   for number in 0..page_count {
     Place { file, position } = @saved_place(number)
     page = block.read_intact(file, position) else fail unreadable(number)
     if block.number_of(page) != number { fail unreadable(number) }
+    digest +%= share_of_digest(page)
   }
+
+  digest
+}
+
+// Returns the digest that the next checkpoint will have, given the last one's.
+pub fn PageFile.next_digest(self, saved_digest: u64, saved_count: PageNumber) -> u64 {
+  staging = @staging else return saved_digest
+  var digest = saved_digest
+  for number, position in staging.positions {
+    if number < saved_count {
+      digest -%= share_of_digest(block.read_intact(@file, number) else fail unreadable(number))
+    }
+
+    page = block.read_intact(staging.file, position) else fail unreadable(number)
+    digest +%= share_of_digest(page)
+  }
+
+  digest
+}
+
+// A digest is a sum over the pages, so a checkpoint has to read only those that it changes. Page 0
+// holds the digest, and so has no share in it.
+pub fn share_of_digest(page: [u8]) -> u64 {
+  if block.number_of(page) == 0 { return 0 }
+
+  // Otherwise the same change to two pages would cancel out too often.
+  mixed = u64(block.checksum_of(page)) *% 0x9e37_79b9_7f4a_7c15
+  mixed ^ (mixed >> 32)
 }
 
 type Place { file: read io.File, position: Size }

@@ -4,8 +4,8 @@
 // in the same amount of memory.
 import io
 import ./block { Damaged }
-import ./page { Header, OwnerRoots, Page, header_page }
-import ./page_file { PageFile }
+import ./page { Header, LogId, OwnerRoots, Page, Seal, header_page, new_log_id }
+import ./page_file { PageFile, share_of_digest }
 import ./queue { PageNumber }
 
 pub type CacheSize = Int where it >= 1
@@ -23,10 +23,14 @@ type Frame { number: PageNumber, page: Page, is_changed: Bool, is_recent: Bool =
 
 // Makes a file whose pages are the header and then `pages`, which are numbered from 1.
 pub fn create(folder: io.Folder, pages: [Page]) {
-  header = Header { generation: 0, page_count: u32(pages.size + 1), first_free: none }
-  var blocks = block.encode(header_page, Page.header(header))
-  for index, page in pages { blocks.append(block.encode(u32(index + 1), page)) }
-  page_file.create(folder, blocks)
+  blocks = List.filled_by(pages.size, index => block.encode(u32(index + 1), pages[index]))
+  var digest = u64(0)
+  for page in blocks { digest +%= share_of_digest(page) }
+
+  // There has been no log yet. An id that none has tells this book from every other empty one.
+  seal = Seal { digest, log_id: new_log_id() }
+  header = Header { generation: 0, page_count: u32(pages.size + 1), first_free: none, seal }
+  page_file.create(folder, block.encode(header_page, Page.header(header)) + blocks.join([]))
 }
 
 pub fn Pager.open(take folder: io.Folder, cache_size: CacheSize) -> Pager {
@@ -42,7 +46,25 @@ fn saved_header(file: PageFile) -> Header {
 }
 
 // Reads the whole file. The cache can hide damage there, which the next run would meet.
-pub fn Pager.verify_file(self) { @file.verify(saved_header(@file).page_count) }
+pub fn Pager.verify_file(self) {
+  saved = saved_header(@file)
+  digest = @file.verify(saved.page_count)
+  if saved.seal is some(seal) and seal.digest != digest {
+    fail Damaged { problem: "its pages aren't all from the same checkpoint" }
+  }
+}
+
+// The last checkpoint, as a log knows it. Unless `is_sealed`, it's from before seals, and `seal`
+// has been worked out from its pages.
+pub data Base { generation: Int, seal: Seal, is_sealed: Bool }
+
+pub fn Pager.base(self) -> Base {
+  claim if succeeds { result.generation == @header.generation }
+
+  seal = @header.seal
+    else Seal { digest: @file.verify(saved_header(@file).page_count), log_id: none }
+  Base { generation: @header.generation, seal, is_sealed: @header.seal is not none }
+}
 
 pub fn Pager.recover(edit self) { @file.recover() }
 
@@ -93,20 +115,21 @@ pub fn Pager.free(edit self, number: PageNumber) -> ignorable Page {
   replace(edit @change(number), :free(next))
 }
 
-// Makes every change so far durable, all at once, and begins the next generation.
-pub fn Pager.checkpoint(edit self) {
+// Makes every change so far durable, all at once, and begins the next generation. `log_id` names
+// the log that has those changes.
+pub fn Pager.checkpoint(edit self, log_id: LogId?) {
   claim if succeeds { PageFile.checkpoint returned _ }
   claim before PageFile.checkpoint(file) { file.has_staged() }
 
+  for edit frame in @frames { frame.stage_if_changed(edit @file) }
+  digest = @file.next_digest(@base().seal.digest, saved_header(@file).page_count)
+  @header.seal = Seal { digest, log_id }
   @header.generation += 1
   @file.stage(header_page, Page.header(@header))
-  for edit frame in @frames { frame.stage_if_changed(edit @file) }
   @file.checkpoint()
 }
 
 fn Frame.stage_if_changed(edit self, edit file: PageFile) {
-  claim if succeeds and (old file).has_staged() { file.has_staged() }
-
   if @is_changed { file.stage(@number, @page) }
   @is_changed = false
 }

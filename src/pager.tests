@@ -35,7 +35,8 @@ test "the pages agree with a map, and a reopen goes back to the last checkpoint"
         expect pager.free(number) == marked(try model.swap_remove(number))
       }
       :checkpoint => {
-        pager.checkpoint()
+        pager.checkpoint(none)
+        pager.verify_file()
         saved = model
       }
       :reopen => {

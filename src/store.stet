@@ -3,11 +3,10 @@
 // If any call fails, the Store must be dropped, since its memory may be ahead of its files. The
 // next open recovers from the log.
 import io
-import ./block { Damaged }
 import ./book { Book, Change, MatchRange, Outcome, Standing, Summary }
 import ./log
 import ./offers { Amount, Match, OfferId, Owner, Side, Trade }
-import ./page { Capacities, Level }
+import ./page { Capacities, Level, LogId }
 import ./pager { CacheSize }
 
 // `log_blocks` is the size of log at which a checkpoint is due, so it bounds the work of a
@@ -76,7 +75,7 @@ pub fn Store.open(path: Path, tuning: Tuning) -> Store {
 
   // A log is always replayed, on the checkpoint that the pages are at, before it's given up.
   claim if succeeds { log.Reader.open returned none or has_replayed() }
-  claim before Store.checkpoint(_) { has_replayed() }
+  claim before Store.checkpoint(_, _) { has_replayed() }
   claim before log.Reader.replay(_, generation, _) {
     any Book.open returned opened { generation == opened.generation() }
   }
@@ -90,18 +89,16 @@ pub fn Store.open(path: Path, tuning: Tuning) -> Store {
   if left_log is none and not has_leftovers(store.book.folder()) { return store }
 
   store.book.verify_file()
-  if left_log is some(reader) { reader.verify(store.book.generation()) }
+  if left_log is some(reader) { reader.verify(store.book.base()) }
   store.book.recover()
 
   if left_log is some(reader) {
     reader.replay(store.book.generation(), change => {
-      if not store.book.apply(change).has_changed_book() {
-        fail Damaged { problem: "its log doesn't follow from its pages" }
-      }
+      if not store.book.apply(change).has_changed_book() { fail log.not_following() }
     })
 
     // The log may not have reached the disk, so this has to come before anything is shown.
-    store.checkpoint()
+    store.checkpoint(reader.id())
   }
 
   store
@@ -164,7 +161,7 @@ pub fn Store.commit(edit self, changes: [Change]) -> List<Outcome> {
   }
 
   if not effective.is_empty() {
-    var writer = @writer.take() else log.Writer.create(@book.folder(), @book.generation())
+    var writer = @writer.take() else log.Writer.create(@book.folder(), @book.base())
     writer.commit(effective)
     @writer = writer
   }
@@ -173,20 +170,22 @@ pub fn Store.commit(edit self, changes: [Change]) -> List<Outcome> {
 }
 
 pub fn Store.checkpoint_if_due(edit self) {
-  if @writer is some(writer) and writer.block_count >= @tuning.log_blocks { @checkpoint() }
+  if @writer is some(writer) and writer.block_count >= @tuning.log_blocks {
+    @checkpoint(writer.id())
+  }
 }
 
 // Leaves the whole book in its pages, so that the next run has nothing to recover.
 pub fn Store.close(take self) {
-  if @writer is not none { @checkpoint() }
+  if @writer is some(writer) { @checkpoint(writer.id()) }
 }
 
-fn Store.checkpoint(edit self) {
+fn Store.checkpoint(edit self, log_id: LogId?) {
   // The log is kept until the pages have all that's in it.
   claim before log.remove(_) { Book.checkpoint returned _ }
 
   @writer = none
-  @book.checkpoint()
+  @book.checkpoint(log_id)
   log.remove(@book.folder())
 }
 

@@ -1,10 +1,15 @@
+import clock { FakeRandom }
 import random
 import system { FakeDisk }
+import ./block { Damaged }
 import ./helpers { Files, book_folder, files_in }
 import ./model { Entry, Model }
 import ./offers { Offer }
 
 with Fs, Disk, FileInfo, FileControl = FakeDisk.new()
+
+// A test with parameters would otherwise get generated numbers, which repeat as real ids don't.
+with Random = FakeRandom.new()
 
 // With these, a few offers spill from the cache, split pages and bring on checkpoints.
 const tiny = Tuning {
@@ -330,7 +335,7 @@ test "a new book doesn't adopt another's log" {
 
 test "a log that doesn't follow from the pages is reported, and kept" {
   create("book")
-  var writer = log.Writer.create(book_folder(), 0)
+  var writer = log.Writer.create(book_folder(), Store.open("book", tiny).book.base())
   writer.commit([:cancel(1)])
   expect Store.open("book", tiny) fails Damaged { problem: "its log doesn't follow from its pages" }
   expect io.exists("book/log")
@@ -379,6 +384,13 @@ test "whichever file is harmed after a kill, the book has all that was acknowled
   expect is_whole
 }
 
+// Closes a store with a disk error, which leaves its checkpoint to be copied.
+fn fail_after_rename(take store: Store) {
+  Disk.syncs_before_failure = 3
+  expect store.close() fails io.Error { .. }
+  Disk.syncs_before_failure = none
+}
+
 test "a checkpoint that a crash left isn't copied into an older backup of the pages" {
   create("book")
   backup = io.read("book/pages")
@@ -386,12 +398,9 @@ test "a checkpoint that a crash left isn't copied into an older backup of the pa
   _ = store.commit([sell(1, 100, 2)])
   store.close()
 
-  // This checkpoint fails after its rename.
   store = Store.open("book", tiny)
   _ = store.commit([sell(2, 200, 2)])
-  Disk.syncs_before_failure = 3
-  expect store.close() fails io.Error { .. }
-  Disk.syncs_before_failure = none
+  fail_after_rename(store)
   expect io.exists("book/checkpoint")
 
   Fs.files["book/pages"] = backup
@@ -598,11 +607,10 @@ fn Archive.add_run(edit self, from: Size, change: Change) {
   var log_files = book_files()
   log_files.retain((name, _) => name != "pages")
 
-  // This checkpoint fails after its rename, and is then finished as it is.
-  Disk.syncs_before_failure = 3
-  expect store.close() fails io.Error { .. }
-  Disk.syncs_before_failure = none
+  fail_after_rename(store)
   checkpoint = io.read("book/checkpoint")
+
+  // With its log, recovery would make one more checkpoint.
   for name, _ in log_files { io.remove("book/{name}") }
   _ = Store.open("book", Tuning {})
 
@@ -651,5 +659,24 @@ test "files from any books and histories are recovered if they belong together, 
         expect store.agrees_with(archive.backups[try expected].model)
       }
     }
+  }
+}
+
+test "a checkpoint isn't copied into other pages, even if their header can't be read" {
+  create("book")
+  commit_and_close([buy(1, 90, 1)])
+  var other = io.read("book/pages")
+  other[20] ^= 1
+
+  put_back(Map())
+  create("book")
+  commit_and_close([sell(1, 100, 1)])
+  var store = Store.open("book", tiny)
+  _ = store.commit([sell(2, 100, 1)])
+  fail_after_rename(store)
+
+  io.save("book/pages", other)
+  expect Store.open("book", tiny) fails Damaged {
+    problem: "its pages aren't all from the same checkpoint",
   }
 }
