@@ -218,3 +218,12 @@ after a kill is reported, with a code of 4, as long as `log_end` is intact. If b
 book goes back to its last checkpoint, with no message. And `log_end` isn't synced, so after a power
 cut it may not count the latest commits. Damage to those can then look like a torn write, which drops
 them from there on, also with no message.
+
+**Files from before seals** still open and recover, and a book gets its seal with its next change. But
+they carry no ids, so an old log, or an old checkpoint, is judged by what it and `pages` hold, with all
+that `check` verifies. That has two limits, with no message for either:
+- An old log or checkpoint can pass for one that follows an old `pages` from another book or history,
+  if both have had as many checkpoints. It can then give matches that nobody made. So empty the folder
+  before you put back an old backup.
+- An old `pages` that's half copied isn't refused if its log was lost along with `checkpoint`. `check`
+  will usually find it.

@@ -162,6 +162,11 @@ fn open_if_there(folder: io.Folder, name: Str) -> io.File? {
 
 pub fn Reader.id(self) -> LogId? { (try @first).id() }
 
+// The count of checkpoints that the log follows, if it's from before seals.
+pub fn Reader.unsealed_generation(self) -> Int? {
+  if @first is some(first) and first.origin is none { first.generation } else { none }
+}
+
 fn Record.id(self) -> LogId? { @origin?.log_id }
 
 // Fails if `replay` would find damage, or if the log doesn't belong with this checkpoint.

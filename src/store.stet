@@ -62,13 +62,16 @@ pub fn Store.open(path: Path, tuning: Tuning) -> Store {
     io.Folder.open_to_edit,
     io.Folder.lock,
     Book.open,
+    Store.verify_if_unsealed,
     Book.recover,
     Book.apply,
     Store.checkpoint,
   ]
 
   claim before Book.recover(_) {
-    Book.verify_file returned _ and (log.Reader.open returned none or log.Reader.verify returned _)
+    Book.verify_file returned _
+      and (log.Reader.open returned none
+        or (log.Reader.verify returned _ and Store.verify_if_unsealed returned _))
   }
 
   claim before Book.apply(_, _) { Book.recover returned _ }
@@ -77,7 +80,7 @@ pub fn Store.open(path: Path, tuning: Tuning) -> Store {
   claim if succeeds { log.Reader.open returned none or has_replayed() }
   claim before Store.checkpoint(_, _) { has_replayed() }
   claim before log.Reader.replay(_, generation, _) {
-    any Book.open returned opened { generation == opened.generation() }
+    not Book.recover called or any Book.open returned opened { generation == opened.generation() }
   }
 
   if not io.exists("{path}/pages") { fail Unavailable.missing }
@@ -89,7 +92,11 @@ pub fn Store.open(path: Path, tuning: Tuning) -> Store {
   if left_log is none and not has_leftovers(store.book.folder()) { return store }
 
   store.book.verify_file()
-  if left_log is some(reader) { reader.verify(store.book.base()) }
+  if left_log is some(reader) {
+    reader.verify(store.book.base())
+    store.verify_if_unsealed(reader)
+  }
+
   store.book.recover()
 
   if left_log is some(reader) {
@@ -104,7 +111,19 @@ pub fn Store.open(path: Path, tuning: Tuning) -> Store {
   store
 }
 
-// The replay that verifies a log doesn't count.
+// A run from before seals may have left pages that are half copied, and nothing marks them. So they
+// and its log are judged by what they hold.
+fn Store.verify_if_unsealed(edit self, reader: log.Reader) {
+  generation = reader.unsealed_generation() else return
+  _ = @book.audit()
+  if generation == @book.generation() { return }
+
+  var taken_in = List<Change>()
+  reader.replay(generation, change => taken_in.push(change))
+  if not @book.ends_with(taken_in) { fail log.not_following() }
+}
+
+// A replay that only verifies the log doesn't count.
 spec fn has_replayed() -> Bool {
   Book.recover returned _ and after Book.recover(_) returned _ { log.Reader.replay returned _ }
 }

@@ -680,3 +680,22 @@ test "a checkpoint isn't copied into other pages, even if their header can't be 
     problem: "its pages aren't all from the same checkpoint",
   }
 }
+
+test "a book ends with the changes that took effect, and not with one that's still to come" (
+  seed: u64,
+) {
+  create("book")
+  var rng = random.new(seed), store = Store.open("book", Tuning {})
+  var model = Model {}, logged = List<Change>()
+  for change in random_history(edit rng, 100) {
+    before = copy model
+    model.apply(change)
+    if model == before { continue }
+
+    logged.push(change)
+    latest = logged.last_items(1 + rng.below(logged.size))
+    expect not store.book.ends_with(latest)
+    _ = store.book.apply(change)
+    expect store.book.ends_with(latest)
+  }
+}
