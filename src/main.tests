@@ -4,7 +4,9 @@ import server/scenarios {
   CommandResult, HostProcess, check_all_or_nothing, check_concurrent, read_file_bytes, run_command,
   start_command, becomes_true, main_host, power_loss, remove_file, write_file,
 }
+import ./caller
 import ./helpers { Files, files_in }
+import ./book { Change }
 import ./page { Capacities }
 
 // With these, a few offers spill from the cache, split pages and bring on checkpoints.
@@ -890,5 +892,45 @@ test "a checkpoint isn't copied into another book's pages" with scenarios {
     kill_before_copy("b buy 3 100 5")
     write_file("b/pages", read_file_bytes("c/pages") else panic("the book was made"))
     expect run_command("b matches") == damaged("its checkpoint doesn't follow from its pages")
+  })
+}
+
+fn change_in(line: Str) -> Change {
+  :change(change) = request.parse(line) else panic("the line is a change")
+  change
+}
+
+fn shown_price(id: OfferId) -> Price? {
+  (_, rest) = run_command("b show {id}").stdout.cut_text("price=")
+  (try rest).cut(' ').0.parse_digits(10)
+}
+
+test "after output is lost unread, a cancel that came before its offer doesn't cancel it"
+    with scenarios {
+  scenarios.run(main, autostart: false, () => {
+    _ = output_of("b create")
+    lines = ["cancel 9", "sell 9 100 5", "sell 10 100 1"]
+    process = start_command("b run", has_piped_output: true)
+
+    // The reader leaves after this many lines, none of whose answers it has read.
+    left_at = each(0..3)
+    for at, line in lines {
+      if at == left_at { process.close_output() }
+      process.type_text("{line}\n")
+      if process.wait_for_exit(1s) is not none { break }
+    }
+
+    expect process.exit_code() == 141
+    done = caller.count_done(lines.map(line => change_in(line)), [], id => shown_price(id))
+    _ = run_command("b run", lines[done..].join("\n") + "\n")
+    expect output_of("b run", "show 9\nshow 10\n") == """
+      offer 9 sell price=100 offered=5 matched=0 canceled=0 waiting=5
+      offer 10 sell price=100 offered=1 matched=0 canceled=0 waiting=1
+
+      """
+
+    // One that's sent afresh still does.
+    expect output_of("b cancel 9")
+      == "canceled 9 sell price=100 offered=5 matched=0 canceled=5 waiting=0\n"
   })
 }
