@@ -1,4 +1,5 @@
 import random
+import ./caller
 import ./model { Model }
 import ./offers { Offer }
 
@@ -52,5 +53,54 @@ test "requests for different offers share a commit" {
   for change in changes {
     expect batch.can_add(change)
     batch.add(change)
+  }
+}
+
+fn model_after(changes: [Change]) -> Model {
+  var model = Model {}
+  for change in changes { model.apply(change) }
+  model
+}
+
+// Whether one of `sent` returns an offer to a price that it has left.
+fn moves_back(earlier: [Change], sent: [Change]) -> Bool {
+  var model = Model {}, left = Set<(OfferId, Int)>()
+  for at, change in earlier + sent {
+    before = copy model
+    model.apply(change)
+    if change is :reprice(id, price) and model != before {
+      if at >= earlier.size and left.has((id, price)) { return true }
+      left.add((id, before.find(id)?.offer.price else panic("it was moved")))
+    }
+  }
+
+  false
+}
+
+test "however much was committed and lost unread, the README's steps end as an unbroken run" (
+  seed: u64,
+) {
+  var rng = random.new(seed)
+  for _ in 0..50 {
+    earlier = List.filled_by(rng.below(6), _ => random_change(edit rng))
+    sent = List.filled_by(rng.below(12), _ => random_change(edit rng))
+    for kept in 0..=sent.size {
+      var model = model_after(earlier + sent[..kept])
+      done = caller.count_done(sent, earlier, id => model.find(id)?.offer.price)
+
+      // This much holds even for an offer that's moved back: nothing is skipped, and no cancel or
+      // withdrawal finds an offer that was sent after it.
+      expect done <= kept
+      for at in done..sent.size {
+        if sent[at] is :cancel(_) | :withdraw(_) {
+          original = model_after(earlier + sent[..at])
+          expect model.entries.all(entry => original.find(entry.offer.id) is not none)
+        }
+
+        model.apply(sent[at])
+      }
+
+      if not moves_back(earlier, sent[..kept]) { expect model == model_after(earlier + sent) }
+    }
   }
 }
