@@ -49,6 +49,8 @@ None.
 12. Being told that a file is damaged never costs me what the others still held.
 13. Recovery gives me a book that I really had, or says that it's damaged. It never invents a match, or
     trades on a half-copied checkpoint.
+14. If I follow README.md's steps after losing output, a resent cancel never cancels an offer that I
+    sent after it.
 
 ## Other rules
 - An offer that's sent again is `unchanged` only if its side, price, quantity and owner are the same.

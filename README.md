@@ -84,17 +84,23 @@ effect.
    cancel that had taken effect answers `unchanged`, and prints no match. Such a withdrawal answers
    `offers=0`, and `show` tells what became of each offer.
 
-A withdrawal cancels whatever is waiting when it arrives. `run` answers one before it commits a later
-offer of that owner's, so these steps never cancel that offer. If you post through another command,
-wait for `withdrawn` yourself. If you lost some output unread, as in a closed pipe, `show` the owner's
-next new offer first. If the book has it, the withdrawal is done, so don't send it again.
+**If some output was lost unread,** as in a closed pipe, one rule says where step 3 starts: **send only
+what came after the last new offer or new price that the book has.** To find it, go backward through
+the unanswered requests. `show` the offer of each `buy` or `sell` with a new id, and of each `reprice` to
+a price that its offer hasn't had. Stop at the first id that the book has, or for a `reprice`, has at
+that price. That request and all before it are done. If there's none, send them all.
 
+So after `cancel 9`, `sell 9 100 5` and `sell 10 100 1`, if the book has offer 9 but not 10, send just
+the last line. No rule can tell whether an offer was moved back to a price that it has had, and
+moving it again can trade it or cost it its place. If you might lose output, wait for the earlier
+answers before you send such a `reprice`.
+
+These steps rest on the order in which `run` answers. A cancel or a withdrawal takes whatever is
+waiting when it arrives, so `run` answers it before it commits a later offer with that id or owner.
 Likewise, a reprice moves an offer from whatever price it has by then, and a resent `buy` or `sell` is
 refused once its offer has another price. So when a reprice and another `reprice`, `buy` or `sell` name
-one id, `run` answers the earlier before it commits the later. Across commands, wait for that answer
-yourself. If you lost some output unread, `show` such an offer first, and resend only its requests
-after the one that gave it that price. That can't tell two with the same price apart, so if you might
-lose output, wait for the answers before you move an offer back to a price that it has had.
+one id, `run` answers the earlier before it commits the later. Across commands, wait for those answers
+yourself.
 
 ## How it's stored
 
@@ -205,8 +211,10 @@ Only tested:
   through series of power cuts and disk errors.
 - That a caller who follows the steps under "After a kill" sees each match exactly once. A script
   kills the built program at random, follows them, and then compares the place of every waiting offer,
-  and each owner's offers and trades. The steps for output that was lost unread aren't tested, and
-  REVIEWS.md has two cases where they go wrong.
+  and each owner's offers and trades.
+- That the rule for output that was lost unread never has a cancel or a withdrawal meet a later offer,
+  and ends with the book of an unbroken run unless an offer was moved back. That's tested on a plain
+  book with generated requests, and on the program with a closed pipe.
 - Reading requests, passing each to a commit, printing every answer, and two commands at once.
 
 Recovery reads all of `pages`, `checkpoint` and the log before it changes a file. If it finds damage, it

@@ -3,20 +3,32 @@ import ./book { Change }
 import ./offers { OfferId, Price }
 
 // Returns how many of `sent` are done and mustn't be sent again, when their answers were lost
-// unread. `show` gives an offer's price, if the book has it.
-pub fn count_done(sent: [Change], _earlier: [Change], show: fn(OfferId) -> Price?) -> Size {
-  var done: Size = 0
-  for at, change in sent {
-    is_done = match change {
-      :withdraw(owner) => sent[at..].first_where(later => {
-        later is :place(offer) and offer.owner == owner
-      }) is some(:place(next)) and show(next.id) is not none
-      :reprice(id, price) => show(id) == price
-      :place(_) | :cancel(_) => false
+// unread. `earlier` were answered, and `show` gives an offer's price, if the book has it.
+pub fn count_done(sent: [Change], earlier: [Change], show: fn(OfferId) -> Price?) -> Size {
+  for at, change in reverse sent {
+    before = earlier + sent[..at]
+    took_effect = match change {
+      :place(offer) => prices_given(offer.id, before).is_empty() and show(offer.id) is not none
+      :reprice(id, price) => not prices_given(id, before).has(price) and show(id) == price
+      :cancel(_) | :withdraw(_) => false
     }
 
-    if is_done { done = at + 1 }
+    if took_effect { return at + 1 }
   }
 
-  done
+  0
+}
+
+// The price that an offer was placed at, and those that it has been moved to since.
+fn prices_given(id: OfferId, changes: [Change]) -> List<Price> {
+  var prices = List<Price>()
+  for change in changes {
+    match change {
+      :place(offer) if offer.id == id and prices.is_empty() => prices.push(offer.price)
+      :reprice(moved, price) if moved == id and not prices.is_empty() => prices.push(price)
+      else => {}
+    }
+  }
+
+  prices
 }
