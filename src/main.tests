@@ -934,3 +934,43 @@ test "after output is lost unread, a cancel that came before its offer doesn't c
       == "canceled 9 sell price=100 offered=5 matched=0 canceled=5 waiting=0\n"
   })
 }
+
+test "a number with a sign is a wrong command line, and leading zeros are fine" with scenarios {
+  scenarios.run(main, autostart: false, () => {
+    expect output_of("desks create") == ""
+    expect run_command("desks run", "cancel 9\nsell 9 100 5\nsell 10 100 1\nsell +3 100 5\n")
+      == CommandResult {
+        exit_code: 1,
+        stdout: """
+          refused 9: no offer has this id
+          placed 9 sell price=100 offered=5 matched=0 canceled=0 waiting=5
+          placed 10 sell price=100 offered=1 matched=0 canceled=0 waiting=1
+          refused line 4: an id is a whole number from 0 to 9223372036854775807
+
+          """,
+      }
+
+    for command in ["sell +3 -0 5", "reprice 9 -0", "buy 4 100 2 +7", "matches +0"] {
+      answer = run_command("desks {command}")
+      expect (answer.exit_code, answer.stdout) == (2, "")
+    }
+
+    expect output_of("desks buy 004 0100 02 07") == """
+      match 1 buyer=4 seller=9 price=100 quantity=2
+      placed 4 buy price=100 offered=2 matched=2 canceled=0 waiting=0 owner=7
+
+      """
+    expect run_command("desks run", "show 3\ncancel 9\nlevels\ncheck\n") == CommandResult {
+      exit_code: 1,
+      stdout: """
+        refused 3: no offer has this id
+        canceled 9 sell price=100 offered=5 matched=2 canceled=3 waiting=0
+        level sell price=100 quantity=1
+        end
+        total buy offered=2 matched=2 canceled=0 waiting=0
+        total sell offered=6 matched=2 canceled=3 waiting=1
+
+        """,
+    }
+  })
+}
