@@ -974,3 +974,38 @@ test "a number with a sign is a wrong command line, and leading zeros are fine" 
     }
   })
 }
+
+test "every operand is read on the command line just as it is in a run" with scenarios {
+  set_time_limit(120s)
+  scenarios.run(main, autostart: false, () => {
+    for book in ["b", "c"] { _ = output_of("{book} create") }
+    (name, operand_count) = each(
+      ("buy", 4),
+      ("sell", 4),
+      ("reprice", 2),
+      ("cancel", 1),
+      ("withdraw", 1),
+      ("show", 1),
+      ("waiting", 1),
+      ("trades", 2),
+      ("matches", 1),
+    )
+
+    odd_at = each(0..operand_count)
+    most = Int.max_value()
+    odd_words = "+1 +0 -0 -1 ++1 1+ 0 00 0000000000000000000007 {most} {most}0 1.0 1e1 1_0 0x1 ٣"
+    for odd in odd_words.words() {
+      operands = List.filled_by(operand_count, at => if at == odd_at { odd } else { "1" })
+      line = "{name} {operands.join(" ")}"
+      in_run = run_command("c run", "{line}\n")
+      before = book_files()
+      alone = run_command("b {line}")
+      if in_run.stdout.starts_with("refused line") {
+        is_untouched = book_files() == before
+        expect (alone.exit_code, alone.stdout, is_untouched) == (2, "", true)
+      } else {
+        expect alone == CommandResult { ..in_run, stdout: in_run.stdout.trim_suffix("end\n") }
+      }
+    }
+  })
+}
