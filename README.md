@@ -39,7 +39,8 @@ Build it with `stet release -o out/offers`, and put out/ on your PATH.
 | `check` | Verifies every page of the book, and prints its totals |
 | `run` | Takes the commands from `buy` to `check` on standard input, a line each. `waiting`, `trades`, `levels` and `matches` finish with `end` |
 
-Ids, prices, quantities and owners are whole numbers up to 2^63 - 1, and a quantity is at least 1.
+Ids, prices, quantities and owners are whole numbers up to 2^63 - 1, and a quantity is at least 1. A
+number is digits alone, with no sign, and may have leading zeros.
 
 **Nobody trades with themselves.** When the next offer that an incoming one would take has the same
 owner, the incoming offer stops, and the rest of it is canceled. The waiting offer keeps its place.

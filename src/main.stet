@@ -6,7 +6,7 @@ import io
 import system
 import ./block { Damaged }
 import ./book { Book }
-import ./offers { Amount, Offer, OfferId, Owner, Price, Quantity }
+import ./offers { Amount, Offer, Side }
 import ./request { Request }
 import ./session { Session }
 import ./store { Store, Tuning, Unavailable }
@@ -19,21 +19,36 @@ Options is cli.Cli { book as "BOOK", command as "COMMAND" }
 type Command =
   | create  // make an empty book
   // offer to buy at this price or less
-  | buy(id: OfferId, price: Price, quantity: Quantity, owner: Owner?)
+  | buy(id: Number, price: Number, quantity: Count, owner: Number?)
   // offer to sell at this price or more
-  | sell(id: OfferId, price: Price, quantity: Quantity, owner: Owner?)
+  | sell(id: Number, price: Number, quantity: Count, owner: Number?)
   // move what an offer has waiting to a new price
-  | reprice(id: OfferId, price: Price)
-  | cancel(id: OfferId)     // cancel what an offer has waiting
-  | withdraw(owner: Owner)  // cancel all that an owner has waiting
-  | show(id: OfferId)       // print what has become of an offer
-  | waiting(owner: Owner)   // print an owner's offers that have something waiting
+  | reprice(id: Number, price: Number)
+  | cancel(id: Number)       // cancel what an offer has waiting
+  | withdraw(owner: Number)  // cancel all that an owner has waiting
+  | show(id: Number)         // print what has become of an offer
+  | waiting(owner: Number)   // print an owner's offers that have something waiting
   // print an owner's matches, or those after this number
-  | trades(owner: Owner, after: Amount?)
+  | trades(owner: Number, after: Number?)
   | levels                   // print the quantity at each price
-  | matches(after: Amount?)  // print the matches, or those after this number
+  | matches(after: Number?)  // print the matches, or those after this number
   | check                    // verify the whole book, and print its totals
   | run                      // take these commands from standard input, one on each line
+
+// An operand that's digits alone, as in `run`. An Int would take a sign too.
+data Number { value: Amount }
+
+Number is Shown {
+  fn text(self) -> Text { "{@value}" }
+}
+
+Number is FromText {
+  misfit = "must be digits alone, and at most 9223372036854775807"
+
+  fn read(text: Str) -> Number? { Number { value: try text.parse_digits(10) } }
+}
+
+type Count = Number where it.value >= 1, "must be at least 1"
 
 table Exit    | code: u8 {
   done        | 0
@@ -73,18 +88,16 @@ fn perform(folder: Path, command: Command, tuning: Tuning) -> Bool {
       store.create(folder)
       return true
     }
-    :buy(id, price, quantity, owner) =>
-      :change(:place(Offer { id, side: :buy, price, quantity, owner }))
-    :sell(id, price, quantity, owner) =>
-      :change(:place(Offer { id, side: :sell, price, quantity, owner }))
-    :reprice(id, price) => :change(:reprice(id, price))
-    :cancel(id) => :change(:cancel(id))
-    :withdraw(owner) => :change(:withdraw(owner))
-    :show(id) => :query(:show(id))
-    :waiting(owner) => :query(:waiting(owner))
-    :trades(owner, after) => :query(:trades(owner, after else 0))
+    :buy(id, price, quantity, owner) => place(:buy, id, price, quantity, owner)
+    :sell(id, price, quantity, owner) => place(:sell, id, price, quantity, owner)
+    :reprice(id, price) => :change(:reprice(id.value, price.value))
+    :cancel(id) => :change(:cancel(id.value))
+    :withdraw(owner) => :change(:withdraw(owner.value))
+    :show(id) => :query(:show(id.value))
+    :waiting(owner) => :query(:waiting(owner.value))
+    :trades(owner, after) => :query(:trades(owner.value, after?.value else 0))
     :levels => :query(:levels)
-    :matches(after) => :query(:matches(after else 0))
+    :matches(after) => :query(:matches(after?.value else 0))
     :check => :query(:check)
     :run => none
   }
@@ -97,6 +110,16 @@ fn perform(folder: Path, command: Command, tuning: Tuning) -> Bool {
   }
 
   session.close()
+}
+
+fn place(side: Side, id: Number, price: Number, quantity: Count, owner: Number?) -> Request {
+  :change(:place(Offer {
+    id: id.value,
+    side,
+    price: price.value,
+    quantity: quantity.value,
+    owner: owner?.value,
+  }))
 }
 
 fn report(exit: Exit, message: Str) -> u8 {

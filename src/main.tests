@@ -7,6 +7,7 @@ import server/scenarios {
 import ./caller
 import ./helpers { Files, files_in }
 import ./book { Change }
+import ./offers { OfferId, Price }
 import ./page { Capacities }
 
 // With these, a few offers spill from the cache, split pages and bring on checkpoints.
