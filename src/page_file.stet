@@ -29,7 +29,16 @@ type Checkpoint { file: io.File, manifest: Manifest, positions: Map<PageNumber, 
 //
 // `header_sums` are the checksums of page 0 before and after it. That page differs after each
 // checkpoint, so they tell which `pages` it may be copied into. Earlier versions wrote none.
-data Manifest { kept_bytes: Size, page_count: Size, header_sums: List<u32> = [] }
+//
+// A page 0 from before seals is the same in many books. Then `unsealed` tells which `pages` it was.
+data Manifest {
+  kept_bytes: Size,
+  page_count: Size,
+  header_sums: List<u32> = [],
+  unsealed: Contents? = none,
+}
+
+pub data Contents { page_count: PageNumber, digest: u64 }
 
 Manifest is Bytes { is_saved = true }
 
@@ -93,11 +102,11 @@ pub fn PageFile.verify(self, page_count: PageNumber) -> u64 {
 }
 
 // Returns the digest that the next checkpoint will have, given the last one's.
-pub fn PageFile.next_digest(self, saved_digest: u64, saved_count: PageNumber) -> u64 {
-  staging = @staging else return saved_digest
-  var digest = saved_digest
+pub fn PageFile.next_digest(self, saved: Contents) -> u64 {
+  staging = @staging else return saved.digest
+  var digest = saved.digest
   for number, position in staging.positions {
-    if number < saved_count {
+    if number < saved.page_count {
       digest -%= share_of_digest(block.read_intact(@file, number) else fail unreadable(number))
     }
 
@@ -145,7 +154,7 @@ pub fn PageFile.stage<T: Bytes<Anywhere>>(edit self, number: PageNumber, value: 
 }
 
 // Makes every staged page durable, all at once. Page 0 has to be one of them.
-pub fn PageFile.checkpoint(edit self) {
+pub fn PageFile.checkpoint(edit self, unsealed: Contents? = none) {
   // No page is overwritten until all of the new ones are safely on disk under their final name.
   claim before io.Folder.rename(_, _, _, _, _) {
     old @staging is some(staged)
@@ -162,7 +171,7 @@ pub fn PageFile.checkpoint(edit self) {
   claim if succeeds and (old self).has_staged() { PageFile.finish_checkpoint returned _ }
 
   Staging { file, positions } = @staging.take() else return
-  var manifest = Manifest { kept_bytes: @file.size(), page_count: positions.size }
+  var manifest = Manifest { kept_bytes: @file.size(), page_count: positions.size, unsealed }
   if block.checksum_at(@file, 0) is some(before) { manifest.header_sums.push(before) }
   header_at = positions.get(0) else panic("every checkpoint changes page 0")
   manifest.header_sums.push(block.checksum_at(file, header_at) else fail damaged_checkpoint())
@@ -192,12 +201,16 @@ fn PageFile.read_checkpoint(self) -> Checkpoint {
   Checkpoint { file, manifest, positions }
 }
 
-// Whether page 0 is as it would be before, during or after the copy of this checkpoint.
+// Whether the file is as it would be before, during or after the copy of this checkpoint.
 fn PageFile.leads_to(self, manifest: Manifest) -> Bool {
   if @copy_under_way() is some(begun) { return begun == manifest }
 
   // A page 0 that isn't intact was torn by an earlier try.
   sum = block.checksum_at(@file, 0) else return true
+  if manifest.unsealed is some(saved) and manifest.header_sums.first() == sum {
+    return @verify(saved.page_count) == saved.digest
+  }
+
   manifest.header_sums.is_empty() or manifest.header_sums.has(sum)
 }
 

@@ -5,7 +5,7 @@
 import io
 import ./block { Damaged }
 import ./page { Header, LogId, OwnerRoots, Page, Seal, header_page, new_log_id }
-import ./page_file { PageFile, share_of_digest }
+import ./page_file { Contents, PageFile, share_of_digest }
 import ./queue { PageNumber }
 
 pub type CacheSize = Int where it >= 1
@@ -119,14 +119,15 @@ pub fn Pager.free(edit self, number: PageNumber) -> ignorable Page {
 // the log that has those changes.
 pub fn Pager.checkpoint(edit self, log_id: LogId?) {
   claim if succeeds { PageFile.checkpoint returned _ }
-  claim before PageFile.checkpoint(file) { file.has_staged() }
+  claim before PageFile.checkpoint(file, _) { file.has_staged() }
 
   for edit frame in @frames { frame.stage_if_changed(edit @file) }
-  digest = @file.next_digest(@base().seal.digest, saved_header(@file).page_count)
-  @header.seal = Seal { digest, log_id }
+  Base { seal, is_sealed, .. } = @base()
+  saved = Contents { page_count: saved_header(@file).page_count, digest: seal.digest }
+  @header.seal = Seal { digest: @file.next_digest(saved), log_id }
   @header.generation += 1
   @file.stage(header_page, Page.header(@header))
-  @file.checkpoint()
+  @file.checkpoint(unsealed: if is_sealed { none } else { saved })
 }
 
 fn Frame.stage_if_changed(edit self, edit file: PageFile) {
