@@ -229,6 +229,7 @@ fn PageFile.finish_checkpoint(self, checkpoint: Checkpoint) {
 
   // The file is marked before any page is overwritten. Page 0, which ends the mark, is copied only
   // when the others are on the disk.
+  claim never uses io.File.write_at except [PageFile.mark_half_copied, PageFile.copy_page]
   claim before PageFile.copy_page(_, _, number) {
     PageFile.mark_half_copied returned _
       and not PageFile.copy_page(_, _, 0) called
@@ -253,6 +254,9 @@ fn PageFile.finish_checkpoint(self, checkpoint: Checkpoint) {
 
 fn PageFile.mark_half_copied(self, manifest: Manifest) {
   claim if succeeds { block.write returned _ and is_synced() }
+  claim before block.write<Manifest>(file, position, number, _) {
+    file.name == @file.name and position == 0 and number == half_copied_number
+  }
 
   block.write(@file, 0, half_copied_number, manifest)
   @file.sync()

@@ -131,6 +131,8 @@ pub fn Pager.checkpoint(edit self, log_id: LogId?) {
 }
 
 fn Frame.stage_if_changed(edit self, edit file: PageFile) {
+  claim if succeeds and (old file).has_staged() { file.has_staged() }
+
   if @is_changed { file.stage(@number, @page) }
   @is_changed = false
 }

@@ -9,8 +9,8 @@ import ./offers { Amount, Match, OfferId, Owner, Side, Trade }
 import ./page { Capacities, Level, LogId }
 import ./pager { CacheSize }
 
-// `log_blocks` is the size of log at which a checkpoint is due, so it bounds the work of a
-// recovery.
+// `log_blocks` is the size of log at which a checkpoint is due, so it bounds what a recovery
+// has to replay.
 pub data Tuning {
   cache_size: CacheSize = 16_384,
   log_blocks: Size = 4096,
@@ -68,6 +68,7 @@ pub fn Store.open(path: Path, tuning: Tuning) -> Store {
     Store.checkpoint,
   ]
 
+  claim never uses io.Folder.remove except [Book.recover, Store.checkpoint]
   claim before Book.recover(_) {
     Book.verify_file returned _
       and (log.Reader.open returned none
