@@ -70,7 +70,9 @@ None.
   offers.
 - `run` answers a withdrawal before it commits a later offer of that owner's, so the two never share
   a sync.
-- Once this version has made or changed a book, every earlier version reports it as damaged.
+- Once this version has made or changed a book, earlier versions report it as damaged. Nor can they
+  read its log, so don't go back to one after a crash.
+- The first change to a book from before seals reads every page, and is refused if any is damaged.
 - Files belong together only if they come from the same runs. A log from a copy of the book that was
   sent the same requests is refused, and so is one from before the run that made `pages`.
 - `run` skips blank lines, and goes on after a line that it refuses. It refuses a last line that has

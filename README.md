@@ -127,7 +127,8 @@ On a test machine, `run` took 2 million mixed requests in 1.5 s with rising ids,
 ones, and in 3.4 s with rising ids and 1,000 owners. One offer consumed 2 million others in 0.6 s, and
 a million were withdrawn in 1.4 s. Two million were repriced in 3.9 s. Each stayed within 120 MB, since
 the cache has a fixed size, though `waiting` and `withdraw` also hold the ids that they print. `check`
-needs memory for every offer, up to 270 MB for those books.
+needs memory for every offer, up to 270 MB for those books. Recovery reads the whole book, which took
+0.2 s for 1.2 GB that the system had cached, or 3 s if the log was from before seals.
 
 ## What's proved, and what's only tested
 
@@ -180,10 +181,13 @@ Of commits and recovery:
   of its id. A reprice never shares one with a `buy`, a `sell` or another `reprice` of the same id.
   Nothing that a commit prints is held back until the next.
 - Recovery replays the log's blocks in order, once each, up to the first that it can't read. It
-  fails if that's fewer than `log_end` counts. It replays none from before the last checkpoint, and
+  fails if that's fewer than `log_end` counts. It applies none from before the last checkpoint, and
   prints no answers.
-- A checkpoint keeps its steps in order: it syncs `staging`, renames it, copies it into `pages`, and
-  syncs that. It removes the log only if those succeeded.
+- Recovery copies no checkpoint, applies no request and removes no file until its checks of the pages
+  and the log have passed. What those checks find is only tested.
+- A checkpoint keeps its steps in order: it syncs `staging`, renames it, and marks `pages` as half
+  copied. It syncs that mark before it copies a page, syncs the other pages before it copies the
+  header, and syncs again. It removes the log only if those succeeded.
 
 Only tested:
 - That the trees, the cache and the files keep what they're given, that a tree's first level has its
@@ -204,8 +208,13 @@ Only tested:
 - That recovery finds the log, that a block reads back as it was written, and that recovery applies
   all of the requests in it.
 - That a checkpoint has every changed page, and copies each to its place.
-- That damage, or an older `pages` among newer files, is reported, and that a command keeps to its own
-  book when the folder is renamed.
+- That damage is reported, and that a refusal leaves the files as they were. Tests harm each block
+  after a kill at each step, and lose `checkpoint` after a kill or a power cut at each step.
+- That `pages`, a log and a checkpoint are recovered if they belong together, and refused if they
+  don't. Tests mix those of generated books and histories.
+- That books from before seals recover from a kill at each write of a checkpoint's copy, and are refused
+  if it was half copied and lost.
+- That a command keeps to its own book when the folder is renamed.
 - That recovery restores everything that was announced, repeats no match, keeps each offer's place
   and leaves no withdrawal or reprice half done. Tests try a kill, a power cut and a disk error at each
   file operation of sample runs. They also tear a commit of several blocks, and put generated histories
@@ -216,7 +225,10 @@ Only tested:
 - That the rule for output that was lost unread never has a cancel or a withdrawal meet a later offer,
   and ends with the book of an unbroken run unless an offer was moved back. That's tested on a plain
   book with generated requests, and on the program with a closed pipe.
+- That the command line and `run` take the same numbers.
 - Reading requests, passing each to a commit, printing every answer, and two commands at once.
+
+## Damage
 
 Recovery reads all of `pages`, `checkpoint` and the log before it changes a file. If it finds damage, it
 leaves them byte for byte as they were. So if `checkpoint` is damaged and its copy hadn't begun,
@@ -226,11 +238,12 @@ Checksums are checked whenever a page or the log is read. A log that's damaged, 
 after a kill is reported, with a code of 4, as long as `log_end` is intact. If both files are lost, the
 book goes back to its last checkpoint, with no message. And `log_end` isn't synced, so after a power
 cut it may not count the latest commits. Damage to those can then look like a torn write, which drops
-them from there on, also with no message.
+them from there on, also with no message. A log that's lost or whose first block can't be read has no
+id, so a `pages` from elsewhere that has had more checkpoints then opens as it is.
 
-**Files from before seals** still open and recover, and a book gets its seal with its next change. But
-they carry no ids, so an old log, or an old checkpoint, is judged by what it and `pages` hold, with all
-that `check` verifies. That has two limits, with no message for either:
+**Files from earlier versions,** before seals, still open and recover, and a book gets its seal with its
+next change. But they carry no ids, so an old log, or an old checkpoint, is judged by what it and
+`pages` hold, with all that `check` verifies. That has two limits, with no message for either:
 - An old log or checkpoint can pass for one that follows an old `pages` from another book or history,
   if both have had as many checkpoints. It can then give matches that nobody made. So empty the folder
   before you put back an old backup.
