@@ -1010,3 +1010,89 @@ test "every operand is read on the command line just as it is in a run" with sce
     }
   })
 }
+
+test "lamps are repriced, resent and mistyped, and their totals pass the largest number"
+    with scenarios {
+  scenarios.run(main, autostart: false, () => {
+    expect run_command("lamps levels") == CommandResult {
+      exit_code: 2,
+      stderr: "offers: there's no book there, so create one first\n",
+    }
+
+    expect output_of("lamps create") == ""
+
+    offers = """
+      sell 1 100 1
+      sell 2 100 2 8
+      sell 3 100 2 7
+      reprice 1 101
+      reprice 1 100
+      buy 4 90 9 7
+      reprice 4 100
+      buy 4 90 9 7
+      buy 4 100 9 7
+      buy 5 100 3
+
+      """
+    expect run_command("lamps run", offers) == CommandResult {
+      exit_code: 1,
+      stdout: """
+        placed 1 sell price=100 offered=1 matched=0 canceled=0 waiting=1
+        placed 2 sell price=100 offered=2 matched=0 canceled=0 waiting=2 owner=8
+        placed 3 sell price=100 offered=2 matched=0 canceled=0 waiting=2 owner=7
+        repriced 1 sell price=101 offered=1 matched=0 canceled=0 waiting=1
+        repriced 1 sell price=100 offered=1 matched=0 canceled=0 waiting=1
+        placed 4 buy price=90 offered=9 matched=0 canceled=0 waiting=9 owner=7
+        match 1 buyer=4 seller=2 price=100 quantity=2
+        repriced 4 buy price=100 offered=9 matched=2 canceled=7 waiting=0 owner=7
+        refused 4: a different offer has this id
+        unchanged 4 buy price=100 offered=9 matched=2 canceled=7 waiting=0 owner=7
+        match 2 buyer=5 seller=3 price=100 quantity=2
+        match 3 buyer=5 seller=1 price=100 quantity=1
+        placed 5 buy price=100 offered=3 matched=3 canceled=0 waiting=0
+
+        """,
+    }
+
+    mistyped = "\nbid 6 100 1\nsell 6 100 0\n  sell\t6 100 1\r\nmatches x\nsell 7 100 2"
+    expect run_command("lamps run", mistyped) == CommandResult {
+      exit_code: 1,
+      stdout: """
+        refused line 2: expected buy, sell, reprice, cancel, withdraw, show, waiting, trades, levels, matches or check, and its operands
+        refused line 3: a quantity is a whole number from 1 to 9223372036854775807
+        placed 6 sell price=100 offered=1 matched=0 canceled=0 waiting=1
+        refused line 5: a match's number is a whole number from 0 to 9223372036854775807
+        refused line 6: the input ended in the middle of it
+
+        """,
+    }
+
+    expect run_command("lamps create")
+      == CommandResult { exit_code: 2, stderr: "offers: there's already a book there\n" }
+
+    most = Int.max_value()
+    largest = "sell 8 {most} {most}\nsell 9 {most} {most}\nlevels\ncheck\n"
+    expect output_of("lamps run", largest) == """
+      placed 8 sell price={most} offered={most} matched=0 canceled=0 waiting={most}
+      placed 9 sell price={most} offered={most} matched=0 canceled=0 waiting={most}
+      level sell price=100 quantity=1
+      level sell price={most} quantity=18446744073709551614
+      end
+      total buy offered=12 matched=5 canceled=7 waiting=0
+      total sell offered=18446744073709551620 matched=5 canceled=0 waiting=18446744073709551615
+
+      """
+    expect output_of("lamps matches 1") == """
+      match 2 buyer=5 seller=3 price=100 quantity=2
+      match 3 buyer=5 seller=1 price=100 quantity=1
+
+      """
+  })
+}
+
+test "a `pages` that holds someone's notes is reported as damaged" with scenarios {
+  scenarios.run(main, autostart: false, () => {
+    write_file("notes/pages", "someone's notes\n")
+    expect run_command("notes levels") == damaged("page 0 can't be read")
+  })
+}
