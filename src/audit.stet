@@ -42,29 +42,6 @@ pub fn Book.audit(edit self) -> Summary {
   audit.summary
 }
 
-// Whether the book shows that these were the last changes to take effect.
-pub fn Book.ends_with(edit self, changes: [Change]) -> Bool {
-  var last_price = Map<OfferId, Price>(), placed_later = Set<OfferId>(), withdrawn = Set<Owner>()
-  for change in reverse changes {
-    match change {
-      :place(offer) => {
-        price = last_price.get(offer.id) else offer.price
-        if @standing(offer.id)?.offer != (Offer { ..offer, price }) { return false }
-        placed_later.add(offer.id)
-      }
-      :reprice(id, price) => if @standing(id)?.offer.price != last_price.get_or_insert(id, price) {
-        return false
-      }
-      :cancel(id) => if @standing(id)?.waiting != 0 { return false }
-      :withdraw(owner) => if withdrawn.add(owner) {
-        if not @waiting_ids(owner).all(id => placed_later.has(id)) { return false }
-      }
-    }
-  }
-
-  true
-}
-
 fn Book.audit_ladder(edit self, edit audit: Audit, side: Side) {
   levels = @ladder(side).levels
   levels.verify(edit @pager, number => audit.reach(number))

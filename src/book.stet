@@ -8,7 +8,7 @@ import io
 import ./ladder { Ladder, front_of, waiting_on }
 import ./offers { Amount, Match, Offer, OfferId, Owner, Price, Quantity, Side, Trade, opposite }
 import ./owners { Owners }
-import ./page { Capacities, Level, LogId, Placed }
+import ./page { Capacities, Header, Level, LogId, Placed }
 import ./pager { Base, CacheSize, Pager }
 import ./queue { Lot }
 import ./tree { Tree, empty_root }
@@ -94,7 +94,9 @@ pub fn Book.checkpoint(edit self, log_id: LogId?) {
 // The number of checkpoints so far.
 pub fn Book.generation(self) -> Int { @pager.header.generation }
 
-pub fn Book.base(self) -> Base { @pager.base() }
+pub fn Book.header(self) -> Header { @pager.header }
+
+pub fn Book.read_base(self) -> Base { @pager.read_base() }
 
 pub fn Book.apply(edit self, change: Change) -> Outcome {
   claim if succeeds {
@@ -589,7 +591,7 @@ pub fn Book.each_trade<E>(edit self, owner: Owner, after: Amount, visit: fn(Int,
   found.each_trade(edit @pager, owner, after + 1, visit)
 }
 
-fn Book.waiting_ids(edit self, owner: Owner) -> List<OfferId> {
+pub fn Book.waiting_ids(edit self, owner: Owner) -> List<OfferId> {
   found = @find_owners() else return []
   found.waiting_ids(edit @pager, owner)
 }

@@ -23,11 +23,16 @@ const changes_per_block = 89
 const owned_changes_per_block = 75
 
 // `generation` counts the checkpoints that the changes follow, and `commit_start` is the position
-// of the first block that was synced together with this one. A log from before seals has no
-// `origin`.
-data Record { generation: Int, commit_start: Size, changes: List<Change>, origin: Origin? = none }
+// of the first block that was synced together with this one. For a block that has no `origin`, see
+// src/unsealed.stet.
+pub data Record {
+  generation: Int,
+  commit_start: Size,
+  changes: List<Change>,
+  origin: Origin? = none,
+}
 
-data Origin { log_id: LogId, follows: Seal }
+pub data Origin { log_id: LogId, follows: Seal }
 
 Record is Bytes { is_saved = true }
 
@@ -141,7 +146,7 @@ pub fn remove(folder: io.Folder) {
 }
 
 // The log that an earlier run left. If `first` can't be read, nothing is replayed.
-pub type Reader { file: io.File?, first: Record?, end: End? }
+pub type Reader { file: io.File?, pub readonly first: Record?, end: End? }
 
 // Returns none if there's nothing to recover.
 pub fn Reader.open(folder: io.Folder) -> Reader? {
@@ -162,30 +167,35 @@ fn open_if_there(folder: io.Folder, name: Str) -> io.File? {
 
 pub fn Reader.id(self) -> LogId? { (try @first).id() }
 
-// The count of checkpoints that the log follows, if it's from before seals.
-pub fn Reader.unsealed_generation(self) -> Int? {
-  if @first is some(first) and first.origin is none { first.generation } else { none }
-}
-
 fn Record.id(self) -> LogId? { @origin?.log_id }
 
-// Fails if `replay` would find damage, or if the log doesn't belong with this checkpoint.
+// Fails if the log is damaged, or doesn't belong with this checkpoint.
 pub fn Reader.verify(self, base: Base) {
-  @replay(base.generation, _ => {})
+  @verify_blocks(base.generation)
   first = @first else return
   if first.is_taken_in_by(base) { return }
   if not first.follows(base) { fail not_following() }
+  @verify_one_origin()
+}
 
+// Fails if a block that was synced after this checkpoint can't be read, or if any is too new for
+// it.
+pub fn Reader.verify_blocks(self, generation: Int) {
+  @replay(generation, _ => {})
+}
+
+// Fails if a block of another log could be replayed along with the first.
+pub fn Reader.verify_one_origin(self) {
+  first = @first else return
   file = @file else panic("its first block was read")
   for position in 1..file.size() / block_size {
-    record = read_record(file, position, base.generation) else continue
+    record = read_record(file, position, first.generation) else continue
     if record.origin != first.origin { fail not_following() }
   }
 }
 
 fn Record.follows(self, base: Base) -> Bool {
-  @generation == base.generation
-    and if @origin is some(origin) { origin.follows == base.seal } else { not base.is_sealed }
+  @generation == base.generation and @origin?.follows == base.seal
 }
 
 // A crash may come after a checkpoint and before its log is removed.

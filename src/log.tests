@@ -4,7 +4,7 @@ import ./offers { Offer }
 
 with Fs, Disk, FileInfo, FileControl = FakeDisk.new()
 
-const base = Base { generation: 5, seal: Seal { digest: 1, log_id: 2 }, is_sealed: true }
+const base = Base { generation: 5, seal: Seal { digest: 1, log_id: 2 } }
 
 fn cancels(count: Size) -> List<Change> { List.filled_by(count, id => :cancel(id)) }
 
@@ -126,23 +126,4 @@ test "an older log's block that a power cut exposes in the last commit is taken 
   block.write(io.open_to_write("book/log"), 1, 1, stale)
   verify(base)
   expect replayed(5) == cancels(10)
-}
-
-test "a log from before seals follows only pages from before seals" {
-  block.write(book_folder().open_to_write("log"), 0, 0, Record {
-    generation: 5,
-    commit_start: 0,
-    changes: cancels(1),
-  })
-
-  seal = Seal { digest: 1, log_id: none }
-  verify(Base { generation: 5, seal, is_sealed: false })
-  verify(Base { generation: 6, seal, is_sealed: each(true, false) })
-  expect verify(Base { generation: 5, seal, is_sealed: true }) fails Damaged {
-    problem: "its log doesn't follow from its pages",
-  }
-
-  expect verify(Base { ..base, generation: 6 }) fails Damaged {
-    problem: "its log doesn't follow from its pages",
-  }
 }

@@ -10,6 +10,7 @@ import bytes { Anywhere, Bytes }
 import io
 import ./block { Damaged, block_size }
 import ./queue { PageNumber }
+import ./unsealed
 
 // Files are reached through the open folder, since its path may come to lead to another book.
 pub type PageFile {
@@ -27,17 +28,16 @@ type Checkpoint { file: io.File, manifest: Manifest, positions: Map<PageNumber, 
 
 // The first block of a checkpoint. `kept_bytes` is the size that `pages` had before it.
 //
-// `header_sums` are the checksums of page 0 before and after it. That page differs after each
-// checkpoint, so they tell which `pages` it may be copied into. Earlier versions wrote none.
-//
-// A page 0 from before seals is the same in many books. Then `unsealed` tells which `pages` it was.
-data Manifest {
+// It may be copied only into a file whose page 0 has one of `header_sums`, which are that page's
+// checksums before and after it. The last field is for src/unsealed.stet.
+pub data Manifest {
   kept_bytes: Size,
   page_count: Size,
   header_sums: List<u32> = [],
   unsealed: Contents? = none,
 }
 
+// How many pages a checkpoint has, and their digest.
 pub data Contents { page_count: PageNumber, digest: u64 }
 
 Manifest is Bytes { is_saved = true }
@@ -154,7 +154,7 @@ pub fn PageFile.stage<T: Bytes<Anywhere>>(edit self, number: PageNumber, value: 
 }
 
 // Makes every staged page durable, all at once. Page 0 has to be one of them.
-pub fn PageFile.checkpoint(edit self, unsealed: Contents? = none) {
+pub fn PageFile.checkpoint(edit self, old_contents: Contents? = none) {
   // No page is overwritten until all of the new ones are safely on disk under their final name.
   claim before io.Folder.rename(_, _, _, _, _) {
     old @staging is some(staged)
@@ -171,7 +171,12 @@ pub fn PageFile.checkpoint(edit self, unsealed: Contents? = none) {
   claim if succeeds and (old self).has_staged() { PageFile.finish_checkpoint returned _ }
 
   Staging { file, positions } = @staging.take() else return
-  var manifest = Manifest { kept_bytes: @file.size(), page_count: positions.size, unsealed }
+  var manifest = Manifest {
+    kept_bytes: @file.size(),
+    page_count: positions.size,
+    unsealed: old_contents,
+  }
+
   if block.checksum_at(@file, 0) is some(before) { manifest.header_sums.push(before) }
   header_at = positions.get(0) else panic("every checkpoint changes page 0")
   manifest.header_sums.push(block.checksum_at(file, header_at) else fail damaged_checkpoint())
@@ -207,11 +212,8 @@ fn PageFile.leads_to(self, manifest: Manifest) -> Bool {
 
   // A page 0 that isn't intact was torn by an earlier try.
   sum = block.checksum_at(@file, 0) else return true
-  if manifest.unsealed is some(saved) and manifest.header_sums.first() == sum {
-    return @verify(saved.page_count) == saved.digest
-  }
-
-  manifest.header_sums.is_empty() or manifest.header_sums.has(sum)
+  if unsealed.is_old_checkpoint(manifest) { return unsealed.checkpoint_fits(manifest, self, sum) }
+  manifest.header_sums.has(sum)
 }
 
 fn PageFile.copy_under_way(self) -> Manifest? { block.read<Manifest>(@file, 0, half_copied_number) }

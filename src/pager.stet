@@ -7,6 +7,7 @@ import ./block { Damaged }
 import ./page { Header, LogId, OwnerRoots, Page, Seal, header_page, new_log_id }
 import ./page_file { Contents, PageFile, share_of_digest }
 import ./queue { PageNumber }
+import ./unsealed
 
 pub type CacheSize = Int where it >= 1
 
@@ -54,16 +55,15 @@ pub fn Pager.verify_file(self) {
   }
 }
 
-// The last checkpoint, as a log knows it. Unless `is_sealed`, it's from before seals, and `seal`
-// has been worked out from its pages.
-pub data Base { generation: Int, seal: Seal, is_sealed: Bool }
+// The last checkpoint, as a log knows it.
+pub data Base { generation: Int, seal: Seal }
 
-pub fn Pager.base(self) -> Base {
+// If the header has no seal, this has to read the whole book.
+pub fn Pager.read_base(self) -> Base {
   claim if succeeds { result.generation == @header.generation }
 
-  seal = @header.seal
-    else Seal { digest: @file.verify(saved_header(@file).page_count), log_id: none }
-  Base { generation: @header.generation, seal, is_sealed: @header.seal is not none }
+  seal = @header.seal else unsealed.work_out_seal(@file, saved_header(@file))
+  Base { generation: @header.generation, seal }
 }
 
 pub fn Pager.recover(edit self) { @file.recover() }
@@ -122,12 +122,13 @@ pub fn Pager.checkpoint(edit self, log_id: LogId?) {
   claim before PageFile.checkpoint(file, _) { file.has_staged() }
 
   for edit frame in @frames { frame.stage_if_changed(edit @file) }
-  Base { seal, is_sealed, .. } = @base()
-  saved = Contents { page_count: saved_header(@file).page_count, digest: seal.digest }
+  digest = @read_base().seal.digest
+  last = saved_header(@file)
+  saved = Contents { page_count: last.page_count, digest }
   @header.seal = Seal { digest: @file.next_digest(saved), log_id }
   @header.generation += 1
   @file.stage(header_page, Page.header(@header))
-  @file.checkpoint(unsealed: if is_sealed { none } else { saved })
+  @file.checkpoint(unsealed.contents_to_record(last, saved))
 }
 
 fn Frame.stage_if_changed(edit self, edit file: PageFile) {

@@ -7,7 +7,7 @@ with Fs, Disk, FileInfo, FileControl = FakeDisk.new()
 type Step = allocate(u8) | change(which: u8, u8) | free(which: u8) | checkpoint | reopen
 type SmallCache = Int where 1 <= it <= 4
 
-fn marked(mark: u8) -> Page { :queue(Queue { lots: [Lot { id: mark, quantity: 1 }] }) }
+pub fn marked(mark: u8) -> Page { :queue(Queue { lots: [Lot { id: mark, quantity: 1 }] }) }
 
 test "the pages agree with a map, and a reopen goes back to the last checkpoint" (
   steps: List<Step>,
@@ -53,30 +53,4 @@ test "the pages agree with a map, and a reopen goes back to the last checkpoint"
     most_in_use = max(most_in_use, model.size)
     expect pager.header.page_count <= most_in_use + 1
   }
-}
-
-// Makes a file whose header has no seal, and so is the same whatever its other page holds.
-fn unsealed_file(mark: u8) -> List<u8> {
-  header = Header { generation: 1, page_count: 2, first_free: none }
-  block.encode(header_page, Page.header(header)) + block.encode(1, marked(mark))
-}
-
-test "the first checkpoint of pages from before seals is copied into no others" {
-  book_folder().save("pages", unsealed_file(1))
-  var pager = Pager.open(book_folder(), 4)
-  edit page = pager.change(1)
-  page = marked(2)
-  Disk.syncs_before_failure = 3
-  expect pager.checkpoint(none) fails io.Error { .. }
-  Disk.syncs_before_failure = none
-
-  io.save("book/pages", unsealed_file(3))
-  expect Pager.open(book_folder(), 4) fails Damaged {
-    problem: "its checkpoint doesn't follow from its pages",
-  }
-
-  io.save("book/pages", unsealed_file(1))
-  pager = Pager.open(book_folder(), 4)
-  pager.recover()
-  expect pager.read(1, saved => saved == marked(2))
 }

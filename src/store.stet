@@ -8,6 +8,7 @@ import ./log
 import ./offers { Amount, Match, OfferId, Owner, Side, Trade }
 import ./page { Capacities, Level, LogId }
 import ./pager { CacheSize }
+import ./unsealed
 
 // `log_blocks` is the size of log at which a checkpoint is due, so it bounds what a recovery
 // has to replay.
@@ -62,7 +63,7 @@ pub fn Store.open(path: Path, tuning: Tuning) -> Store {
     io.Folder.open_to_edit,
     io.Folder.lock,
     Book.open,
-    Store.verify_if_unsealed,
+    unsealed.verify_log,
     Book.recover,
     Book.apply,
     Store.checkpoint,
@@ -70,9 +71,7 @@ pub fn Store.open(path: Path, tuning: Tuning) -> Store {
 
   claim never uses io.Folder.remove except [Book.recover, Store.checkpoint]
   claim before Book.recover(_) {
-    Book.verify_file returned _
-      and (log.Reader.open returned none
-        or (log.Reader.verify returned _ and Store.verify_if_unsealed returned _))
+    Book.verify_file returned _ and (log.Reader.open returned none or Store.verify_log returned _)
   }
 
   claim before Book.apply(_, _) { Book.recover returned _ }
@@ -93,10 +92,7 @@ pub fn Store.open(path: Path, tuning: Tuning) -> Store {
   if left_log is none and not has_leftovers(store.book.folder()) { return store }
 
   store.book.verify_file()
-  if left_log is some(reader) {
-    reader.verify(store.book.base())
-    store.verify_if_unsealed(reader)
-  }
+  if left_log is some(reader) { store.verify_log(reader) }
 
   store.book.recover()
 
@@ -112,16 +108,20 @@ pub fn Store.open(path: Path, tuning: Tuning) -> Store {
   store
 }
 
-// A run from before seals may have left pages that are half copied, and nothing marks them. So they
-// and its log are judged by what they hold.
-fn Store.verify_if_unsealed(edit self, reader: log.Reader) {
-  generation = reader.unsealed_generation() else return
-  _ = @book.audit()
-  if generation == @book.generation() { return }
+fn Store.verify_log(edit self, reader: log.Reader) {
+  claim if succeeds {
+    if unsealed.is_old_log(reader) {
+      unsealed.verify_log returned _
+    } else {
+      log.Reader.verify returned _
+    }
+  }
 
-  var taken_in = List<Change>()
-  reader.replay(generation, change => taken_in.push(change))
-  if not @book.ends_with(taken_in) { fail log.not_following() }
+  if unsealed.is_old_log(reader) {
+    unsealed.verify_log(edit @book, reader)
+  } else {
+    reader.verify(@book.read_base())
+  }
 }
 
 // A replay that only verifies the log doesn't count.
@@ -181,7 +181,7 @@ pub fn Store.commit(edit self, changes: [Change]) -> List<Outcome> {
   }
 
   if not effective.is_empty() {
-    var writer = @writer.take() else log.Writer.create(@book.folder(), @book.base())
+    var writer = @writer.take() else log.Writer.create(@book.folder(), @book.read_base())
     writer.commit(effective)
     @writer = writer
   }

@@ -335,7 +335,7 @@ test "a new book doesn't adopt another's log" {
 
 test "a log that doesn't follow from the pages is reported, and kept" {
   create("book")
-  var writer = log.Writer.create(book_folder(), Store.open("book", tiny).book.base())
+  var writer = log.Writer.create(book_folder(), Store.open("book", tiny).book.read_base())
   writer.commit([:cancel(1)])
   expect Store.open("book", tiny) fails Damaged { problem: "its log doesn't follow from its pages" }
   expect io.exists("book/log")
@@ -694,8 +694,8 @@ test "a book ends with the changes that took effect, and not with one that's sti
 
     logged.push(change)
     latest = logged.last_items(1 + rng.below(logged.size))
-    expect not store.book.ends_with(latest)
+    expect not unsealed.ends_with(edit store.book, latest)
     _ = store.book.apply(change)
-    expect store.book.ends_with(latest)
+    expect unsealed.ends_with(edit store.book, latest)
   }
 }

@@ -1,0 +1,56 @@
+import io
+import system { FakeDisk }
+import ./block { Damaged }
+import ./helpers { book_folder }
+import ./page { Page, header_page }
+import ./pager { Pager, marked }
+
+with Fs, Disk, FileInfo, FileControl = FakeDisk.new()
+
+fn verify_old_log_on(generation: Int, seal: Seal?) {
+  reader = log.Reader.open(book_folder()) else panic("a log was written")
+  expect is_old_log(reader)
+  verify_log_against_header(reader, Header { generation, page_count: 1, first_free: none, seal })
+}
+
+test "a log from before seals follows only pages from before seals" {
+  record = log.Record { generation: 5, commit_start: 0, changes: [:cancel(0)] }
+  block.write(book_folder().open_to_write("log"), 0, 0, record)
+
+  seal = Seal { digest: 1, log_id: none }
+  verify_old_log_on(5, none)
+  verify_old_log_on(6, each(some(seal), none))
+  expect verify_old_log_on(5, seal) fails Damaged {
+    problem: "its log doesn't follow from its pages",
+  }
+
+  expect verify_old_log_on(6, Seal { ..seal, log_id: 2 }) fails Damaged {
+    problem: "its log doesn't follow from its pages",
+  }
+}
+
+// Makes a file whose header has no seal, and so is the same whatever its other page holds.
+fn unsealed_file(mark: u8) -> List<u8> {
+  header = Header { generation: 1, page_count: 2, first_free: none }
+  block.encode(header_page, Page.header(header)) + block.encode(1, marked(mark))
+}
+
+test "the first checkpoint of pages from before seals is copied into no others" {
+  book_folder().save("pages", unsealed_file(1))
+  var pager = Pager.open(book_folder(), 4)
+  edit page = pager.change(1)
+  page = marked(2)
+  Disk.syncs_before_failure = 3
+  expect pager.checkpoint(none) fails io.Error { .. }
+  Disk.syncs_before_failure = none
+
+  io.save("book/pages", unsealed_file(3))
+  expect Pager.open(book_folder(), 4) fails Damaged {
+    problem: "its checkpoint doesn't follow from its pages",
+  }
+
+  io.save("book/pages", unsealed_file(1))
+  pager = Pager.open(book_folder(), 4)
+  pager.recover()
+  expect pager.read(1, saved => saved == marked(2))
+}
