@@ -82,8 +82,8 @@ pub fn Book.folder(self) -> read io.Folder { @pager.folder() }
 
 pub fn Book.verify_file(self) { @pager.verify_file() }
 
-// Tidies up the pages after a crash. That has to come before the first change.
-pub fn Book.recover(edit self) { @pager.recover() }
+// After a crash, this has to come before the first change.
+pub fn Book.finish_or_discard_checkpoint(edit self) { @pager.finish_or_discard_checkpoint() }
 
 pub fn Book.checkpoint(edit self, log_id: LogId?) {
   claim if succeeds { Pager.checkpoint returned _ }

@@ -140,6 +140,9 @@ fn Writer.append(edit self, record: Record) {
   @written = proof_only(@written + record.changes)
 }
 
+// Whether a run ended without removing its log.
+pub fn has_leftovers(folder: io.Folder) -> Bool { folder.exists("log") or folder.exists("log_end") }
+
 pub fn remove(folder: io.Folder) {
   folder.remove("log_end", durable: false)
   folder.remove("log")

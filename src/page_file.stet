@@ -2,7 +2,7 @@
 //
 // A changed page is first written to the file `staging`, which a crash discards. A checkpoint syncs
 // that file and renames it to `checkpoint`, and only then copies its pages into `pages`. After a
-// crash, the pages are read through that file until `recover` makes the copy again.
+// crash, the pages are read through that file until the copy has been made again.
 //
 // While the copy is under way, the checkpoint's manifest takes the place of page 0. So if
 // `checkpoint` is lost, a file that's half copied can't pass for a whole one.
@@ -48,8 +48,16 @@ const half_copied_number = u32.max_value() - 1
 // Makes the file with these pages. It fails with `exists` if there is one.
 pub fn create(folder: io.Folder, blocks: [u8]) { folder.save_new("pages", blocks) }
 
+pub fn exists_at(path: Path) -> Bool { io.exists("{path}/pages") }
+pub fn exists_in(folder: io.Folder) -> Bool { folder.exists("pages") }
+
+// Whether a run ended with pages that were staged, or in the middle of a checkpoint.
+pub fn has_leftovers(folder: io.Folder) -> Bool {
+  folder.exists("staging") or folder.exists("checkpoint")
+}
+
 // Opens the file as of its last checkpoint. The caller has to hold the folder's lock, and after a
-// crash, to call `recover` before it stages a page.
+// crash, to call `finish_or_discard_checkpoint` before it stages a page.
 pub fn PageFile.open(take folder: io.Folder) -> PageFile {
   claim never uses files except [files.read, io.Folder.open_to_write]
 
@@ -64,8 +72,8 @@ pub fn PageFile.open(take folder: io.Folder) -> PageFile {
   pages
 }
 
-// Finishes or discards the checkpoint that a crash interrupted.
-pub fn PageFile.recover(edit self) {
+// Finishes the checkpoint that a crash interrupted, or discards it if it was still being staged.
+pub fn PageFile.finish_or_discard_checkpoint(edit self) {
   if @unfinished.take() is some(checkpoint) {
     // The run that renamed it may have been killed before the new name was durable.
     @folder.sync()
@@ -238,11 +246,22 @@ fn PageFile.finish_checkpoint(self, checkpoint: Checkpoint) {
       and (number != 0 or is_synced())
   }
 
-  // If an earlier try failed to sync, a disk may lose the blocks that it added to the file, even if
-  // they're written again. Cutting them off first gets new ones. That try may have ended its mark.
-  if @file.size() > checkpoint.manifest.kept_bytes { @mark_half_copied(checkpoint.manifest) }
-  @file.resize(checkpoint.manifest.kept_bytes)
+  @cut_off_added_pages(checkpoint.manifest)
+  @copy_pages(checkpoint)
+  @folder.remove("checkpoint")
+}
 
+// Takes back any pages that an earlier try added to the file. If that try failed to sync, a disk
+// may lose those blocks even if they're written again, so the copy needs new ones.
+fn PageFile.cut_off_added_pages(self, manifest: Manifest) {
+  // The earlier try may have copied page 0 too, which ended its mark. Without a new one, a file
+  // that has lost these pages would pass for a whole one.
+  if @file.size() > manifest.kept_bytes { @mark_half_copied(manifest) }
+  @file.resize(manifest.kept_bytes)
+}
+
+// The file is marked as half copied from before the first page until the last, which is page 0.
+fn PageFile.copy_pages(self, checkpoint: Checkpoint) {
   @mark_half_copied(checkpoint.manifest)
   for number, _ in checkpoint.positions {
     if number != 0 { @copy_page(checkpoint, number) }
@@ -251,7 +270,6 @@ fn PageFile.finish_checkpoint(self, checkpoint: Checkpoint) {
   @file.sync()
   @copy_page(checkpoint, 0)
   @file.sync()
-  @folder.remove("checkpoint")
 }
 
 fn PageFile.mark_half_copied(self, manifest: Manifest) {

@@ -7,7 +7,7 @@ data Sample is Bytes { version: Int }
 
 fn recovered_file() -> PageFile {
   var pages = PageFile.open(book_folder())
-  pages.recover()
+  pages.finish_or_discard_checkpoint()
   pages
 }
 

@@ -66,7 +66,7 @@ pub fn Pager.read_base(self) -> Base {
   Base { generation: @header.generation, seal }
 }
 
-pub fn Pager.recover(edit self) { @file.recover() }
+pub fn Pager.finish_or_discard_checkpoint(edit self) { @file.finish_or_discard_checkpoint() }
 
 pub fn Pager.folder(self) -> read io.Folder { @file.folder }
 

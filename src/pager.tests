@@ -41,7 +41,7 @@ test "the pages agree with a map, and a reopen goes back to the last checkpoint"
       }
       :reopen => {
         pager = Pager.open(book_folder(), cache_size)
-        pager.recover()
+        pager.finish_or_discard_checkpoint()
         model = saved
       }
     }

@@ -7,6 +7,7 @@ import ./book { Book, Change, MatchRange, Outcome, Standing, Summary }
 import ./log
 import ./offers { Amount, Match, OfferId, Owner, Side, Trade }
 import ./page { Capacities, Level, LogId }
+import ./page_file
 import ./pager { CacheSize }
 import ./unsealed
 
@@ -31,18 +32,15 @@ pub table Unavailable | message: Str {
 
 const lock_wait = 10s
 
-// Whether the folder has any file that's only left by a run that didn't close its book.
-fn has_leftovers(folder: io.Folder) -> Bool {
-  ["log", "log_end", "staging", "checkpoint"].any(name => folder.exists(name))
-}
-
 // Makes an empty book, and its folder.
 pub fn create(path: Path) {
   folder = io.Folder.open_or_create(path)
   _lock = lock_folder(folder)
 
   // A new book mustn't recover from what another has left.
-  if folder.exists("pages") or has_leftovers(folder) { fail Unavailable.exists }
+  if page_file.exists_in(folder) or log.has_leftovers(folder) or page_file.has_leftovers(folder) {
+    fail Unavailable.exists
+  }
 
   book.create(folder)
 }
@@ -64,37 +62,38 @@ pub fn Store.open(path: Path, tuning: Tuning) -> Store {
     io.Folder.lock,
     Book.open,
     unsealed.verify_log,
-    Book.recover,
+    Book.finish_or_discard_checkpoint,
     Book.apply,
     Store.checkpoint,
   ]
 
-  claim never uses io.Folder.remove except [Book.recover, Store.checkpoint]
-  claim before Book.recover(_) {
+  claim never uses io.Folder.remove except [Book.finish_or_discard_checkpoint, Store.checkpoint]
+  claim before Book.finish_or_discard_checkpoint(_) {
     Book.verify_file returned _ and (log.Reader.open returned none or Store.verify_log returned _)
   }
 
-  claim before Book.apply(_, _) { Book.recover returned _ }
+  claim before Book.apply(_, _) { Book.finish_or_discard_checkpoint returned _ }
 
   // A log is always replayed, on the checkpoint that the pages are at, before it's given up.
   claim if succeeds { log.Reader.open returned none or has_replayed() }
   claim before Store.checkpoint(_, _) { has_replayed() }
   claim before log.Reader.replay(_, generation, _) {
-    not Book.recover called or any Book.open returned opened { generation == opened.generation() }
+    not Book.finish_or_discard_checkpoint called
+      or any Book.open returned opened { generation == opened.generation() }
   }
 
-  if not io.exists("{path}/pages") { fail Unavailable.missing }
+  if not page_file.exists_at(path) { fail Unavailable.missing }
   folder = io.Folder.open_to_edit(path)
   lock = lock_folder(folder)
   var store = Store { tuning, book: Book.open(folder, tuning.cache_size, tuning.capacities), lock }
 
   left_log = log.Reader.open(store.book.folder())
-  if left_log is none and not has_leftovers(store.book.folder()) { return store }
+  if left_log is none and not page_file.has_leftovers(store.book.folder()) { return store }
 
   store.book.verify_file()
   if left_log is some(reader) { store.verify_log(reader) }
 
-  store.book.recover()
+  store.book.finish_or_discard_checkpoint()
 
   if left_log is some(reader) {
     reader.replay(store.book.generation(), change => {
@@ -126,7 +125,8 @@ fn Store.verify_log(edit self, reader: log.Reader) {
 
 // A replay that only verifies the log doesn't count.
 spec fn has_replayed() -> Bool {
-  Book.recover returned _ and after Book.recover(_) returned _ { log.Reader.replay returned _ }
+  Book.finish_or_discard_checkpoint returned _
+    and after Book.finish_or_discard_checkpoint(_) returned _ { log.Reader.replay returned _ }
 }
 
 // The changes whose outcomes say that they took effect, in order.

@@ -51,6 +51,6 @@ test "the first checkpoint of pages from before seals is copied into no others" 
 
   io.save("book/pages", unsealed_file(1))
   pager = Pager.open(book_folder(), 4)
-  pager.recover()
+  pager.finish_or_discard_checkpoint()
   expect pager.read(1, saved => saved == marked(2))
 }
