@@ -181,10 +181,16 @@ pub fn Reader.verify(self, base: Base) {
   @verify_one_origin()
 }
 
-// Fails if a block that was synced after this checkpoint can't be read, or if any is too new for
-// it.
+// Fails if a block that was synced can't be read, or if any is newer than this checkpoint.
 pub fn Reader.verify_blocks(self, generation: Int) {
-  @replay(generation, _ => {})
+  @each_change(generation, _ => {})
+}
+
+// Returns the changes that follow a checkpoint.
+pub fn Reader.changes(self, generation: Int) -> List<Change> {
+  var changes = List<Change>()
+  @each_change(generation, change => changes.push(change))
+  changes
 }
 
 // Fails if a block of another log could be replayed along with the first.
@@ -208,44 +214,44 @@ fn Record.is_taken_in_by(self, base: Base) -> Bool {
 
 // Passes on the changes that follow a checkpoint, in order, up to where a crash tore the log.
 // It fails with `Damaged` if that's short of the marked end.
-pub fn Reader.replay<E>(self, generation: Int, apply: fn(Change) fails E) {
-  claim if succeeds and @file is not none { replay_blocks(generation: generation) returned _ }
-  claim replay_blocks.calls.size <= 1
+pub fn Reader.each_change<E>(self, generation: Int, visit: fn(Change) fails E) {
+  claim if succeeds and @file is not none { visit_blocks(generation: generation) returned _ }
+  claim visit_blocks.calls.size <= 1
   claim if succeeds and @end is some(end) and end.generation == generation and end.block_count > 0 {
-    last replay_blocks returned count and count >= end.block_count
+    last visit_blocks returned count and count >= end.block_count
   }
 
-  replayed = if @file is some(file) { replay_blocks(file, generation, apply) } else { 0 }
+  visited = if @file is some(file) { visit_blocks(file, generation, visit) } else { 0 }
   end = @end else return
   if end.generation > generation { fail newer_than_pages() }
-  if end.generation == generation and replayed < end.block_count { fail unreadable(replayed) }
+  if end.generation == generation and visited < end.block_count { fail unreadable(visited) }
 }
 
-// Returns how many blocks it applied.
-fn replay_blocks<E>(file: io.File, generation: Int, apply: fn(Change) fails E) -> Size {
-  claim if succeeds { result == apply_record.calls.size }
+// Returns how many blocks it visited.
+fn visit_blocks<E>(file: io.File, generation: Int, visit: fn(Change) fails E) -> Size {
+  claim if succeeds { result == visit_record.calls.size }
 
-  // Blocks are read in order from the first, and each is applied before the next is read, until one
-  // can't be. None is applied twice, or after that one.
+  // Blocks are read in order from the first, and each is visited before the next is read, until one
+  // can't be. None is visited twice, or after that one.
   claim before read_record(_, position, wanted) {
     position == read_record.calls.size and wanted == generation
   }
 
-  claim before apply_record(record, _) {
+  claim before visit_record(record, _) {
     last read_record returned some(found)
       and found == record
       and not read_record returned none
-      and apply_record.calls.size + 1 == read_record.calls.size
+      and visit_record.calls.size + 1 == read_record.calls.size
   }
 
   // It doesn't stop early.
   claim before read_record(_, _, _) {
-    read_record returned none or apply_record.calls.size == read_record.calls.size
+    read_record returned none or visit_record.calls.size == read_record.calls.size
   }
 
   claim if succeeds {
     (any io.File.size(_) returned size { read_record.calls.size == size / block_size })
-      and (read_record returned none or apply_record.calls.size == read_record.calls.size)
+      and (read_record returned none or visit_record.calls.size == read_record.calls.size)
   }
 
   var torn_at: Size? = none
@@ -253,7 +259,7 @@ fn replay_blocks<E>(file: io.File, generation: Int, apply: fn(Change) fails E) -
   for position in 0..block_count {
     invariant read_record.calls.size == position
     invariant (torn_at is none) == (not read_record returned none)
-    invariant apply_record.calls.size == (torn_at else position)
+    invariant visit_record.calls.size == (torn_at else position)
 
     record = read_record(file, position, generation) else {
       torn_at = torn_at else position
@@ -264,15 +270,15 @@ fn replay_blocks<E>(file: io.File, generation: Int, apply: fn(Change) fails E) -
       // A commit begins only once those before it are on the disk, so no crash made this gap.
       if record.commit_start > gap { fail unreadable(gap) }
     } else {
-      apply_record(record, apply)
+      visit_record(record, visit)
     }
   }
 
   torn_at else block_count
 }
 
-fn apply_record<E>(record: Record, apply: fn(Change) fails E) {
-  for change in record.changes { apply(change) }
+fn visit_record<E>(record: Record, visit: fn(Change) fails E) {
+  for change in record.changes { visit(change) }
 }
 
 // Returns none for a block that's torn, or whose changes are already in the pages.

@@ -21,10 +21,8 @@ fn write_log(marked: Size = 2) {
 }
 
 fn replayed(generation: Int) -> List<Change> {
-  var changes = List<Change>()
   reader = Reader.open(book_folder()) else panic("a log was written")
-  reader.replay(generation, change => changes.push(change))
-  changes
+  reader.changes(generation)
 }
 
 fn verify(on: Base) {

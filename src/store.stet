@@ -2,6 +2,8 @@
 //
 // If any call fails, the Store must be dropped, since its memory may be ahead of its files. The
 // next open recovers from the log.
+part recovery
+
 import io
 import ./book { Book, Change, MatchRange, Outcome, Standing, Summary }
 import ./log
@@ -9,7 +11,6 @@ import ./offers { Amount, Match, OfferId, Owner, Side, Trade }
 import ./page { Capacities, Level, LogId }
 import ./page_file
 import ./pager { CacheSize }
-import ./unsealed
 
 // `log_blocks` is the size of log at which a checkpoint is due, so it bounds what a recovery
 // has to replay.
@@ -54,79 +55,29 @@ pub fn Store.open(path: Path, tuning: Tuning) -> Store {
   // Recovery works out the logged matches again, but never announces them.
   claim never uses Stdout
 
-  // No file is changed until all of the pages and the log have been read, and found sound. So a
-  // refusal leaves what the undamaged files hold.
+  // Only recovery changes a file.
   claim never uses files except [
     files.read,
     io.Folder.open_to_edit,
     io.Folder.lock,
     Book.open,
-    unsealed.verify_log,
-    Book.finish_or_discard_checkpoint,
-    Book.apply,
-    Store.checkpoint,
+    Store.recover,
   ]
 
-  claim never uses io.Folder.remove except [Book.finish_or_discard_checkpoint, Store.checkpoint]
-  claim before Book.finish_or_discard_checkpoint(_) {
-    Book.verify_file returned _ and (log.Reader.open returned none or Store.verify_log returned _)
-  }
+  claim never uses io.Folder.remove except [Store.recover]
 
-  claim before Book.apply(_, _) { Book.finish_or_discard_checkpoint returned _ }
-
-  // A log is always replayed, on the checkpoint that the pages are at, before it's given up.
-  claim if succeeds { log.Reader.open returned none or has_replayed() }
-  claim before Store.checkpoint(_, _) { has_replayed() }
-  claim before log.Reader.replay(_, generation, _) {
-    not Book.finish_or_discard_checkpoint called
-      or any Book.open returned opened { generation == opened.generation() }
+  // It's never skipped, and it replays the log on the checkpoint that the pages were found at.
+  claim if succeeds { Store.recover returned _ }
+  claim before Store.replay(store, _) {
+    any Book.open returned opened { store.book.generation() == opened.generation() }
   }
 
   if not page_file.exists_at(path) { fail Unavailable.missing }
   folder = io.Folder.open_to_edit(path)
   lock = lock_folder(folder)
   var store = Store { tuning, book: Book.open(folder, tuning.cache_size, tuning.capacities), lock }
-
-  left_log = log.Reader.open(store.book.folder())
-  if left_log is none and not page_file.has_leftovers(store.book.folder()) { return store }
-
-  store.book.verify_file()
-  if left_log is some(reader) { store.verify_log(reader) }
-
-  store.book.finish_or_discard_checkpoint()
-
-  if left_log is some(reader) {
-    reader.replay(store.book.generation(), change => {
-      if not store.book.apply(change).has_changed_book() { fail log.not_following() }
-    })
-
-    // The log may not have reached the disk, so this has to come before anything is shown.
-    store.checkpoint(reader.id())
-  }
-
+  store.recover()
   store
-}
-
-fn Store.verify_log(edit self, reader: log.Reader) {
-  claim if succeeds {
-    if unsealed.is_old_log(reader) {
-      unsealed.verify_log returned _
-    } else {
-      log.Reader.verify returned _
-    }
-  }
-
-  if unsealed.is_old_log(reader) {
-    unsealed.verify_log(edit @book, reader)
-  } else {
-    reader.verify(@book.read_base())
-  }
-}
-
-// A replay that only verifies the log doesn't count.
-spec fn has_replayed() -> Bool {
-  Book.finish_or_discard_checkpoint returned _
-    and after Book.finish_or_discard_checkpoint(_) returned _ { log.Reader.replay returned _ }
 }
 
 // The changes whose outcomes say that they took effect, in order.

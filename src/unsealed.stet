@@ -39,10 +39,7 @@ pub fn verify_log(edit book: Book, reader: log.Reader) {
   _ = book.audit()
   generation = generation_of(reader)
   if generation == book.generation() { return }
-
-  var taken_in = List<Change>()
-  reader.replay(generation, change => taken_in.push(change))
-  if not ends_with(edit book, taken_in) { fail log.not_following() }
+  if not ends_with(edit book, reader.changes(generation)) { fail log.not_following() }
 }
 
 fn verify_log_against_header(reader: log.Reader, header: Header) {
@@ -90,6 +87,7 @@ pub fn contents_to_record(last: Header, saved: Contents) -> Contents? {
   if last.seal is none { saved } else { none }
 }
 
+// Whether an earlier version wrote it, or it starts from pages that one wrote.
 pub fn is_old_checkpoint(manifest: Manifest) -> Bool {
   manifest.header_sums.is_empty() or manifest.unsealed is not none
 }
