@@ -1,25 +1,15 @@
 import random
 import system { FakeDisk }
-import ./helpers { book_folder }
+import ./helpers { book_folder, buy, sell, tiny }
 import ./model { Entry, Model }
 
 with Fs, Disk, FileInfo, FileControl = FakeDisk.new()
-
-const tiny = Capacities { branch: 3, leaf: 3, queue: 2, owned_branch: 3, owned_leaf: 2 }
 
 const some_owners: List<Owner?> = [none, 0, Int.max_value(), 1, 2, 3, 4, 5]
 
 fn new_book(cache_size: CacheSize = 6) -> Book {
   create(book_folder())
-  Book.open(book_folder(), cache_size, tiny)
-}
-
-fn buy(id: OfferId, price: Int, quantity: Int, owner: Owner? = none) -> Offer {
-  Offer { id, side: :buy, price, quantity, owner }
-}
-
-fn sell(id: OfferId, price: Int, quantity: Int, owner: Owner? = none) -> Offer {
-  Offer { id, side: :sell, price, quantity, owner }
+  Book.open(book_folder(), cache_size, tiny.capacities)
 }
 
 fn Book.place_all(edit self, offers: [Offer]) {
@@ -285,7 +275,7 @@ test "the book agrees with the model" (seed: u64) {
 
     if step % 50 == 0 {
       book.checkpoint(none)
-      book = Book.open(book_folder(), 6, tiny)
+      book = Book.open(book_folder(), 6, tiny.capacities)
     }
 
     if step % 25 == 0 { book.expect_same_as(model) }

@@ -1,5 +1,23 @@
 // What the tests of several modules share.
 import io
+import ./offers { Offer, OfferId, Owner }
+import ./page { Capacities }
+import ./store { Tuning }
+
+// With these, a few offers spill from the cache, split pages and bring on checkpoints.
+pub const tiny = Tuning {
+  cache_size: 8,
+  log_blocks: 3,
+  capacities: Capacities { branch: 3, leaf: 3, queue: 2, owned_branch: 3, owned_leaf: 2 },
+}
+
+pub fn buy(id: OfferId, price: Int, quantity: Int, owner: Owner? = none) -> Offer {
+  Offer { id, side: :buy, price, quantity, owner }
+}
+
+pub fn sell(id: OfferId, price: Int, quantity: Int, owner: Owner? = none) -> Offer {
+  Offer { id, side: :sell, price, quantity, owner }
+}
 
 // Opens the folder `book`, and makes it if it's missing.
 pub fn book_folder() -> io.Folder {

@@ -5,22 +5,17 @@ import server/scenarios {
   start_command, becomes_true, main_host, power_loss, remove_file, write_file,
 }
 import ./caller
-import ./helpers { Files, files_in }
+import ./helpers { Files, files_in, tiny }
 import ./book { Change }
 import ./offers { OfferId, Price }
-import ./page { Capacities }
 
-// With these, a few offers spill from the cache, split pages and bring on checkpoints.
-const tiny = Tuning {
-  cache_size: 8,
-  log_blocks: 2,
-  capacities: Capacities { branch: 3, leaf: 3, queue: 2, owned_branch: 3, owned_leaf: 2 },
-}
+// Every second commit of a run brings on a checkpoint.
+const scene_tuning = Tuning { ..tiny, log_blocks: 2 }
 
 // Runs a scene with a book in the folder b, where offers 1 to 3 sell 2 at 100, and 4 sells 2
 // at 101.
 fn with_book(scene: fn()) {
-  scenarios.run(() => main_with(tiny), autostart: false, () => {
+  scenarios.run(() => main_with(scene_tuning), autostart: false, () => {
     for command in ["create", "sell 1 100 2", "sell 2 100 2", "sell 3 100 2", "sell 4 101 2"] {
       _ = output_of("b {command}")
     }
@@ -182,7 +177,7 @@ test "a long run empties its log into the pages as it goes" with scenarios {
     for id in 5..10 {
       process.type_text("sell {id} 100 1\nshow {id}\n")
       expect becomes_true(1s, () => process.stdout().contains("offer {id} sell"))
-      expect (read_file_bytes("b/log")?.size else 0) < tiny.log_blocks * 4096
+      expect (read_file_bytes("b/log")?.size else 0) < scene_tuning.log_blocks * 4096
     }
   })
 }
@@ -303,7 +298,7 @@ type Move = rename | relink
 
 test "whenever its name passes to another book, a command keeps to the one that it opened"
     with scenarios {
-  scenarios.run(() => main_with(tiny), autostart: false, () => {
+  scenarios.run(() => main_with(scene_tuning), autostart: false, () => {
     move = each(Move.all)
     if move == :relink {
       io.make_folders("first")

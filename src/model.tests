@@ -7,6 +7,12 @@ pub data Entry { offer: Offer, matched: Int = 0, canceled: Int = 0, waiting: Int
 // The entries are in order of arrival at their present prices.
 pub data Model { entries: List<Entry> = [], matches: List<Match> = [] }
 
+pub fn model_of(changes: [Change]) -> Model {
+  var model = Model {}
+  for change in changes { model.apply(change) }
+  model
+}
+
 pub fn Model.find(self, id: Int) -> Entry? {
   try @entries.first_where(entry => entry.offer.id == id)
 }

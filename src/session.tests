@@ -1,6 +1,6 @@
 import random
 import ./caller
-import ./model { Model }
+import ./model { Model, model_of }
 import ./offers { Offer }
 
 // There are few ids, prices and owners, so that changes often name the same offer.
@@ -56,12 +56,6 @@ test "requests for different offers share a commit" {
   }
 }
 
-fn model_after(changes: [Change]) -> Model {
-  var model = Model {}
-  for change in changes { model.apply(change) }
-  model
-}
-
 // Whether one of `sent` returns an offer to a price that it has left.
 fn moves_back(earlier: [Change], sent: [Change]) -> Bool {
   var model = Model {}, left = Set<(OfferId, Int)>()
@@ -85,7 +79,7 @@ test "however much was committed and lost unread, the README's steps end as an u
     earlier = List.filled_by(rng.below(6), _ => random_change(edit rng))
     sent = List.filled_by(rng.below(12), _ => random_change(edit rng))
     for kept in 0..=sent.size {
-      var model = model_after(earlier + sent[..kept])
+      var model = model_of(earlier + sent[..kept])
       done = caller.count_done(sent, earlier, id => model.find(id)?.offer.price)
 
       // This much holds even for an offer that's moved back: nothing is skipped, and no cancel or
@@ -93,14 +87,14 @@ test "however much was committed and lost unread, the README's steps end as an u
       expect done <= kept
       for at in done..sent.size {
         if sent[at] is :cancel(_) | :withdraw(_) {
-          original = model_after(earlier + sent[..at])
+          original = model_of(earlier + sent[..at])
           expect model.entries.all(entry => original.find(entry.offer.id) is not none)
         }
 
         model.apply(sent[at])
       }
 
-      if not moves_back(earlier, sent[..kept]) { expect model == model_after(earlier + sent) }
+      if not moves_back(earlier, sent[..kept]) { expect model == model_of(earlier + sent) }
     }
   }
 }

@@ -2,8 +2,8 @@ import clock { FakeRandom }
 import random
 import system { FakeDisk }
 import ./block { Damaged }
-import ./helpers { Files, book_folder, files_in }
-import ./model { Entry, Model }
+import ./helpers { Files, book_folder, buy, files_in, sell, tiny }
+import ./model { Entry, Model, model_of }
 import ./offers { Offer }
 
 with Fs, Disk, FileInfo, FileControl = FakeDisk.new()
@@ -11,34 +11,19 @@ with Fs, Disk, FileInfo, FileControl = FakeDisk.new()
 // A test with parameters would otherwise get generated numbers, which repeat as real ids don't.
 with Random = FakeRandom.new()
 
-// With these, a few offers spill from the cache, split pages and bring on checkpoints.
-const tiny = Tuning {
-  cache_size: 8,
-  log_blocks: 3,
-  capacities: Capacities { branch: 3, leaf: 3, queue: 2, owned_branch: 3, owned_leaf: 2 },
-}
-
-fn buy(id: OfferId, price: Int, quantity: Int, owner: Owner? = none) -> Change {
-  :place(Offer { id, side: :buy, price, quantity, owner })
-}
-
-fn sell(id: OfferId, price: Int, quantity: Int, owner: Owner? = none) -> Change {
-  :place(Offer { id, side: :sell, price, quantity, owner })
-}
-
 // Offer 8 consumes three pages and part of a fourth.
 const commits: List<List<Change>> = [
-  [sell(5, 101, 2), sell(4, 100, 2), sell(3, 100, 2), sell(2, 100, 2), sell(1, 100, 2)],
-  [sell(6, 100, 2), sell(7, 101, 2), :cancel(3)],
-  [buy(8, 101, 9)],
-  [sell(9, 101, 2), buy(10, 99, 1)],
+  [
+    :place(sell(5, 101, 2)),
+    :place(sell(4, 100, 2)),
+    :place(sell(3, 100, 2)),
+    :place(sell(2, 100, 2)),
+    :place(sell(1, 100, 2)),
+  ],
+  [:place(sell(6, 100, 2)), :place(sell(7, 101, 2)), :cancel(3)],
+  [:place(buy(8, 101, 9))],
+  [:place(sell(9, 101, 2)), :place(buy(10, 99, 1))],
 ]
-
-fn model_of(changes: [Change]) -> Model {
-  var model = Model {}
-  for change in changes { model.apply(change) }
-  model
-}
 
 // All that was offered and canceled. Each change that has an effect adds to it, except a reprice.
 fn progress_of(model: Model) -> i128 {
@@ -100,7 +85,7 @@ fn expect_recovery(acknowledged: Size) {
   var reopened = Store.open("book", tiny)
   expect reopened.agrees_with(model_of(first_commits(acknowledged + Int(has_next))))
 
-  changes = first_commits(commits.size) + [buy(11, 101, 4)]
+  changes = first_commits(commits.size) + [:place(buy(11, 101, 4))]
   _ = reopened.commit(changes)
   expect reopened.agrees_with(model_of(changes))
 }
@@ -164,15 +149,15 @@ fn random_history(edit rng: random.Rng, size: Size) -> List<Change> {
     history.push(match rng.below(24) {
       0 if id > 0 => history[rng.below(id)]
       1..=3 => :cancel(rng.below(id + 1))
-      4 => buy(id, 104, 1 + rng.below(20), owner)
-      5 => sell(id, 96, 1 + rng.below(20), owner)
-      6..=12 => buy(id, 100 - rng.below(5), 1 + rng.below(6), owner)
+      4 => :place(buy(id, 104, 1 + rng.below(20), owner))
+      5 => :place(sell(id, 96, 1 + rng.below(20), owner))
+      6..=12 => :place(buy(id, 100 - rng.below(5), 1 + rng.below(6), owner))
       13 => :withdraw(replace(edit member, 8 + id))
       14..=16 => {
         moved = id - rng.below(min(id, 20) + 1)
         :reprice(moved, 96 + moved % 9)
       }
-      else => sell(id, 100 + rng.below(5), 1 + rng.below(6), owner)
+      else => :place(sell(id, 100 + rng.below(5), 1 + rng.below(6), owner))
     })
   }
 
@@ -180,7 +165,7 @@ fn random_history(edit rng: random.Rng, size: Size) -> List<Change> {
 }
 
 // Sends a history to the book through any number of crashes. `model` is what the book must hold.
-type Caller {
+type Workload {
   history: List<Change>,
   tuning: Tuning,
   model: Model = Model {},
@@ -189,7 +174,7 @@ type Caller {
 }
 
 // Commits the next changes that haven't been acknowledged.
-fn Caller.send(edit self, edit store: Store, count: Size) {
+fn Workload.send(edit self, edit store: Store, count: Size) {
   @sent = min(@acknowledged + count, @history.size)
   changes = copy @history[@acknowledged..@sent]
   _ = store.commit(changes)
@@ -199,7 +184,7 @@ fn Caller.send(edit self, edit store: Store, count: Size) {
 }
 
 // Expects all that was acknowledged, and then only the first few of the changes that weren't.
-fn Caller.expect_recovery(edit self) {
+fn Workload.expect_recovery(edit self) {
   var store = Store.open("book", @tuning)
   progress = store.progress()
   for change in @history[@acknowledged..@sent] {
@@ -213,9 +198,13 @@ fn Caller.expect_recovery(edit self) {
 
 // Sends the rest, and then sweeps both sides, to show each offer in the place that it would have
 // had with no crash.
-fn Caller.expect_unbroken_ending(self) {
+fn Workload.expect_unbroken_ending(self) {
   end = @history.size
-  sweeps = [buy(end, 999, 1 << 20), :cancel(end), sell(end + 1, 0, 1 << 20)]
+  sweeps: List<Change> = [
+    :place(buy(end, 999, 1 << 20)),
+    :cancel(end),
+    :place(sell(end + 1, 0, 1 << 20)),
+  ]
   var store = Store.open("book", @tuning)
   expect store.agrees_with(@model)
   _ = store.commit(@history[@acknowledged..] + sweeps)
@@ -257,21 +246,21 @@ test "a fault at any step of a commit of several log blocks keeps its first chan
   set_time_limit(120s)
   create("book")
   var rng = random.new(1)
-  var caller = Caller { history: random_history(edit rng, 250), tuning: Tuning {} }
-  var store = Store.open("book", caller.tuning)
-  caller.send(edit store, 10)
+  var workload = Workload { history: random_history(edit rng, 250), tuning: Tuning {} }
+  var store = Store.open("book", workload.tuning)
+  workload.send(edit store, 10)
 
   // The steps are three writes, a sync, and the write that marks the end.
   fault = each(Fault.power_cut, :failed_change)
   step = each(0..=5)
   seed = if fault == :power_cut { each(0..24) } else { 0 }
-  has_finished = with_fault(fault, step, seed, () => caller.send(edit store, 240))
+  has_finished = with_fault(fault, step, seed, () => workload.send(edit store, 240))
   expect has_finished == (step == 5)
   _ = take store
 
-  caller.expect_recovery()
+  workload.expect_recovery()
   Disk.restart(0)
-  caller.expect_unbroken_ending()
+  workload.expect_unbroken_ending()
 }
 
 test "any history, through any series of faults, ends as it would have with none" (seed: u64) {
@@ -284,7 +273,7 @@ test "any history, through any series of faults, ends as it would have with none
     capacities: Capacities { branch: 8, leaf: 3 + rng.below(20), queue: 2 + rng.below(3) },
   }
 
-  var caller = Caller { history: random_history(edit rng, 800), tuning }
+  var workload = Workload { history: random_history(edit rng, 800), tuning }
   for _ in 0..6 {
     // Some commits take several blocks of the log.
     sizes = List.filled_by(4, _ => if rng.below(4) == 0 {
@@ -294,20 +283,20 @@ test "any history, through any series of faults, ends as it would have with none
     })
 
     var store = Store.open("book", tuning)
-    expect store.progress() == progress_of(caller.model)
-    caller.send(edit store, rng.below(3))
-    with_random_fault(edit rng, () => for size in sizes { caller.send(edit store, size) })
+    expect store.progress() == progress_of(workload.model)
+    workload.send(edit store, rng.below(3))
+    with_random_fault(edit rng, () => for size in sizes { workload.send(edit store, size) })
     _ = take store
 
     for _ in 0..rng.below(3) {
       with_random_fault(edit rng, () => { _ = Store.open("book", tuning) })
     }
 
-    caller.expect_recovery()
+    workload.expect_recovery()
     if rng.below(2) == 0 { Disk.restart(rng.below(1000)) }
   }
 
-  caller.expect_unbroken_ending()
+  workload.expect_unbroken_ending()
 }
 
 fn with_random_fault(edit rng: random.Rng, work: fn() fails io.Error | Damaged | Unavailable) {
@@ -395,11 +384,11 @@ test "a checkpoint that a crash left isn't copied into an older backup of the pa
   create("book")
   backup = io.read("book/pages")
   var store = Store.open("book", tiny)
-  _ = store.commit([sell(1, 100, 2)])
+  _ = store.commit([:place(sell(1, 100, 2))])
   store.close()
 
   store = Store.open("book", tiny)
-  _ = store.commit([sell(2, 200, 2)])
+  _ = store.commit([:place(sell(2, 200, 2))])
   fail_after_rename(store)
   expect io.exists("book/checkpoint")
 
@@ -633,8 +622,8 @@ test "files from any books and histories are recovered if they belong together, 
   var rng = random.new(seed), archive = Archive {}
   for _ in 0..2 { archive.add_book() }
   for id in 0..6 {
-    change = if rng.below(2) == 0 { buy(id, 100, 1 + id) } else { sell(id, 100 - id, 1 + id) }
-    archive.add_run(rng.below(archive.backups.size), change)
+    offer = if rng.below(2) == 0 { buy(id, 100, 1 + id) } else { sell(id, 100 - id, 1 + id) }
+    archive.add_run(rng.below(archive.backups.size), :place(offer))
   }
 
   for backup, Backup { pages, .. } in archive.backups {
@@ -664,15 +653,15 @@ test "files from any books and histories are recovered if they belong together, 
 
 test "a checkpoint isn't copied into other pages, even if their header can't be read" {
   create("book")
-  commit_and_close([buy(1, 90, 1)])
+  commit_and_close([:place(buy(1, 90, 1))])
   var other = io.read("book/pages")
   other[20] ^= 1
 
   put_back(Map())
   create("book")
-  commit_and_close([sell(1, 100, 1)])
+  commit_and_close([:place(sell(1, 100, 1))])
   var store = Store.open("book", tiny)
-  _ = store.commit([sell(2, 100, 1)])
+  _ = store.commit([:place(sell(2, 100, 1))])
   fail_after_rename(store)
 
   io.save("book/pages", other)

@@ -1,15 +1,17 @@
 #!/bin/sh
 # A book from before owners opens after a kill, takes owned offers, and lets its own be repriced.
 #
-# The last version without owners made the book in old_book.tar.gz. Offers 1 to 3 have traded in full,
-# and 310 others sell the largest quantity at the largest price, under the even ids from $first on. So
-# its queue, its index and its log each have a full block. The last 90 of them, and offer 3, are only
-# in the log.
+# The last version without owners made the book in book_before_owners.tar.gz. Offers 1 to 3 have traded
+# in full, and 310 others sell the largest quantity at the largest price, under the even ids from $first
+# on. So its queue, its index and its log each have a full block. The last 90 of them, and offer 3, are
+# only in the log.
+#
+# It has no seal either, but the checks that are made of such books are tested in unsealed_books.py.
 set -eu
 
 most=9223372036854775807
 first=9000000000000000000
-tar -xzf "$(dirname "$0")/old_book.tar.gz"
+tar -xzf "$(dirname "$0")/book_before_owners.tar.gz"
 
 "$PROGRAM" book run > out <<END
 matches
