@@ -1,4 +1,5 @@
 import system { FakeDisk }
+import ./faults { with_fault }
 import ./helpers { book_folder }
 
 with Fs, Disk, FileInfo, FileControl = FakeDisk.new()
@@ -40,18 +41,9 @@ test "a staged page reads back, and is gone after a reopen" {
 
 test "a checkpoint is whole or absent, wherever the power fails" {
   var pages = new_file()
-  Disk.garbles_torn_writes = true
   changes = each(0..=20)
-  Disk.power_loss_after = changes
-  is_done = {
-    pages.upgrade()
-    true
-  } catch _ {
-    false
-  }
-
+  is_done = with_fault(:power_cut, changes, each(0..8), () => pages.upgrade())
   if changes == 20 { expect is_done }  // So no step was left out.
-  Disk.restart(each(0..8))
 
   recovered = recovered_file()
   if is_done or recovered.versions(1) == [1] {
@@ -65,9 +57,7 @@ test "a checkpoint is whole or absent, wherever the power fails" {
 
 test "a checkpoint whose copy failed to sync is finished by the next run, and lasts" {
   var pages = new_file()
-  Disk.syncs_before_failure = each(0..6)
-  pages.upgrade() catch _ {}
-  Disk.syncs_before_failure = none
+  _ = with_fault(:failed_sync, each(0..6), garbles: false, () => pages.upgrade())
 
   is_upgraded = recovered_file().versions(1) == [1]
   Disk.restart(0)
@@ -105,16 +95,10 @@ fn leave_unfinished_checkpoint() {
 test "a power cut during the recovery from a kill leaves a checkpoint whole or absent" {
   leave_unfinished_checkpoint()
   changes = each(0..=12)
-  Disk.power_loss_after = changes
-  is_done = {
-    _ = recovered_file()
-    true
-  } catch _ {
-    false
-  }
+  is_done =
+    with_fault(:power_cut, changes, each(0..8), garbles: false, () => { _ = recovered_file() })
 
   if changes == 12 { expect is_done }
-  Disk.restart(each(0..8))
 
   recovered = recovered_file()
   expect recovered.versions(2) == [0, 0] or recovered.versions(3) == [1, 1, 1]

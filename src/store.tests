@@ -2,6 +2,7 @@ import clock { FakeRandom }
 import random
 import system { FakeDisk }
 import ./block { Damaged }
+import ./faults { Fault, fail_after_rename, with_fault }
 import ./helpers { Files, book_folder, buy, files_in, sell, tiny }
 import ./model { Entry, Model, model_of }
 import ./offers { Offer }
@@ -48,24 +49,16 @@ fn Store.agrees_with(edit self, model: Model) -> Bool {
   matches == model.matches
 }
 
-// Runs until something fails, and returns how many commits were acknowledged, and if it closed.
-fn run_commits() -> (Size, Bool) {
-  var acknowledged: Size = 0
-  is_closed = {
-    var store = Store.open("book", tiny)
-    for changes in commits {
-      _ = store.commit(changes)
-      acknowledged += 1
-      store.checkpoint_if_due()
-    }
-
-    store.close()
-    true
-  } catch _ {
-    false
+// Makes all of `commits` and closes the book, counting those that are acknowledged.
+fn run_commits(edit acknowledged: Size) {
+  var store = Store.open("book", tiny)
+  for changes in commits {
+    _ = store.commit(changes)
+    acknowledged += 1
+    store.checkpoint_if_due()
   }
 
-  (acknowledged, is_closed)
+  store.close()
 }
 
 fn first_commits(count: Size) -> List<Change> {
@@ -96,23 +89,20 @@ const disk_steps = 150
 test "a power cut at any step loses nothing that was acknowledged" {
   set_time_limit(120s)
   create("book")
-  Disk.garbles_torn_writes = true
+  var acknowledged: Size = 0
   step = each(0..=disk_steps)
-  Disk.power_loss_after = step
-  (acknowledged, is_closed) = run_commits()
+  is_closed = with_fault(:power_cut, step, each(0..3), () => run_commits(edit acknowledged))
   if step == disk_steps { expect is_closed }
-  Disk.restart(each(0..3))
   expect_recovery(acknowledged)
 }
 
 test "a disk error at any step loses nothing that was acknowledged" {
   set_time_limit(120s)
   create("book")
+  var acknowledged: Size = 0
   step = each(0..=disk_steps)
-  Fs.failing_changes = [step]
-  (acknowledged, is_closed) = run_commits()
+  is_closed = with_fault(:failed_change, step, garbles: false, () => run_commits(edit acknowledged))
   if step == disk_steps { expect is_closed }
-  Fs.failing_changes = []
   expect_recovery(acknowledged)
 }
 
@@ -121,16 +111,10 @@ test "a power cut at any step of a recovery loses nothing" {
   create("book")
   _ = Store.open("book", tiny).commit(first_commits(3))
   step = each(0..=disk_steps)
-  Disk.power_loss_after = step
-  is_open = {
-    _ = Store.open("book", tiny)
-    true
-  } catch _ {
-    false
-  }
+  is_open =
+    with_fault(:power_cut, step, each(0..3), garbles: false, () => { _ = Store.open("book", tiny) })
 
   if step == disk_steps { expect is_open }
-  Disk.restart(each(0..3))
   expect_recovery(3)
 }
 
@@ -211,37 +195,6 @@ fn Workload.expect_unbroken_ending(self) {
   expect store.agrees_with(model_of(@history + sweeps))
 }
 
-// A `failed_call` may also be one that opens or reads.
-type Fault = power_cut | failed_change | failed_call | failed_sync
-
-// Runs `work` with a fault after `step` steps of its kind, and returns whether it finished. `seed`
-// chooses which unsynced writes a power cut keeps.
-fn with_fault(
-  fault: Fault,
-  step: Int,
-  seed: Int,
-  work: fn() fails io.Error | Damaged | Unavailable,
-) -> Bool {
-  Disk.garbles_torn_writes = true
-  match fault {
-    :power_cut => Disk.power_loss_after = step
-    :failed_change => Disk.failing_changes = [step]
-    :failed_call => Disk.failing_calls = [step]
-    :failed_sync => Disk.syncs_before_failure = step
-  }
-
-  has_finished = {
-    work()
-    true
-  } catch io.Error(_) {
-    false
-  }
-
-  (Disk.failing_changes, Disk.failing_calls, Disk.syncs_before_failure) = ([], [], none)
-  if fault == :power_cut { Disk.restart(seed) }
-  has_finished
-}
-
 test "a fault at any step of a commit of several log blocks keeps its first changes, in order" {
   set_time_limit(120s)
   create("book")
@@ -309,7 +262,9 @@ fn with_random_fault(edit rng: random.Rng, work: fn() fails io.Error | Damaged |
 
 test "a closed book is one file, and isn't made again" {
   create("book")
-  expect run_commits() == (commits.size, true)
+  var acknowledged: Size = 0
+  run_commits(edit acknowledged)
+  expect acknowledged == commits.size
   expect io.list_names("book") == ["pages"]
   expect create("book") fails Unavailable.exists
   expect_recovery(commits.size)
@@ -373,11 +328,10 @@ test "whichever file is harmed after a kill, the book has all that was acknowled
   expect is_whole
 }
 
-// Closes a store with a disk error, which leaves its checkpoint to be copied.
-fn fail_after_rename(take store: Store) {
-  Disk.syncs_before_failure = 3
-  expect store.close() fails io.Error { .. }
-  Disk.syncs_before_failure = none
+// Leaves a store's last checkpoint still to be copied.
+fn fail_to_close(take store: Store) {
+  var unclosed: Store? = store
+  fail_after_rename(() => if unclosed.take() is some(closing) { closing.close() })
 }
 
 test "a checkpoint that a crash left isn't copied into an older backup of the pages" {
@@ -389,8 +343,7 @@ test "a checkpoint that a crash left isn't copied into an older backup of the pa
 
   store = Store.open("book", tiny)
   _ = store.commit([:place(sell(2, 200, 2))])
-  fail_after_rename(store)
-  expect io.exists("book/checkpoint")
+  fail_to_close(store)
 
   Fs.files["book/pages"] = backup
   expect Store.open("book", tiny) fails Damaged {
@@ -416,7 +369,7 @@ test "any backup of the pages, put back after any crash, gives a book that once 
   }
 
   step = each(0..=50)
-  has_finished = with_fault(:failed_change, step, 0, () => commit_and_close(commits[3]))
+  has_finished = with_fault(:failed_change, step, () => commit_and_close(commits[3]))
   if step == 50 { expect has_finished }
 
   restored = each(0..backups.size)
@@ -596,7 +549,7 @@ fn Archive.add_run(edit self, from: Size, change: Change) {
   var log_files = book_files()
   log_files.retain((name, _) => name != "pages")
 
-  fail_after_rename(store)
+  fail_to_close(store)
   checkpoint = io.read("book/checkpoint")
 
   // With its log, recovery would make one more checkpoint.
@@ -662,7 +615,7 @@ test "a checkpoint isn't copied into other pages, even if their header can't be 
   commit_and_close([:place(sell(1, 100, 1))])
   var store = Store.open("book", tiny)
   _ = store.commit([:place(sell(2, 100, 1))])
-  fail_after_rename(store)
+  fail_to_close(store)
 
   io.save("book/pages", other)
   expect Store.open("book", tiny) fails Damaged {

@@ -1,6 +1,7 @@
 import io
 import system { FakeDisk }
 import ./block { Damaged }
+import ./faults { fail_after_rename }
 import ./helpers { book_folder }
 import ./page { Page, header_page }
 import ./pager { Pager, marked }
@@ -40,9 +41,7 @@ test "the first checkpoint of pages from before seals is copied into no others" 
   var pager = Pager.open(book_folder(), 4)
   edit page = pager.change(1)
   page = marked(2)
-  Disk.syncs_before_failure = 3
-  expect pager.checkpoint(none) fails io.Error { .. }
-  Disk.syncs_before_failure = none
+  fail_after_rename(() => pager.checkpoint(none))
 
   io.save("book/pages", unsealed_file(3))
   expect Pager.open(book_folder(), 4) fails Damaged {
