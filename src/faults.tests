@@ -2,6 +2,7 @@
 import io
 import system { FakeDisk }
 import ./block { Damaged }
+import ./helpers { Files, put_back }
 import ./store { Unavailable }
 
 with Fs, Disk, FileInfo, FileControl = FakeDisk.new()
@@ -47,4 +48,36 @@ const syncs_up_to_rename = 3
 pub fn fail_after_rename(work: fn() fails io.Error | Damaged | Unavailable) {
   expect not with_fault(:failed_sync, syncs_up_to_rename, work: work)
   expect io.exists("book/checkpoint")
+}
+
+// A plain test and a scene reach their fake disks in different ways, so each has one of these.
+pub trait Snapshots {
+  take_after(self, changes: Int)
+
+  // All of the snapshot's files, by path, or none if it hasn't been taken.
+  files(self) -> Files?
+}
+
+pub data PlainDisk {}
+
+pub PlainDisk is Snapshots {
+  fn take_after(self, changes: Int) { Disk.snapshot_at = changes }
+  fn files(self) -> Files? {
+    if Disk.has_snapshot() { Disk.at_snapshot().files } else { none }
+  }
+}
+
+// Runs `work`, and then leaves a folder as a kill would have, after `step` changes to the disk.
+// Returns false if it made no more than that.
+pub fn kill_at<E>(disk: any Snapshots, folder: Str, step: Int, work: fn() fails E) -> Bool {
+  disk.take_after(step)
+  work()
+  left = disk.files() else return false
+  var files = Map<Text, List<u8>>()
+  for path, contents in left {
+    if path.strip_prefix("{folder}/") is some(name) { files[name] = contents }
+  }
+
+  put_back("./{folder}", files)
+  true
 }

@@ -28,12 +28,19 @@ pub fn book_folder() -> io.Folder {
 // The contents of each file in a folder, by name.
 pub type Files = Map<Text, List<u8>>
 
-// Picks a folder's files out of all those on a fake disk.
-pub fn files_in(all: Map<Text, List<u8>>, folder: Str) -> Files {
+pub fn files_in(folder: Path) -> Files {
   var files = Map<Text, List<u8>>()
-  for path, contents in all {
-    if path.strip_prefix("{folder}/") is some(name) { files[name] = contents }
-  }
-
+  for name in io.list_names(folder) { files[name] = io.read("{folder}/{name}") }
   files
+}
+
+// Copies files over those in a folder, as `cp` would.
+pub fn copy_in(folder: Path, files: Files) {
+  for name, contents in files { io.save("{folder}/{name}", contents) }
+}
+
+// Leaves a folder with just these files.
+pub fn put_back(folder: Path, files: Files) {
+  for name in io.list_names(folder) { io.remove("{folder}/{name}") }
+  copy_in(folder, files)
 }

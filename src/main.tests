@@ -5,7 +5,8 @@ import server/scenarios {
   start_command, becomes_true, main_host, power_loss, remove_file, write_file,
 }
 import ./caller
-import ./helpers { Files, files_in, tiny }
+import ./faults { Snapshots, kill_at }
+import ./helpers { Files, copy_in, files_in, put_back, tiny }
 import ./book { Change }
 import ./offers { OfferId, Price }
 
@@ -767,32 +768,31 @@ test "whatever fails, a resent offer isn't refused for a reprice that came after
   })
 }
 
-fn book_files() -> Files { main_host().edit_disk(disk => files_in(disk.files, "b")) }
+data HostDisk {}
 
-// Runs a command, and then leaves the files as a kill would have, after `step` changes to the disk.
-// Returns false if it made no more than that.
-fn kill_at(step: Int, arguments: Str) -> Bool {
-  main_host().edit_disk(disk => { disk.snapshot_at = step })
-  _ = output_of(arguments)
-  main_host().edit_disk(disk => {
-    was_killed = disk.has_snapshot()
-    disk = disk.at_snapshot()
-    was_killed
-  })
-}
+HostDisk is Snapshots {
+  fn take_after(self, changes: Int) {
+    main_host().edit_disk(disk => { disk.snapshot_at = changes })
+  }
 
-fn put_back(files: Files) {
-  for name, _ in book_files() { remove_file("b/{name}") }
-  for name, contents in files { write_file("b/{name}", contents) }
+  // A scene may be killed many times, so its disk mustn't keep the snapshot, or the next would hold
+  // it.
+  fn files(self) -> Files? {
+    main_host().edit_disk(disk => {
+      was_taken = disk.has_snapshot()
+      disk = disk.at_snapshot()
+      if was_taken { some(copy disk.files) } else { none }
+    })
+  }
 }
 
 // Kills a command as soon as it has made its checkpoint, and so before that's copied.
 fn kill_before_copy(arguments: Str) {
-  before = book_files()
+  before = files_in("b")
   for step in 0..50 {
-    expect kill_at(step, arguments)
-    if book_files().has("checkpoint") { return }
-    put_back(before)
+    expect kill_at(HostDisk {}, "b", step, () => { _ = output_of(arguments) })
+    if files_in("b").has("checkpoint") { return }
+    put_back("b", before)
   }
 
   panic("the command makes a checkpoint")
@@ -818,9 +818,9 @@ test "a damaged checkpoint is refused as it is, and removing it gives the whole 
     if each(true, false) { checkpoint.truncate(8192) } else { checkpoint[8300] ^= 1 }
     write_file("b/checkpoint", checkpoint)
 
-    before = book_files()
+    before = files_in("b")
     expect run_command("b levels") == damaged("its checkpoint can't be read")
-    is_untouched = book_files() == before
+    is_untouched = files_in("b") == before
     expect is_untouched
 
     remove_file("b/checkpoint")
@@ -833,9 +833,9 @@ test "a damaged checkpoint is refused as it is, and removing it gives the whole 
 test "wherever a buy is killed, losing the checkpoint doesn't sell its lot again" with scenarios {
   with_one_lot(() => {
     step = each(0..=40)
-    was_killed = kill_at(step, "b buy 2 100 5")
+    was_killed = kill_at(HostDisk {}, "b", step, () => { _ = output_of("b buy 2 100 5") })
     if step == 40 { expect not was_killed }
-    if not book_files().has("checkpoint") { return }
+    if not files_in("b").has("checkpoint") { return }
     remove_file("b/checkpoint")
 
     answer = run_command("b buy 3 100 5")
@@ -850,11 +850,6 @@ test "wherever a buy is killed, losing the checkpoint doesn't sell its lot again
   })
 }
 
-// Copies files over those in the folder, as `cp` would.
-fn copy_in(files: Files) {
-  for name, contents in files { write_file("b/{name}", contents) }
-}
-
 fn kill_once_answered(change: Str) {
   process = start_command("b run")
   send(process, change)
@@ -864,20 +859,20 @@ fn kill_once_answered(change: Str) {
 
 test "a log isn't replayed on a backup from another history" with scenarios {
   with_one_lot(() => {
-    monday = book_files()
+    monday = files_in("b")
     _ = output_of("b sell 2 90 5")
-    tuesday = book_files()
-    copy_in(monday)
+    tuesday = files_in("b")
+    copy_in("b", monday)
     _ = output_of("b sell 3 120 5")
-    own_pages = book_files()
+    own_pages = files_in("b")
     kill_once_answered("buy 4 100 5")
 
-    copy_in(tuesday)
+    copy_in("b", tuesday)
     for request in ["matches", "check"] {
       expect run_command("b {request}") == damaged("its log doesn't follow from its pages")
     }
 
-    copy_in(own_pages)
+    copy_in("b", own_pages)
     expect output_of("b matches") == "match 1 buyer=4 seller=1 price=100 quantity=5\n"
   })
 }
@@ -994,10 +989,10 @@ test "every operand is read on the command line just as it is in a run" with sce
       operands = List.filled_by(operand_count, at => if at == odd_at { odd } else { "1" })
       line = "{name} {operands.join(" ")}"
       in_run = run_command("c run", "{line}\n")
-      before = book_files()
+      before = files_in("b")
       alone = run_command("b {line}")
       if in_run.stdout.starts_with("refused line") {
-        is_untouched = book_files() == before
+        is_untouched = files_in("b") == before
         expect (alone.exit_code, alone.stdout, is_untouched) == (2, "", true)
       } else {
         expect alone == CommandResult { ..in_run, stdout: in_run.stdout.trim_suffix("end\n") }

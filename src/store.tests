@@ -2,8 +2,8 @@ import clock { FakeRandom }
 import random
 import system { FakeDisk }
 import ./block { Damaged }
-import ./faults { Fault, fail_after_rename, with_fault }
-import ./helpers { Files, book_folder, buy, files_in, sell, tiny }
+import ./faults { Fault, PlainDisk, fail_after_rename, kill_at, with_fault }
+import ./helpers { Files, book_folder, buy, files_in, put_back, sell, tiny }
 import ./model { Entry, Model, model_of }
 import ./offers { Offer }
 
@@ -427,32 +427,18 @@ test "real pages and log blocks hold any mix of the largest offers, with and wit
   expect Store.open("book", Tuning {}).agrees_with(model_of(changes))
 }
 
-fn book_files() -> Files { files_in(Disk.files, "book") }
-
-fn put_back(files: Files) {
-  for name, _ in book_files() { io.remove("book/{name}") }
-  for name, contents in files { io.save("book/{name}", contents) }
-}
-
-// Runs `work`, and returns the files that a kill would have left after `step` changes to the disk.
-fn killed_at(step: Int, work: fn() fails io.Error | Damaged | Unavailable) -> Files {
-  Disk.snapshot_at = step
-  work()
-  files_in(Disk.at_snapshot().files, "book")
-}
-
 // More than the number of changes that one of `commits` and its checkpoint make to the disk.
 const checkpoint_steps = 50
 
 // Returns the book if it opens and passes its audit. A refusal has to leave the files as they were.
 fn open_or_refuse() -> Store? {
-  before = book_files()
+  before = files_in("book")
   {
     var store = Store.open("book", tiny)
     _ = store.audit()
     some(store)
   } catch Damaged(_) {
-    is_untouched = book_files() == before
+    is_untouched = files_in("book") == before
     expect is_untouched
     none
   }
@@ -463,13 +449,14 @@ test "wherever a kill comes and whichever block is then harmed, a refusal change
   create("book")
   commit_and_close(first_commits(2))
   step = each(0..=checkpoint_steps)
-  left = killed_at(step, () => commit_and_close(commits[2]))
+  _ = kill_at(PlainDisk {}, "book", step, () => commit_and_close(commits[2]))
+  left = files_in("book")
   if step == checkpoint_steps { expect left.keys() == ["pages"] }
 
   for name, contents in left {
     for at in 0..contents.size by block.block_size {
       for harm in [Harm.flip_bit, :cut_short] {
-        put_back(left)
+        put_back("book", left)
         do_harm(harm, "book/{name}", at + 14)
         var store = open_or_refuse() else continue
         expect [2, 3].any(count => store.agrees_with(model_of(first_commits(count))))
@@ -483,7 +470,7 @@ test "wherever a kill comes and whichever block is then harmed, a refusal change
 fn expect_no_half_copy(left: Files, saved: Size) {
   if not left.has("checkpoint") { return }
   for also_lost in [List<Text>(), ["log"], ["log_end"], ["log", "log_end"]] {
-    put_back(left)
+    put_back("book", left)
     for name in also_lost + ["checkpoint"] { io.remove("book/{name}") }
     has_end =
       io.exists("book/log_end") and block.read_intact(io.open("book/log_end"), 0) is not none
@@ -502,11 +489,12 @@ test "wherever a crash comes, a book that has lost its checkpoint is whole or ca
   commit_and_close(first_commits(2))
   step = each(0..=checkpoint_steps)
   if each(true, false) {
-    expect_no_half_copy(killed_at(step, () => commit_and_close(commits[2])), saved: 2)
+    _ = kill_at(PlainDisk {}, "book", step, () => commit_and_close(commits[2]))
   } else {
     _ = with_fault(:power_cut, step, each(0..8), () => commit_and_close(commits[2]))
-    expect_no_half_copy(book_files(), saved: 2)
   }
+
+  expect_no_half_copy(files_in("book"), saved: 2)
 }
 
 test "wherever its recovery crashes too, such a book is still whole or can't be opened" {
@@ -515,16 +503,16 @@ test "wherever its recovery crashes too, such a book is still whole or can't be 
   commit_and_close(commits[0])
 
   // This checkpoint adds pages, which a second try cuts off.
-  first = killed_at(each(0..=checkpoint_steps), () => commit_and_close(commits[1] + commits[2]))
-  if not first.has("checkpoint") { return }
-  put_back(first)
+  killed_step = each(0..=checkpoint_steps)
+  _ = kill_at(PlainDisk {}, "book", killed_step, () => commit_and_close(commits[1] + commits[2]))
+  if not io.exists("book/checkpoint") { return }
   step = each(0..=checkpoint_steps)
   has_finished = with_fault(each(Fault.failed_change, :power_cut), step, step, () => {
     _ = Store.open("book", tiny)
   })
 
   if step == checkpoint_steps { expect has_finished }
-  expect_no_half_copy(book_files(), saved: 1)
+  expect_no_half_copy(files_in("book"), saved: 1)
 }
 
 // A closed book, and what it holds.
@@ -537,16 +525,16 @@ type Run { from: Size, to: Size, log_files: Files, checkpoint: List<u8> }
 type Archive { backups: List<Backup> = [], runs: List<Run> = [] }
 
 fn Archive.add_book(edit self) {
-  put_back(Map())
+  put_back("book", Map())
   create("book")
   @backups.push(Backup { pages: io.read("book/pages"), model: Model {} })
 }
 
 fn Archive.add_run(edit self, from: Size, change: Change) {
-  put_back(Map.of_pairs([("pages", @backups[from].pages)]))
+  put_back("book", Map.of_pairs([("pages", @backups[from].pages)]))
   var store = Store.open("book", Tuning {})
   _ = store.commit([change])
-  var log_files = book_files()
+  var log_files = files_in("book")
   log_files.retain((name, _) => name != "pages")
 
   fail_to_close(store)
@@ -594,7 +582,7 @@ test "files from any books and histories are recovered if they belong together, 
         expected = logged.end_from(expected)
       }
 
-      put_back(files)
+      put_back("book", files)
       var opened = open_or_refuse()
       expect (opened is none) == (expected is none)
       if edit opened is some(store) {
@@ -610,7 +598,7 @@ test "a checkpoint isn't copied into other pages, even if their header can't be 
   var other = io.read("book/pages")
   other[20] ^= 1
 
-  put_back(Map())
+  put_back("book", Map())
   create("book")
   commit_and_close([:place(sell(1, 100, 1))])
   var store = Store.open("book", tiny)
