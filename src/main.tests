@@ -13,10 +13,17 @@ import ./offers { OfferId, Price }
 // Every second commit of a run brings on a checkpoint.
 const scene_tuning = Tuning { ..tiny, log_blocks: 2 }
 
+// These run a scene on a machine that has no book yet.
+pub fn with_real_sizes(scene: fn()) { scenarios.run(main, autostart: false, scene) }
+
+pub fn with_tiny_sizes(scene: fn()) {
+  scenarios.run(() => main_with(scene_tuning), autostart: false, scene)
+}
+
 // Runs a scene with a book in the folder b, where offers 1 to 3 sell 2 at 100, and 4 sells 2
 // at 101.
-fn with_book(scene: fn()) {
-  scenarios.run(() => main_with(scene_tuning), autostart: false, () => {
+pub fn with_book(scene: fn()) {
+  with_tiny_sizes(() => {
     for command in ["create", "sell 1 100 2", "sell 2 100 2", "sell 3 100 2", "sell 4 101 2"] {
       _ = output_of("b {command}")
     }
@@ -25,52 +32,13 @@ fn with_book(scene: fn()) {
   })
 }
 
-fn output_of(arguments: Str, input: Str = "") -> Text {
+pub fn output_of(arguments: Str, input: Str = "") -> Text {
   result = run_command(arguments, input)
   expect (result.exit_code, result.stderr) == (0, "")
   result.stdout
 }
 
 const reads: List<Text> = ["b levels", "b matches", "b check"]
-
-test "each command, with the real sizes of pages" with scenarios {
-  scenarios.run(main, autostart: false, () => {
-    expect output_of("b create") == ""
-    expect output_of("b levels") == "" and output_of("b matches") == ""
-    expect output_of("b sell 1 101 5")
-      == "placed 1 sell price=101 offered=5 matched=0 canceled=0 waiting=5\n"
-    for command in ["sell 2 100 3", "sell 3 105 1", "buy 4 90 1", "buy 5 95 2"] {
-      _ = output_of("b {command}")
-    }
-
-    expect output_of("b buy 6 102 4") == """
-      match 1 buyer=6 seller=2 price=100 quantity=3
-      match 2 buyer=6 seller=1 price=101 quantity=1
-      placed 6 buy price=102 offered=4 matched=4 canceled=0 waiting=0
-
-      """
-    expect output_of("b levels") == """
-      level buy price=95 quantity=2
-      level buy price=90 quantity=1
-      level sell price=101 quantity=4
-      level sell price=105 quantity=1
-
-      """
-    expect output_of("b buy 6 102 4")
-      == "unchanged 6 buy price=102 offered=4 matched=4 canceled=0 waiting=0\n"
-    expect output_of("b cancel 1")
-      == "canceled 1 sell price=101 offered=5 matched=1 canceled=4 waiting=0\n"
-    expect output_of("b show 1")
-      == "offer 1 sell price=101 offered=5 matched=1 canceled=4 waiting=0\n"
-    expect output_of("b matches 1") == "match 2 buyer=6 seller=1 price=101 quantity=1\n"
-    expect output_of("b matches 9223372036854775807") == ""
-    expect output_of("b check") == """
-      total buy offered=7 matched=4 canceled=0 waiting=3
-      total sell offered=9 matched=4 canceled=4 waiting=1
-
-      """
-  })
-}
 
 test "each exit code" with scenarios {
   with_book(() => {
@@ -123,7 +91,7 @@ test "whatever fails, a cancel happens completely or not at all" with scenarios 
 }
 
 test "whatever fails, a book is made completely or not at all" with scenarios {
-  scenarios.run(main, autostart: false, () => check_all_or_nothing("b create", reads: reads))
+  with_real_sizes(() => check_all_or_nothing("b create", reads: reads))
 }
 
 test "a run answers each line in order, and goes on past a refusal" with scenarios {
@@ -299,7 +267,7 @@ type Move = rename | relink
 
 test "whenever its name passes to another book, a command keeps to the one that it opened"
     with scenarios {
-  scenarios.run(() => main_with(scene_tuning), autostart: false, () => {
+  with_tiny_sizes(() => {
     move = each(Move.all)
     if move == :relink {
       io.make_folders("first")
@@ -381,63 +349,15 @@ test "`check` in a run finds damage to a page that the run has already read" wit
 }
 
 test "a command leaves the files in a folder that isn't a book" with scenarios {
-  scenarios.run(main, autostart: false, () => {
+  with_real_sizes(() => {
     for name in ["pages", "staging"] { write_file("site/{name}", "someone's notes\n") }
     expect run_command("site levels").exit_code == 4
     expect read_file_bytes("site/staging") is not none
   })
 }
 
-test "an offer keeps its owner, and is the same offer only with that owner" with scenarios {
-  with_book(() => {
-    terms = "5 buy price=90 offered=2 matched=0"
-    expect output_of("b buy 5 90 2 0") == "placed {terms} canceled=0 waiting=2 owner=0\n"
-    expect output_of("b run", "buy 5 90 2 0\ncancel 5\nshow 5\n") == """
-      unchanged {terms} canceled=0 waiting=2 owner=0
-      canceled {terms} canceled=2 waiting=0 owner=0
-      offer {terms} canceled=2 waiting=0 owner=0
-
-      """
-    for (id, offer) in [(5, "buy 5 90 2"), (5, "buy 5 90 2 1"), (1, "sell 1 100 2 0")] {
-      expect run_command("b {offer}")
-        == CommandResult { exit_code: 1, stdout: "refused {id}: a different offer has this id\n" }
-    }
-
-    for owner in ["ann", "-1", "1.5", "9223372036854775808"] {
-      expect run_command("b buy 6 90 2 {owner}").exit_code == 2
-    }
-  })
-}
-
-test "`waiting` lists both sides by rising id, and only what still waits" with scenarios {
-  with_book(() => {
-    expect output_of("b waiting 0") == "" and output_of("b run", "waiting 0\n") == "end\n"
-    most = Int.max_value()
-    offers = "sell {most} 99 3 0\nsell 5 98 1 0\nbuy 0 90 1 0\nbuy 6 90 1 0\nbuy 7 90 1 1\n"
-    _ = output_of("b run", "{offers}cancel 6\nbuy 8 99 2\n")
-    expect output_of("b waiting 0") == """
-      offer 0 buy price=90 offered=1 matched=0 canceled=0 waiting=1 owner=0
-      offer {most} sell price=99 offered=3 matched=1 canceled=0 waiting=2 owner=0
-
-      """
-  })
-}
-
-test "`trades` gives an owner's side of each match, and the other owner if there is one"
-    with scenarios {
-  with_book(() => {
-    expect output_of("b trades 7") == "" and output_of("b run", "trades 7\n") == "end\n"
-    _ = output_of("b run", "buy 5 105 1 7\nbuy 6 100 1\nsell 7 99 3 7\nbuy 8 100 2 0\n")
-    sale = "trade 3 sell offer=7 price=99 quantity=2 with=0\n"
-    expect output_of("b trades 7") == "trade 1 buy offer=5 price=100 quantity=1\n{sale}"
-    expect output_of("b trades 7 1") == sale and output_of("b trades 7 2") == sale
-    expect output_of("b trades 7 3") == "" and output_of("b trades 7 9223372036854775807") == ""
-    expect output_of("b trades 0") == "trade 3 buy offer=8 price=99 quantity=2 with=7\n"
-  })
-}
-
 // Adds offers 5 to 7 of owner 7's, on both sides, and offer 10 of owner 8's.
-fn with_owned_book(scene: fn()) {
+pub fn with_owned_book(scene: fn()) {
   with_book(() => {
     _ = output_of("b run", "sell 5 100 2 7\nbuy 6 90 2 7\nsell 7 99 2 7\nsell 10 100 1 8\n")
     scene()
@@ -485,139 +405,6 @@ test "a bad owner on the command line exits with 2" with scenarios {
   })
 }
 
-test "members trade, are stopped at their own offers, and withdraw" with scenarios {
-  scenarios.run(main, autostart: false, () => {
-    expect output_of("bikes create") == ""
-
-    first = """
-      sell 30 100 2 8
-      sell 20 100 3 7
-      sell 10 100 4
-      buy 40 110 9 7
-      levels
-      buy 5 90 2 7
-      buy 41 100 1 0
-      waiting 7
-
-      """
-    expect output_of("bikes run", first) == """
-      placed 30 sell price=100 offered=2 matched=0 canceled=0 waiting=2 owner=8
-      placed 20 sell price=100 offered=3 matched=0 canceled=0 waiting=3 owner=7
-      placed 10 sell price=100 offered=4 matched=0 canceled=0 waiting=4
-      match 1 buyer=40 seller=30 price=100 quantity=2
-      placed 40 buy price=110 offered=9 matched=2 canceled=7 waiting=0 owner=7
-      level sell price=100 quantity=7
-      end
-      placed 5 buy price=90 offered=2 matched=0 canceled=0 waiting=2 owner=7
-      match 2 buyer=41 seller=20 price=100 quantity=1
-      placed 41 buy price=100 offered=1 matched=1 canceled=0 waiting=0 owner=0
-      offer 5 buy price=90 offered=2 matched=0 canceled=0 waiting=2 owner=7
-      offer 20 sell price=100 offered=3 matched=1 canceled=0 waiting=2 owner=7
-      end
-
-      """
-
-    second = """
-      buy 40 110 9 7
-      buy 40 110 9 8
-      buy 40 110 9
-      sell 10 100 4 0
-      buy 50 100 1 ann
-      withdraw 9223372036854775808
-      cancel 40
-      waiting 9223372036854775807
-      trades 99
-      withdraw 99
-
-      """
-    expect run_command("bikes run", second) == CommandResult {
-      exit_code: 1,
-      stdout: """
-        unchanged 40 buy price=110 offered=9 matched=2 canceled=7 waiting=0 owner=7
-        refused 40: a different offer has this id
-        refused 40: a different offer has this id
-        refused 10: a different offer has this id
-        refused line 5: an owner is a whole number from 0 to 9223372036854775807
-        refused line 6: an owner is a whole number from 0 to 9223372036854775807
-        unchanged 40 buy price=110 offered=9 matched=2 canceled=7 waiting=0 owner=7
-        end
-        end
-        withdrawn owner=99 offers=0
-
-        """,
-    }
-
-    expect output_of("bikes sell 42 80 6 7")
-      == "placed 42 sell price=80 offered=6 matched=0 canceled=6 waiting=0 owner=7\n"
-    expect output_of("bikes withdraw 7") == """
-      canceled 5 buy price=90 offered=2 matched=0 canceled=2 waiting=0 owner=7
-      canceled 20 sell price=100 offered=3 matched=1 canceled=2 waiting=0 owner=7
-      withdrawn owner=7 offers=2
-
-      """
-
-    third = """
-      withdraw 7
-      withdraw 0
-      sell 43 100 5 7
-      buy 44 100 1 0
-      buy 45 100 1
-      buy 46 105 2 7
-      waiting 7
-      trades 0 2
-      check
-
-      """
-    expect output_of("bikes run", third) == """
-      withdrawn owner=7 offers=0
-      withdrawn owner=0 offers=0
-      placed 43 sell price=100 offered=5 matched=0 canceled=0 waiting=5 owner=7
-      match 3 buyer=44 seller=10 price=100 quantity=1
-      placed 44 buy price=100 offered=1 matched=1 canceled=0 waiting=0 owner=0
-      match 4 buyer=45 seller=10 price=100 quantity=1
-      placed 45 buy price=100 offered=1 matched=1 canceled=0 waiting=0
-      match 5 buyer=46 seller=10 price=100 quantity=2
-      placed 46 buy price=105 offered=2 matched=2 canceled=0 waiting=0 owner=7
-      offer 43 sell price=100 offered=5 matched=0 canceled=0 waiting=5 owner=7
-      end
-      trade 3 buy offer=44 price=100 quantity=1
-      end
-      total buy offered=16 matched=7 canceled=9 waiting=0
-      total sell offered=20 matched=7 canceled=8 waiting=5
-
-      """
-    expect output_of("bikes trades 7") == """
-      trade 1 buy offer=40 price=100 quantity=2 with=8
-      trade 2 sell offer=20 price=100 quantity=1 with=0
-      trade 5 buy offer=46 price=100 quantity=2
-
-      """
-  })
-}
-
-test "`reprice` prints its matches and then the offer, or says why it did nothing" with scenarios {
-  with_owned_book(() => {
-    terms = "6 buy price=99 offered=2 matched=0 canceled=2 waiting=0 owner=7"
-    expect output_of("b reprice 6 99") == "repriced {terms}\n"
-    expect output_of("b reprice 6 90") == "unchanged {terms}\n"
-
-    _ = output_of("b buy 8 90 3")
-    expect output_of("b reprice 8 99") == """
-      match 1 buyer=8 seller=7 price=99 quantity=2
-      repriced 8 buy price=99 offered=3 matched=2 canceled=0 waiting=1
-
-      """
-    expect output_of("b reprice 8 99")
-      == "unchanged 8 buy price=99 offered=3 matched=2 canceled=0 waiting=1\n"
-
-    expect run_command("b reprice 9 100")
-      == CommandResult { exit_code: 1, stdout: "refused 9: no offer has this id\n" }
-    for operands in ["8", "x 99", "-1 99", "8 -1", "8 1.5", "8 9223372036854775808", "8 99 1"] {
-      expect run_command("b reprice {operands}").exit_code == 2
-    }
-  })
-}
-
 // Adds offer 8, which at 100 would take three pages of offers and still have some left to queue.
 fn with_large_bid(scene: fn()) {
   with_owned_book(() => {
@@ -633,108 +420,6 @@ test "whatever fails, a reprice happens completely or not at all" with scenarios
 test "a reprice and another command at once act as if one ran after the other" with scenarios {
   other = each("b reprice 8 100", "b reprice 8 95", "b sell 9 90 5", "b cancel 8", "b withdraw 9")
   with_large_bid(() => check_concurrent("b reprice 8 100", other, owned_reads, busy: ["in use"]))
-}
-
-test "offers are marked down and bids are raised" with scenarios {
-  scenarios.run(main, autostart: false, () => {
-    expect output_of("chairs create") == ""
-
-    offers = """
-      sell 1 120 5 7
-      buy 2 120 2 8
-      sell 3 110 1
-      sell 4 110 2 9
-      buy 5 100 1 8
-      buy 6 95 1
-      buy 7 90 4
-
-      """
-    expect output_of("chairs run", offers) == """
-      placed 1 sell price=120 offered=5 matched=0 canceled=0 waiting=5 owner=7
-      match 1 buyer=2 seller=1 price=120 quantity=2
-      placed 2 buy price=120 offered=2 matched=2 canceled=0 waiting=0 owner=8
-      placed 3 sell price=110 offered=1 matched=0 canceled=0 waiting=1
-      placed 4 sell price=110 offered=2 matched=0 canceled=0 waiting=2 owner=9
-      placed 5 buy price=100 offered=1 matched=0 canceled=0 waiting=1 owner=8
-      placed 6 buy price=95 offered=1 matched=0 canceled=0 waiting=1
-      placed 7 buy price=90 offered=4 matched=0 canceled=0 waiting=4
-
-      """
-
-    expect output_of("chairs reprice 1 110")
-      == "repriced 1 sell price=110 offered=5 matched=2 canceled=0 waiting=3 owner=7\n"
-
-    expect output_of("chairs run", "reprice 3 110\nlevels\nbuy 8 110 4 8\nwaiting 7\n") == """
-      unchanged 3 sell price=110 offered=1 matched=0 canceled=0 waiting=1
-      level buy price=100 quantity=1
-      level buy price=95 quantity=1
-      level buy price=90 quantity=4
-      level sell price=110 quantity=6
-      end
-      match 2 buyer=8 seller=3 price=110 quantity=1
-      match 3 buyer=8 seller=4 price=110 quantity=2
-      match 4 buyer=8 seller=1 price=110 quantity=1
-      placed 8 buy price=110 offered=4 matched=4 canceled=0 waiting=0 owner=8
-      offer 1 sell price=110 offered=5 matched=3 canceled=0 waiting=2 owner=7
-      end
-
-      """
-
-    expect output_of(
-      "chairs run",
-      "sell 9 130 3 9\nreprice 1 92\nreprice 7 130\ntrades 7\nlevels\n",
-    ) == """
-      placed 9 sell price=130 offered=3 matched=0 canceled=0 waiting=3 owner=9
-      match 5 buyer=5 seller=1 price=100 quantity=1
-      match 6 buyer=6 seller=1 price=95 quantity=1
-      repriced 1 sell price=92 offered=5 matched=5 canceled=0 waiting=0 owner=7
-      match 7 buyer=7 seller=9 price=130 quantity=3
-      repriced 7 buy price=130 offered=4 matched=3 canceled=0 waiting=1
-      trade 1 sell offer=1 price=120 quantity=2 with=8
-      trade 4 sell offer=1 price=110 quantity=1 with=8
-      trade 5 sell offer=1 price=100 quantity=1 with=8
-      trade 6 sell offer=1 price=95 quantity=1
-      end
-      level buy price=130 quantity=1
-      end
-
-      """
-
-    refusals = """
-      reprice 1 50
-      reprice 99 50
-      reprice 7 -1
-      reprice x 5
-      reprice 7 9223372036854775808
-      show 7
-
-      """
-    expect run_command("chairs run", refusals) == CommandResult {
-      exit_code: 1,
-      stdout: """
-        unchanged 1 sell price=92 offered=5 matched=5 canceled=0 waiting=0 owner=7
-        refused 99: no offer has this id
-        refused line 3: a price is a whole number from 0 to 9223372036854775807
-        refused line 4: an id is a whole number from 0 to 9223372036854775807
-        refused line 5: a price is a whole number from 0 to 9223372036854775807
-        offer 7 buy price=130 offered=4 matched=3 canceled=0 waiting=1
-
-        """,
-    }
-
-    expect output_of("chairs reprice 7 9223372036854775807")
-      == "repriced 7 buy price=9223372036854775807 offered=4 matched=3 canceled=0 waiting=1\n"
-
-    expect output_of("chairs run", "reprice 7 0\nlevels\ncancel 7\ncheck\n") == """
-      repriced 7 buy price=0 offered=4 matched=3 canceled=0 waiting=1
-      level buy price=0 quantity=1
-      end
-      canceled 7 buy price=0 offered=4 matched=3 canceled=1 waiting=0
-      total buy offered=12 matched=11 canceled=1 waiting=0
-      total sell offered=11 matched=11 canceled=0 waiting=0
-
-      """
-  })
 }
 
 test "whatever fails, resent reprices don't move an offer again" with scenarios {
@@ -800,7 +485,7 @@ fn kill_before_copy(arguments: Str) {
 
 // Runs a scene with the real sizes of pages, and a book in which offer 1 sells 5 at 100.
 fn with_one_lot(scene: fn()) {
-  scenarios.run(main, autostart: false, () => {
+  with_real_sizes(() => {
     for command in ["b create", "b sell 1 100 5"] { _ = output_of(command) }
     scene()
   })
@@ -898,7 +583,7 @@ fn shown_price(id: OfferId) -> Price? {
 
 test "after output is lost unread, a cancel that came before its offer doesn't cancel it"
     with scenarios {
-  scenarios.run(main, autostart: false, () => {
+  with_real_sizes(() => {
     _ = output_of("b create")
     lines = ["cancel 9", "sell 9 100 5", "sell 10 100 1"]
     process = start_command("b run", has_piped_output: true)
@@ -927,7 +612,7 @@ test "after output is lost unread, a cancel that came before its offer doesn't c
 }
 
 test "a number with a sign is a wrong command line, and leading zeros are fine" with scenarios {
-  scenarios.run(main, autostart: false, () => {
+  with_real_sizes(() => {
     expect output_of("desks create") == ""
     expect run_command("desks run", "cancel 9\nsell 9 100 5\nsell 10 100 1\nsell +3 100 5\n")
       == CommandResult {
@@ -968,7 +653,7 @@ test "a number with a sign is a wrong command line, and leading zeros are fine" 
 
 test "every operand is read on the command line just as it is in a run" with scenarios {
   set_time_limit(120s)
-  scenarios.run(main, autostart: false, () => {
+  with_real_sizes(() => {
     for book in ["b", "c"] { _ = output_of("{book} create") }
     (name, operand_count) = each(
       ("buy", 4),
@@ -1001,87 +686,8 @@ test "every operand is read on the command line just as it is in a run" with sce
   })
 }
 
-test "lamps are repriced, resent and mistyped, and their totals pass the largest number"
-    with scenarios {
-  scenarios.run(main, autostart: false, () => {
-    expect run_command("lamps levels") == CommandResult {
-      exit_code: 2,
-      stderr: "offers: there's no book there, so create one first\n",
-    }
-
-    expect output_of("lamps create") == ""
-
-    offers = """
-      sell 1 100 1
-      sell 2 100 2 8
-      sell 3 100 2 7
-      reprice 1 101
-      reprice 1 100
-      buy 4 90 9 7
-      reprice 4 100
-      buy 4 90 9 7
-      buy 4 100 9 7
-      buy 5 100 3
-
-      """
-    expect run_command("lamps run", offers) == CommandResult {
-      exit_code: 1,
-      stdout: """
-        placed 1 sell price=100 offered=1 matched=0 canceled=0 waiting=1
-        placed 2 sell price=100 offered=2 matched=0 canceled=0 waiting=2 owner=8
-        placed 3 sell price=100 offered=2 matched=0 canceled=0 waiting=2 owner=7
-        repriced 1 sell price=101 offered=1 matched=0 canceled=0 waiting=1
-        repriced 1 sell price=100 offered=1 matched=0 canceled=0 waiting=1
-        placed 4 buy price=90 offered=9 matched=0 canceled=0 waiting=9 owner=7
-        match 1 buyer=4 seller=2 price=100 quantity=2
-        repriced 4 buy price=100 offered=9 matched=2 canceled=7 waiting=0 owner=7
-        refused 4: a different offer has this id
-        unchanged 4 buy price=100 offered=9 matched=2 canceled=7 waiting=0 owner=7
-        match 2 buyer=5 seller=3 price=100 quantity=2
-        match 3 buyer=5 seller=1 price=100 quantity=1
-        placed 5 buy price=100 offered=3 matched=3 canceled=0 waiting=0
-
-        """,
-    }
-
-    mistyped = "\nbid 6 100 1\nsell 6 100 0\n  sell\t6 100 1\r\nmatches x\nsell 7 100 2"
-    expect run_command("lamps run", mistyped) == CommandResult {
-      exit_code: 1,
-      stdout: """
-        refused line 2: expected buy, sell, reprice, cancel, withdraw, show, waiting, trades, levels, matches or check, and its operands
-        refused line 3: a quantity is a whole number from 1 to 9223372036854775807
-        placed 6 sell price=100 offered=1 matched=0 canceled=0 waiting=1
-        refused line 5: a match's number is a whole number from 0 to 9223372036854775807
-        refused line 6: the input ended in the middle of it
-
-        """,
-    }
-
-    expect run_command("lamps create")
-      == CommandResult { exit_code: 2, stderr: "offers: there's already a book there\n" }
-
-    most = Int.max_value()
-    largest = "sell 8 {most} {most}\nsell 9 {most} {most}\nlevels\ncheck\n"
-    expect output_of("lamps run", largest) == """
-      placed 8 sell price={most} offered={most} matched=0 canceled=0 waiting={most}
-      placed 9 sell price={most} offered={most} matched=0 canceled=0 waiting={most}
-      level sell price=100 quantity=1
-      level sell price={most} quantity=18446744073709551614
-      end
-      total buy offered=12 matched=5 canceled=7 waiting=0
-      total sell offered=18446744073709551620 matched=5 canceled=0 waiting=18446744073709551615
-
-      """
-    expect output_of("lamps matches 1") == """
-      match 2 buyer=5 seller=3 price=100 quantity=2
-      match 3 buyer=5 seller=1 price=100 quantity=1
-
-      """
-  })
-}
-
 test "a `pages` that holds someone's notes is reported as damaged" with scenarios {
-  scenarios.run(main, autostart: false, () => {
+  with_real_sizes(() => {
     write_file("notes/pages", "someone's notes\n")
     expect run_command("notes levels") == damaged("page 0 can't be read")
   })
