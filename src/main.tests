@@ -1,5 +1,4 @@
 // These tests run the real main on a simulated machine.
-import file_details
 import server/scenarios {
   CommandResult, HostProcess, check_all_or_nothing, check_concurrent, read_file_bytes, run_command,
   start_command, becomes_true, main_host, power_loss, remove_file, write_file,
@@ -38,33 +37,9 @@ pub fn output_of(arguments: Str, input: Str = "") -> Text {
   result.stdout
 }
 
-const reads: List<Text> = ["b levels", "b matches", "b check"]
+pub const reads: List<Text> = ["b levels", "b matches", "b check"]
 
-table Action | arguments: Str {
-  sweep      | "b buy 8 101 7"
-  small_buy  | "b buy 9 100 3"
-  cancel     | "b cancel 3"
-  levels     | "b levels"
-}
-
-test "two commands at once act as if one ran after the other" (first: Action, second: Action)
-    with scenarios {
-  with_book(() => check_concurrent(first.arguments, second.arguments, reads, busy: ["in use"]))
-}
-
-test "whatever fails, a match of several pages happens completely or not at all" with scenarios {
-  with_book(() => check_all_or_nothing(Action.sweep.arguments, reads: reads))
-}
-
-test "whatever fails, a cancel happens completely or not at all" with scenarios {
-  with_book(() => check_all_or_nothing(Action.cancel.arguments, reads: reads))
-}
-
-test "whatever fails, a book is made completely or not at all" with scenarios {
-  with_real_sizes(() => check_all_or_nothing("b create", reads: reads))
-}
-
-fn match_lines(output: Str) -> List<Str> {
+pub fn match_lines(output: Str) -> List<Str> {
   output.lines().filter(line => line.starts_with("match "))
 }
 
@@ -153,80 +128,11 @@ test "whatever fails, a cancel that came before its offer doesn't cancel it" wit
   })
 }
 
-test "a run whose folder is renamed keeps its matches in its own book" with scenarios {
-  with_book(() => {
-    process = start_command("b run")
-    process.type_text("show 1\n")
-    expect becomes_true(1s, () => process.stdout().contains("offer 1 sell"))
-    io.rename("b", "archive")
-    _ = output_of("b create")
-
-    process.type_text("buy 5 100 1\n")
-    expect becomes_true(1s, () => process.stdout().contains("placed 5 buy"))
-    process.signal(:kill)
-    expect output_of("archive matches") == "match 1 buyer=5 seller=1 price=100 quantity=1\n"
-    expect output_of("b levels") == ""
-  })
-}
-
 // Sends one change to a run, and waits for its answer.
-fn send(process: HostProcess, change: Str) {
+pub fn send(process: HostProcess, change: Str) {
   answered = process.stdout().count("waiting=")
   process.type_text("{change}\n")
   expect becomes_true(1s, () => process.stdout().count("waiting=") > answered)
-}
-
-type Move = rename | relink
-
-test "whenever its name passes to another book, a command keeps to the one that it opened"
-    with scenarios {
-  with_tiny_sizes(() => {
-    move = each(Move.all)
-    if move == :relink {
-      io.make_folders("first")
-      file_details.make_symlink("first", "b")
-    }
-
-    for book in ["b", "second"] { _ = output_of("{book} create") }
-
-    // Each book has a run, and the first also has a command that's waiting for its turn.
-    runs = [start_command("b run"), start_command("second run")]
-    for process in runs { send(process, "sell 1 100 9") }
-    waiter = start_command("b buy 9 100 1")
-    expect not becomes_true(100ms, () => waiter.exit_code() is not none)
-
-    // The runs start logs and make checkpoints on both sides of the move.
-    moved_before = each(2..=5)
-    for id in 2..=5 {
-      if id == moved_before {
-        match move {
-          :rename => {
-            io.rename("b", "first")
-            io.rename("second", "b")
-          }
-          :relink => {
-            io.remove("b")
-            file_details.make_symlink("second", "b")
-          }
-        }
-      }
-
-      send(runs[0], "buy {id} 100 1")
-      send(runs[1], "buy {id + 10} 100 2")
-    }
-
-    for process in runs {
-      if each(true, false) { process.signal(:kill) } else { process.close_input() }
-      expect process.wait_for_exit(1s) is some(0 | 137)
-    }
-
-    expect waiter.wait_for_exit(1s) == 0
-    second = if move == :rename { "b" } else { "second" }
-    expect match_lines(output_of("first matches"))
-      == match_lines(runs[0].stdout() + waiter.stdout())
-    expect match_lines(output_of("{second} matches")) == match_lines(runs[1].stdout())
-    for book in ["first", second] { _ = output_of("{book} check") }
-  })
 }
 
 test "a log that has lost an announced match is reported, and its number isn't used again"
@@ -277,16 +183,7 @@ pub fn with_owned_book(scene: fn()) {
   })
 }
 
-const owned_reads: List<Text> = reads + ["b waiting 7", "b waiting 8", "b trades 7"]
-
-test "whatever fails, a withdrawal happens completely or not at all" with scenarios {
-  with_owned_book(() => check_all_or_nothing("b withdraw 7", reads: owned_reads))
-}
-
-test "a withdrawal and another command at once act as if one ran after the other" with scenarios {
-  other = each("b withdraw 7", "b buy 9 100 3 8", "b sell 9 90 1 7", "b cancel 5", "b waiting 7")
-  with_owned_book(() => check_concurrent("b withdraw 7", other, owned_reads, busy: ["in use"]))
-}
+pub const owned_reads: List<Text> = reads + ["b waiting 7", "b waiting 8", "b trades 7"]
 
 test "whatever fails, a resent withdrawal doesn't cancel an offer that came after it"
     with scenarios {
@@ -301,20 +198,11 @@ test "whatever fails, a resent withdrawal doesn't cancel an offer that came afte
 }
 
 // Adds offer 8, which at 100 would take three pages of offers and still have some left to queue.
-fn with_large_bid(scene: fn()) {
+pub fn with_large_bid(scene: fn()) {
   with_owned_book(() => {
     _ = output_of("b buy 8 90 12 9")
     scene()
   })
-}
-
-test "whatever fails, a reprice happens completely or not at all" with scenarios {
-  with_large_bid(() => check_all_or_nothing("b reprice 8 100", reads: owned_reads))
-}
-
-test "a reprice and another command at once act as if one ran after the other" with scenarios {
-  other = each("b reprice 8 100", "b reprice 8 95", "b sell 9 90 5", "b cancel 8", "b withdraw 9")
-  with_large_bid(() => check_concurrent("b reprice 8 100", other, owned_reads, busy: ["in use"]))
 }
 
 test "whatever fails, resent reprices don't move an offer again" with scenarios {
