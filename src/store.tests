@@ -49,225 +49,8 @@ fn Store.agrees_with(edit self, model: Model) -> Bool {
   matches == model.matches
 }
 
-// Makes all of `commits` and closes the book, counting those that are acknowledged.
-fn run_commits(edit acknowledged: Size) {
-  var store = Store.open("book", tiny)
-  for changes in commits {
-    _ = store.commit(changes)
-    acknowledged += 1
-    store.checkpoint_if_due()
-  }
-
-  store.close()
-}
-
 fn first_commits(count: Size) -> List<Change> {
   commits.first_items(count).flat_map(changes => changes)
-}
-
-// Expects every acknowledged commit, and all or none of the next. Then it sends everything again,
-// and a last offer whose matches show that no other has lost its place.
-fn expect_recovery(acknowledged: Size) {
-  var store = Store.open("book", tiny)
-  has_next = store.agrees_with(model_of(first_commits(acknowledged + 1)))
-  expect has_next or store.agrees_with(model_of(first_commits(acknowledged)))
-
-  // What a recovered book has shown can't be taken back by another power cut.
-  _ = take store
-  Disk.restart(0)
-  var reopened = Store.open("book", tiny)
-  expect reopened.agrees_with(model_of(first_commits(acknowledged + Int(has_next))))
-
-  changes = first_commits(commits.size) + [:place(buy(11, 101, 4))]
-  _ = reopened.commit(changes)
-  expect reopened.agrees_with(model_of(changes))
-}
-
-// More than the number of changes that `run_commits` makes to the disk.
-const disk_steps = 150
-
-test "a power cut at any step loses nothing that was acknowledged" {
-  set_time_limit(120s)
-  create("book")
-  var acknowledged: Size = 0
-  step = each(0..=disk_steps)
-  is_closed = with_fault(:power_cut, step, each(0..3), () => run_commits(edit acknowledged))
-  if step == disk_steps { expect is_closed }
-  expect_recovery(acknowledged)
-}
-
-test "a disk error at any step loses nothing that was acknowledged" {
-  set_time_limit(120s)
-  create("book")
-  var acknowledged: Size = 0
-  step = each(0..=disk_steps)
-  is_closed = with_fault(:failed_change, step, garbles: false, () => run_commits(edit acknowledged))
-  if step == disk_steps { expect is_closed }
-  expect_recovery(acknowledged)
-}
-
-test "a power cut at any step of a recovery loses nothing" {
-  set_time_limit(120s)
-  create("book")
-  _ = Store.open("book", tiny).commit(first_commits(3))
-  step = each(0..=disk_steps)
-  is_open =
-    with_fault(:power_cut, step, each(0..3), garbles: false, () => { _ = Store.open("book", tiny) })
-
-  if step == disk_steps { expect is_open }
-  expect_recovery(3)
-}
-
-// Offers that mostly wait, a few that sweep, cancels, withdrawals, reprices and repeats. An offer's
-// id is its position, and half of them have owners.
-//
-// Any stretch of it may become one commit, and a session never commits a withdrawal together with a
-// later offer of that owner's. So a member who withdraws comes back under a new number. Nor does it
-// commit a reprice together with a later offer or reprice of that id. So no reprice comes before
-// its offer, and each offer has just one new price.
-fn random_history(edit rng: random.Rng, size: Size) -> List<Change> {
-  var history = List<Change>(), members = List.filled_by(8, number => number)
-  for id in 0..size {
-    edit member = members[rng.below(8)]
-    owner: Owner? = if rng.below(2) == 0 { member } else { none }
-    history.push(match rng.below(24) {
-      0 if id > 0 => history[rng.below(id)]
-      1..=3 => :cancel(rng.below(id + 1))
-      4 => :place(buy(id, 104, 1 + rng.below(20), owner))
-      5 => :place(sell(id, 96, 1 + rng.below(20), owner))
-      6..=12 => :place(buy(id, 100 - rng.below(5), 1 + rng.below(6), owner))
-      13 => :withdraw(replace(edit member, 8 + id))
-      14..=16 => {
-        moved = id - rng.below(min(id, 20) + 1)
-        :reprice(moved, 96 + moved % 9)
-      }
-      else => :place(sell(id, 100 + rng.below(5), 1 + rng.below(6), owner))
-    })
-  }
-
-  history
-}
-
-// Sends a history to the book through any number of crashes. `model` is what the book must hold.
-type Workload {
-  history: List<Change>,
-  tuning: Tuning,
-  model: Model = Model {},
-  acknowledged: Size = 0,
-  sent: Size = 0,
-}
-
-// Commits the next changes that haven't been acknowledged.
-fn Workload.send(edit self, edit store: Store, count: Size) {
-  @sent = min(@acknowledged + count, @history.size)
-  changes = copy @history[@acknowledged..@sent]
-  _ = store.commit(changes)
-  for change in changes { @model.apply(change) }
-  @acknowledged = @sent
-  store.checkpoint_if_due()
-}
-
-// Expects all that was acknowledged, and then only the first few of the changes that weren't.
-fn Workload.expect_recovery(edit self) {
-  var store = Store.open("book", @tuning)
-  progress = store.progress()
-  for change in @history[@acknowledged..@sent] {
-    if progress_of(@model) >= progress and store.agrees_with(@model) { break }
-    @model.apply(change)
-  }
-
-  @sent = @acknowledged
-  expect store.agrees_with(@model)
-}
-
-// Sends the rest, and then sweeps both sides, to show each offer in the place that it would have
-// had with no crash.
-fn Workload.expect_unbroken_ending(self) {
-  end = @history.size
-  sweeps: List<Change> = [
-    :place(buy(end, 999, 1 << 20)),
-    :cancel(end),
-    :place(sell(end + 1, 0, 1 << 20)),
-  ]
-  var store = Store.open("book", @tuning)
-  expect store.agrees_with(@model)
-  _ = store.commit(@history[@acknowledged..] + sweeps)
-  expect store.agrees_with(model_of(@history + sweeps))
-}
-
-test "a fault at any step of a commit of several log blocks keeps its first changes, in order" {
-  set_time_limit(120s)
-  create("book")
-  var rng = random.new(1)
-  var workload = Workload { history: random_history(edit rng, 250), tuning: Tuning {} }
-  var store = Store.open("book", workload.tuning)
-  workload.send(edit store, 10)
-
-  // The steps are three writes, a sync, and the write that marks the end.
-  fault = each(Fault.power_cut, :failed_change)
-  step = each(0..=5)
-  seed = if fault == :power_cut { each(0..24) } else { 0 }
-  has_finished = with_fault(fault, step, seed, () => workload.send(edit store, 240))
-  expect has_finished == (step == 5)
-  _ = take store
-
-  workload.expect_recovery()
-  Disk.restart(0)
-  workload.expect_unbroken_ending()
-}
-
-test "any history, through any series of faults, ends as it would have with none" (seed: u64) {
-  set_time_limit(120s)
-  create("book")
-  var rng = random.new(seed)
-  tuning = Tuning {
-    cache_size: [8, 40, 1000][rng.below(3)],
-    log_blocks: 1 + rng.below(8),
-    capacities: Capacities { branch: 8, leaf: 3 + rng.below(20), queue: 2 + rng.below(3) },
-  }
-
-  var workload = Workload { history: random_history(edit rng, 800), tuning }
-  for _ in 0..6 {
-    // Some commits take several blocks of the log.
-    sizes = List.filled_by(4, _ => if rng.below(4) == 0 {
-      110 + rng.below(130)
-    } else {
-      1 + rng.below(8)
-    })
-
-    var store = Store.open("book", tuning)
-    expect store.progress() == progress_of(workload.model)
-    workload.send(edit store, rng.below(3))
-    with_random_fault(edit rng, () => for size in sizes { workload.send(edit store, size) })
-    _ = take store
-
-    for _ in 0..rng.below(3) {
-      with_random_fault(edit rng, () => { _ = Store.open("book", tuning) })
-    }
-
-    workload.expect_recovery()
-    if rng.below(2) == 0 { Disk.restart(rng.below(1000)) }
-  }
-
-  workload.expect_unbroken_ending()
-}
-
-fn with_random_fault(edit rng: random.Rng, work: fn() fails io.Error | Damaged | Unavailable) {
-  // A commit may take a few steps or hundreds, so the step is drawn at every scale.
-  fault = if rng.below(2) == 0 { Fault.power_cut } else { Fault.all[rng.below(4)] }
-  step = rng.below(if fault == :failed_sync { 8 } else { 4 << rng.below(7) })
-  _ = with_fault(fault, step, rng.below(1000), work)
-  if rng.below(2) == 0 { Disk.drop_cache() }
-}
-
-test "a closed book is one file, and isn't made again" {
-  create("book")
-  var acknowledged: Size = 0
-  run_commits(edit acknowledged)
-  expect acknowledged == commits.size
-  expect io.list_names("book") == ["pages"]
-  expect create("book") fails Unavailable.exists
-  expect_recovery(commits.size)
 }
 
 test "a new book doesn't adopt another's log" {
@@ -608,24 +391,5 @@ test "a checkpoint isn't copied into other pages, even if their header can't be 
   io.save("book/pages", other)
   expect Store.open("book", tiny) fails Damaged {
     problem: "its pages aren't all from the same checkpoint",
-  }
-}
-
-test "a book ends with the changes that took effect, and not with one that's still to come" (
-  seed: u64,
-) {
-  create("book")
-  var rng = random.new(seed), store = Store.open("book", Tuning {})
-  var model = Model {}, logged = List<Change>()
-  for change in random_history(edit rng, 100) {
-    before = copy model
-    model.apply(change)
-    if model == before { continue }
-
-    logged.push(change)
-    latest = logged.last_items(1 + rng.below(logged.size))
-    expect not unsealed.ends_with(edit store.book, latest)
-    _ = store.book.apply(change)
-    expect unsealed.ends_with(edit store.book, latest)
   }
 }

@@ -59,7 +59,7 @@ fn generation_of(reader: log.Reader) -> Int {
 }
 
 // Whether the book shows that these were the last changes to take effect.
-pub fn ends_with(edit book: Book, changes: [Change]) -> Bool {
+fn ends_with(edit book: Book, changes: [Change]) -> Bool {
   var last_price = Map<OfferId, Price>(), placed_later = Set<OfferId>(), withdrawn = Set<Owner>()
   for change in reverse changes {
     match change {

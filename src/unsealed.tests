@@ -1,10 +1,14 @@
 import io
+import random
 import system { FakeDisk }
 import ./block { Damaged }
+import ./book as books
 import ./faults { fail_after_rename }
-import ./helpers { book_folder }
+import ./helpers { book_folder, random_history }
+import ./model { Model }
 import ./page { Page, header_page }
 import ./pager { Pager, marked }
+import ./store { Tuning }
 
 with Fs, Disk, FileInfo, FileControl = FakeDisk.new()
 
@@ -52,4 +56,24 @@ test "the first checkpoint of pages from before seals is copied into no others" 
   pager = Pager.open(book_folder(), 4)
   pager.finish_or_discard_checkpoint()
   expect pager.read(1, saved => saved == marked(2))
+}
+
+test "a book ends with the changes that took effect, and not with one that's still to come" (
+  seed: u64,
+) {
+  books.create(book_folder())
+  Tuning { cache_size, capacities, .. } = Tuning {}
+  var rng = random.new(seed), book = Book.open(book_folder(), cache_size, capacities)
+  var model = Model {}, logged = List<Change>()
+  for change in random_history(edit rng, 100) {
+    before = copy model
+    model.apply(change)
+    if model == before { continue }
+
+    logged.push(change)
+    latest = logged.last_items(1 + rng.below(logged.size))
+    expect not ends_with(edit book, latest)
+    _ = book.apply(change)
+    expect ends_with(edit book, latest)
+  }
 }
