@@ -28,18 +28,18 @@ fn run_commits(edit acknowledged: Size) {
 // and a last offer whose matches show that no other has lost its place.
 fn expect_recovery(acknowledged: Size) {
   var store = Store.open("book", tiny)
-  has_next = store.agrees_with(model_of(first_commits(acknowledged + 1)))
-  expect has_next or store.agrees_with(model_of(first_commits(acknowledged)))
+  has_next = agrees(edit store, model_of(first_commits(acknowledged + 1)))
+  expect has_next or agrees(edit store, model_of(first_commits(acknowledged)))
 
   // What a recovered book has shown can't be taken back by another power cut.
   _ = take store
   Disk.restart(0)
   var reopened = Store.open("book", tiny)
-  expect reopened.agrees_with(model_of(first_commits(acknowledged + Int(has_next))))
+  expect agrees(edit reopened, model_of(first_commits(acknowledged + Int(has_next))))
 
   changes = first_commits(commits.size) + [:place(buy(11, 101, 4))]
   _ = reopened.commit(changes)
-  expect reopened.agrees_with(model_of(changes))
+  expect agrees(edit reopened, model_of(changes))
 }
 
 // More than the number of changes that `run_commits` makes to the disk.
@@ -111,12 +111,12 @@ fn Workload.expect_recovery(edit self) {
   var store = Store.open("book", @tuning)
   progress = store.progress()
   for change in @history[@acknowledged..@sent] {
-    if progress_of(@model) >= progress and store.agrees_with(@model) { break }
+    if progress_of(@model) >= progress and agrees(edit store, @model) { break }
     @model.apply(change)
   }
 
   @sent = @acknowledged
-  expect store.agrees_with(@model)
+  expect agrees(edit store, @model)
 }
 
 // Sends the rest, and then sweeps both sides, to show each offer in the place that it would have
@@ -129,9 +129,9 @@ fn Workload.expect_unbroken_ending(self) {
     :place(sell(end + 1, 0, 1 << 20)),
   ]
   var store = Store.open("book", @tuning)
-  expect store.agrees_with(@model)
+  expect agrees(edit store, @model)
   _ = store.commit(@history[@acknowledged..] + sweeps)
-  expect store.agrees_with(model_of(@history + sweeps))
+  expect agrees(edit store, model_of(@history + sweeps))
 }
 
 fn with_random_fault(edit rng: random.Rng, work: fn() fails io.Error | Damaged | Unavailable) {

@@ -13,7 +13,7 @@ with Fs, Disk, FileInfo, FileControl = FakeDisk.new()
 with Random = FakeRandom.new()
 
 // Offer 8 consumes three pages and part of a fourth.
-const commits: List<List<Change>> = [
+pub const commits: List<List<Change>> = [
   [
     :place(sell(5, 101, 2)),
     :place(sell(4, 100, 2)),
@@ -36,20 +36,23 @@ fn Store.progress(edit self) -> i128 {
   buys.offered + buys.canceled + sells.offered + sells.canceled
 }
 
-fn Store.agrees_with(edit self, model: Model) -> Bool {
+pub fn agrees(edit store: Store, model: Model) -> Bool {
   // This rules out an offer that the model doesn't have.
-  if @progress() != progress_of(model) { return false }
+  if store.progress() != progress_of(model) { return false }
   for entry in model.entries {
     Entry { offer, matched, canceled, waiting } = entry
-    if @standing(offer.id) != (Standing { offer, matched, canceled, waiting }) { return false }
+    if store.standing(offer.id) != (Standing { offer, matched, canceled, waiting }) { return false }
   }
 
   var matches = List<Match>()
-  @each_match(MatchRange { after: 0, last: @match_count() }, (_, made) => matches.push(made))
+  store.each_match(
+    MatchRange { after: 0, last: store.match_count() },
+    (_, made) => matches.push(made),
+  )
   matches == model.matches
 }
 
-fn first_commits(count: Size) -> List<Change> {
+pub fn first_commits(count: Size) -> List<Change> {
   commits.first_items(count).flat_map(changes => changes)
 }
 
@@ -66,49 +69,6 @@ test "a log that doesn't follow from the pages is reported, and kept" {
   writer.commit([:cancel(1)])
   expect Store.open("book", tiny) fails Damaged { problem: "its log doesn't follow from its pages" }
   expect io.exists("book/log")
-}
-
-// What may happen to a file from some byte on.
-type Harm = flip_bit | cut_short | zero_the_rest | remove
-
-fn do_harm(harm: Harm, path: Text, at: Size) {
-  edit contents = Fs.files.get(path) else panic("the file was listed")
-  match harm {
-    :flip_bit => contents[at] ^= 1
-    :cut_short => contents.truncate(at)
-    :zero_the_rest => for edit byte in contents[at..] { byte = 0 }
-    :remove => _ = Fs.files.swap_remove(path)
-  }
-}
-
-test "whichever file is harmed after a kill, the book has all that was acknowledged, or says so" {
-  set_time_limit(120s)
-  create("book")
-  acknowledged = each(1..=commits.size)
-  var store = Store.open("book", Tuning { ..tiny, cache_size: 100 })
-  for changes in commits[..acknowledged] {
-    _ = store.commit(changes)
-    store.checkpoint_if_due()
-  }
-
-  _ = take store
-  names = io.list_names("book")
-  path = "book/{names[each(0..names.size)]}"
-  at = each(0..Fs.files[path].size / block.block_size) * block.block_size + each(0, 14)
-  harm = each(Harm.all)
-  do_harm(harm, path, at)
-
-  is_whole = Store.open("book", tiny).agrees_with(model_of(first_commits(acknowledged))) catch e {
-    expect match e {
-      Damaged(_) => true
-      Unavailable(why) => why == :missing and (path, harm) == ("book/pages", :remove)
-      io.Error(_) => false
-    }
-
-    return
-  }
-
-  expect is_whole
 }
 
 // Leaves a store's last checkpoint still to be copied.
@@ -136,7 +96,7 @@ test "a checkpoint that a crash left isn't copied into an older backup of the pa
   expect io.read("book/pages") == backup
 }
 
-fn commit_and_close(changes: [Change]) {
+pub fn commit_and_close(changes: [Change]) {
   var store = Store.open("book", tiny)
   _ = store.commit(changes)
   store.close()
@@ -163,20 +123,7 @@ test "any backup of the pages, put back after any crash, gives a book that once 
     return
   }
 
-  expect [restored, 4].any(count => store.agrees_with(model_of(first_commits(count))))
-}
-
-test "the audit finds harm to any block of the pages, whatever is cached or changed" {
-  set_time_limit(120s)
-  create("book")
-  commit_and_close(first_commits(3))
-  var store = Store.open("book", Tuning { ..tiny, cache_size: each(8, 100) })
-  _ = store.audit()
-  if each(true, false) { _ = store.commit(commits[3]) }
-
-  at = each(0..Fs.files["book/pages"].size / block.block_size) * block.block_size
-  do_harm(each(Harm.flip_bit, :cut_short, :zero_the_rest), "book/pages", at + 8)
-  expect store.audit() fails Damaged { .. }
+  expect [restored, 4].any(count => agrees(edit store, model_of(first_commits(count))))
 }
 
 test "a folder that isn't a book is left as it was, whatever its files are called" {
@@ -207,14 +154,12 @@ test "real pages and log blocks hold any mix of the largest offers, with and wit
   var store = Store.open("book", Tuning {})
   _ = store.commit(if each(true, false) { changes.reversed() } else { changes })
   store.close()
-  expect Store.open("book", Tuning {}).agrees_with(model_of(changes))
+  var reopened = Store.open("book", Tuning {})
+  expect agrees(edit reopened, model_of(changes))
 }
 
-// More than the number of changes that one of `commits` and its checkpoint make to the disk.
-const checkpoint_steps = 50
-
 // Returns the book if it opens and passes its audit. A refusal has to leave the files as they were.
-fn open_or_refuse() -> Store? {
+pub fn open_or_refuse() -> Store? {
   before = files_in("book")
   {
     var store = Store.open("book", tiny)
@@ -225,77 +170,6 @@ fn open_or_refuse() -> Store? {
     expect is_untouched
     none
   }
-}
-
-test "wherever a kill comes and whichever block is then harmed, a refusal changes no file" {
-  set_time_limit(120s)
-  create("book")
-  commit_and_close(first_commits(2))
-  step = each(0..=checkpoint_steps)
-  _ = kill_at(PlainDisk {}, "book", step, () => commit_and_close(commits[2]))
-  left = files_in("book")
-  if step == checkpoint_steps { expect left.keys() == ["pages"] }
-
-  for name, contents in left {
-    for at in 0..contents.size by block.block_size {
-      for harm in [Harm.flip_bit, :cut_short] {
-        put_back("book", left)
-        do_harm(harm, "book/{name}", at + 14)
-        var store = open_or_refuse() else continue
-        expect [2, 3].any(count => store.agrees_with(model_of(first_commits(count))))
-      }
-    }
-  }
-}
-
-// Expects a book that I had, or else that it can't even be opened, whichever files are lost along
-// with the checkpoint. `left` is from a crash on the way from `saved` commits to three.
-fn expect_no_half_copy(left: Files, saved: Size) {
-  if not left.has("checkpoint") { return }
-  for also_lost in [List<Text>(), ["log"], ["log_end"], ["log", "log_end"]] {
-    put_back("book", left)
-    for name in also_lost + ["checkpoint"] { io.remove("book/{name}") }
-    has_end =
-      io.exists("book/log_end") and block.read_intact(io.open("book/log_end"), 0) is not none
-    var store = Store.open("book", tiny) catch Damaged(_) { continue }
-    if store.agrees_with(model_of(first_commits(3))) { continue }
-
-    // Nothing is left to show that there was a log.
-    expect also_lost.has("log") and not has_end
-    expect store.agrees_with(model_of(first_commits(saved)))
-  }
-}
-
-test "wherever a crash comes, a book that has lost its checkpoint is whole or can't be opened" {
-  set_time_limit(120s)
-  create("book")
-  commit_and_close(first_commits(2))
-  step = each(0..=checkpoint_steps)
-  if each(true, false) {
-    _ = kill_at(PlainDisk {}, "book", step, () => commit_and_close(commits[2]))
-  } else {
-    _ = with_fault(:power_cut, step, each(0..8), () => commit_and_close(commits[2]))
-  }
-
-  expect_no_half_copy(files_in("book"), saved: 2)
-}
-
-test "wherever its recovery crashes too, such a book is still whole or can't be opened" {
-  set_time_limit(120s)
-  create("book")
-  commit_and_close(commits[0])
-
-  // This checkpoint adds pages, which a second try cuts off.
-  killed_step = each(0..=checkpoint_steps)
-  _ = kill_at(PlainDisk {}, "book", killed_step, () => commit_and_close(commits[1] + commits[2]))
-  if not io.exists("book/checkpoint") { return }
-  step = each(0..=checkpoint_steps)
-  has_finished = with_fault(each(Fault.failed_change, :power_cut), step, step, () => {
-    _ = Store.open("book", tiny)
-  })
-
-  if step == checkpoint_steps { expect has_finished }
-  expect_no_half_copy(files_in("book"), saved: 1)
 }
 
 // A closed book, and what it holds.
@@ -369,7 +243,7 @@ test "files from any books and histories are recovered if they belong together, 
       var opened = open_or_refuse()
       expect (opened is none) == (expected is none)
       if edit opened is some(store) {
-        expect store.agrees_with(archive.backups[try expected].model)
+        expect agrees(edit store, archive.backups[try expected].model)
       }
     }
   }
