@@ -1,10 +1,10 @@
-// Power cuts and disk errors, which mustn't lose anything that was acknowledged.
+// Recovery from power cuts and disk errors, which mustn't lose anything that was acknowledged.
 import clock { FakeRandom }
 import random
 import system { FakeDisk }
 import ./block { Damaged }
 import ./faults { Fault, with_fault }
-import ./helpers { buy, random_history, sell, tiny }
+import ./helpers { book_folder, buy, random_history, sell, tiny }
 import ./model { Model, model_of }
 
 with Fs, Disk, FileInfo, FileControl = FakeDisk.new()
@@ -197,4 +197,12 @@ test "any history, through any series of faults, ends as it would have with none
   }
 
   workload.expect_unbroken_ending()
+}
+
+test "a log that doesn't follow from the pages is reported, and kept" {
+  create("book")
+  var writer = log.Writer.create(book_folder(), Store.open("book", tiny).book.read_base())
+  writer.commit([:cancel(1)])
+  expect Store.open("book", tiny) fails Damaged { problem: "its log doesn't follow from its pages" }
+  expect io.exists("book/log")
 }
