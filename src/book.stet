@@ -112,7 +112,7 @@ pub fn Book.apply(edit self, change: Change) -> Outcome {
   claim if succeeds and not result.reports_change() {
     not (Ladder.join called
       or Ladder.fill called
-      or Ladder.withdraw called
+      or Ladder.take_out called
       or Book.record called
       or Book.owners called
       or Tree<Placed>.put called)
@@ -393,11 +393,11 @@ fn Book.reprice(edit self, id: OfferId, price: Price) -> Outcome {
 
   // Just what left its old queue is traded at the new price, so nothing is sold twice. The move
   // itself cancels nothing.
-  claim Ladder.withdraw.calls.size <= 1 and Book.trade.calls.size <= 1
+  claim Ladder.take_out.calls.size <= 1 and Book.trade.calls.size <= 1
   claim if succeeds and result is :repriced(standing, _) {
     last Tree<Placed>.get(@index, _, id) returned some(was)
       and was.page is some(page)
-      and last Ladder.withdraw(own, _, was.price, page, id) returned moved
+      and last Ladder.take_out(own, _, was.price, page, id) returned moved
       and own == (if was.side == :buy { @buys } else { @sells })
       and last Book.trade(_, Offer { ..standing.offer, quantity: moved }) returned rest
       and standing.waiting == rest.waiting
@@ -432,7 +432,7 @@ fn Book.reprice(edit self, id: OfferId, price: Price) -> Outcome {
 
   page = was.page else panic("an offer that's waiting has a page")
   own = @ladder(was.side)
-  moved = own.withdraw(edit @pager, was.price, page, id)
+  moved = own.take_out(edit @pager, was.price, page, id)
   offer = Offer { ..earlier.offer, price }
   after = @match_count
   Remainder { canceled, waiting } = @trade(Offer { ..offer, quantity: moved })
@@ -466,11 +466,11 @@ fn Book.cancel(edit self, id: OfferId) -> Outcome {
 
   // What's counted as canceled, in the index and in the answer, is just what left the offer's
   // queue.
-  claim Ladder.withdraw.calls.size <= 1
+  claim Ladder.take_out.calls.size <= 1
   claim if succeeds and result is :canceled(standing) {
     last Tree<Placed>.get(@index, _, id) returned some(was)
       and was.page is some(page)
-      and last Ladder.withdraw(own, _, was.price, page, id) returned removed
+      and last Ladder.take_out(own, _, was.price, page, id) returned removed
       and own == (if was.side == :buy { @buys } else { @sells })
       and last Tree<Placed>.put(@index, _, id, now) returned _
       and now == Placed { ..was, canceled: now.canceled, page: none }
@@ -486,7 +486,7 @@ fn Book.cancel(edit self, id: OfferId) -> Outcome {
   if standing.waiting == 0 { return :unchanged(standing) }
 
   page = placed.page else panic("an offer that's waiting has a page")
-  placed.canceled += @ladder(placed.side).withdraw(edit @pager, placed.price, page, id)
+  placed.canceled += @ladder(placed.side).take_out(edit @pager, placed.price, page, id)
   placed.page = none
   if placed.owner is some(owner) { @owners().remove_waiting(edit @pager, owner, id) }
   @index.put(edit @pager, id, placed)
@@ -511,7 +511,7 @@ fn Book.withdraw(edit self, owner: Owner) -> Outcome {
     }
   }
 
-  claim never uses Ladder.withdraw except [Book.cancel]
+  claim never uses Ladder.take_out except [Book.cancel]
   claim never uses Book.record
 
   ids = @waiting_ids(owner)

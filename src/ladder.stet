@@ -107,7 +107,7 @@ pub fn Ladder.fill(
 }
 
 // Takes an offer out of the queue page that it's waiting on, and returns its quantity.
-pub fn Ladder.withdraw(
+pub fn Ladder.take_out(
   self,
   edit pager: Pager,
   price: Price,
@@ -115,21 +115,21 @@ pub fn Ladder.withdraw(
   id: OfferId,
 ) -> Quantity {
   // The offer leaves that page, and the level at its price loses just what it had there.
-  claim Queue.withdraw.calls.size <= 1
+  claim Queue.take_out.calls.size <= 1
   claim before Ladder.settle(_, pages, _, _, _) {
-    any Queue.withdraw(queue, _) returned _ { queue_at(pages, page) == queue }
+    any Queue.take_out(queue, _) returned _ { queue_at(pages, page) == queue }
   }
 
   claim if succeeds {
     last Tree<Level>.get(@levels, _, rank(@side, price)) returned some(found)
-      and last Queue.withdraw(_, id) returned some(removed)
+      and last Queue.take_out(_, id) returned some(removed)
       and Ladder.settle(self, _, found, page, removed) returned _
       and result == removed
   }
 
   level = @levels.get(edit pager, rank(@side, price))
     else fail Damaged { problem: "offer {id} waits at a price that has no level" }
-  quantity = change_queue(edit pager, page).withdraw(id) else panic("the caller found it there")
+  quantity = change_queue(edit pager, page).take_out(id) else panic("the caller found it there")
   @settle(edit pager, level, page, quantity)
   quantity
 }

@@ -104,7 +104,7 @@ pub fn Queue.fill(edit self, wanted: Quantity, taker: Owner?) -> List<Lot> {
 }
 
 // Removes an offer from the page, and returns the quantity that it had waiting.
-pub fn Queue.withdraw(edit self, id: OfferId) -> Quantity? {
+pub fn Queue.take_out(edit self, id: OfferId) -> Quantity? {
   claim (result is none) == (old @lots).all(lot => lot.id != id)
   claim if result is none { @lots == old @lots }
 

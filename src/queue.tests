@@ -20,9 +20,9 @@ test "a taker stops at a lot of their own, and takes nothing from behind it" {
   expect queue.fill(100, none) == rest
 }
 
-test "a withdrawal leaves the others in order" {
+test "taking an offer out leaves the others in order" {
   var queue = Queue { lots: lots([(7, 2), (3, 5), (9, 1), (4, 4)]) }
-  expect queue.withdraw(3) == 5
-  expect queue.withdraw(3) is none
+  expect queue.take_out(3) == 5
+  expect queue.take_out(3) is none
   expect queue.lots == lots([(7, 2), (9, 1), (4, 4)])
 }
