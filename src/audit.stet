@@ -5,7 +5,6 @@ import ./block { Damaged }
 import ./offers { rank }
 import ./page { OwnerKey, header_page }
 import ./pager { wrong_kind }
-import ./queue { PageNumber }
 
 pub data Totals { offered: i128 = 0, matched: i128 = 0, canceled: i128 = 0, waiting: i128 = 0 }
 pub data Summary { buys: Totals = Totals {}, sells: Totals = Totals {} }

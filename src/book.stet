@@ -8,9 +8,9 @@ import io
 import ./ladder { Ladder, front_of, waiting_on }
 import ./offers { Amount, Match, Offer, OfferId, Owner, Price, Quantity, Side, Trade, opposite }
 import ./owners { Owners }
-import ./page { Capacities, Header, Level, LogId, Placed }
+import ./page { Capacities, Header, Level, LogId, Page, Placed }
 import ./pager { Base, CacheSize, Pager }
-import ./queue { Lot }
+import ./queue { Lot, PageNumber }
 import ./tree { Tree, empty_root }
 
 pub type Book {
@@ -58,21 +58,30 @@ pub fn Outcome.has_changed_book(self) -> Bool {
   }
 }
 
-// Makes an empty book in a folder. The four roots are pages 1 to 4.
-pub fn create(folder: io.Folder) {
-  roots = [empty_root<Level>(), empty_root<Level>(), empty_root<Placed>(), empty_root<Match>()]
-  pager.create(folder, roots)
+// The trees that every book has. Their roots are the first pages after the header, in this order,
+// which is part of the file's format.
+type Root = buys | sells | index | history
+
+fn Root.page(self) -> PageNumber { u32(Int(self) + 1) }
+
+table empty_page(root: Root) -> Page {
+  :buys or :sells => empty_root<Level>()
+  :index          => empty_root<Placed>()
+  :history        => empty_root<Match>()
 }
+
+// Makes an empty book in a folder.
+pub fn create(folder: io.Folder) { pager.create(folder, Root.all.map(empty_page)) }
 
 pub fn Book.open(take folder: io.Folder, cache_size: CacheSize, capacities: Capacities) -> Book {
   var pages = Pager.open(folder, cache_size)
-  history = Tree<Match> { root: 4, capacities }
+  history = Tree<Match> { root: Root.history.page(), capacities }
   match_count = history.last_key(edit pages) else 0
   Book {
     pager: pages,
-    buys: Ladder { side: :buy, levels: Tree { root: 1, capacities } },
-    sells: Ladder { side: :sell, levels: Tree { root: 2, capacities } },
-    index: Tree { root: 3, capacities },
+    buys: Ladder { side: :buy, levels: Tree { root: Root.buys.page(), capacities } },
+    sells: Ladder { side: :sell, levels: Tree { root: Root.sells.page(), capacities } },
+    index: Tree { root: Root.index.page(), capacities },
     history,
     match_count,
   }
