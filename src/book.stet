@@ -117,6 +117,13 @@ pub fn Book.apply(edit self, change: Change) -> Outcome {
     }
   }
 
+  // The matches that an answer announces are just the new ones.
+  claim if succeeds and result is :placed(_, range) | :repriced(_, range) {
+    range.after == old @match_count
+      and range.last == @match_count
+      and range.last - range.after == @recorded.size - (old @recorded).size
+  }
+
   // A request whose answer reports no change isn't logged, so it mustn't do anything.
   claim if succeeds and not result.reports_change() {
     not (Ladder.join called
@@ -135,89 +142,104 @@ pub fn Book.apply(edit self, change: Change) -> Outcome {
   }
 }
 
-// Matches an offer as far as its price allows, and queues the rest. If it reaches an offer of its
-// owner's, the rest is canceled instead.
+// Brings in the whole of an offer, unless its id is taken.
 fn Book.place(edit self, offer: Offer) -> Outcome {
-  // What's recorded as matched and what's queued add up to the offer, and the answer says so.
-  claim if succeeds and result is :placed(standing, _) {
-    standing.offer == offer
-      and standing.matched == volume(@recorded) - volume(old @recorded)
-      and standing.matched + standing.canceled + standing.waiting == offer.quantity
-      and last Book.trade(_, offer) returned rest
-      and standing.canceled == rest.canceled
-      and (standing.waiting == 0 or Ladder.join returned _)
-  }
-
-  claim before Ladder.join(_, _, price, lot) {
-    price == offer.price
-      and lot.id == offer.id
-      and lot.owner == offer.owner
-      and not Ladder.join called
-  }
-
-  claim if succeeds and result is :placed(standing, _) {
-    every Ladder.join(_, _, _, lot) returned _ { lot.quantity == standing.waiting }
-  }
-
-  // It waits only with what it couldn't trade, and on its own side.
-  claim before Ladder.join(_, _, _, lot) {
-    last Book.trade(_, offer) returned rest and rest.waiting == lot.quantity
-  }
-
-  claim before Ladder.join(ladder, _, _, _) {
-    ladder == if offer.side == :buy { old @buys } else { old @sells }
-  }
-
-  // A new offer is always placed, and the index gets its terms and the page where it waits.
+  // A new offer is always placed, and one whose id is in the index is never matched or queued
+  // again.
   claim if succeeds {
     (result is :placed(_, _)) == (Tree<Placed>.get(@index, _, offer.id) returned none)
   }
 
-  claim if succeeds and result is :placed(standing, _) {
-    last Tree<Placed>.put(@index, _, offer.id, placed) returned _
-      and placed.side == offer.side
-      and placed.price == offer.price
-      and placed.quantity == offer.quantity
-      and placed.owner == offer.owner
-      and placed.canceled == standing.canceled
-      and if placed.page is some(page) { Ladder.join returned page } else { standing.waiting == 0 }
-  }
+  claim before Book.bring_in(_, _, _, _) { Book.standing(id: offer.id) returned none }
 
-  // The matches that its answer announces are just the new ones.
-  claim if succeeds and result is :placed(_, range) {
-    range.after == old @match_count
-      and range.last == @match_count
-      and range.last - range.after == @recorded.size - (old @recorded).size
+  // All of it comes in, once, and the answer says what became of it.
+  claim Book.bring_in.calls.size <= 1
+  claim Tree<Placed>.put.calls.size <= 1
+  claim never uses Book.trade except [Book.bring_in]
+  claim never uses Ladder.join except [Book.bring_in]
+  claim if succeeds and result is :placed(standing, matches) {
+    Book.bring_in(_, offer, offer.quantity, 0) returned Arrival { standing, matches }
+      and standing.matched == volume(@recorded) - volume(old @recorded)
   }
-
-  // An offer whose id is in the index is never matched or queued again.
-  claim before Book.trade(_, _) { Book.standing(id: offer.id) returned none }
-  claim before Ladder.join(_, _, _, _) { Book.standing(id: offer.id) returned none }
 
   if @standing(offer.id) is some(earlier) {
     return if earlier.offer == offer { :unchanged(earlier) } else { :id_taken(offer.id) }
   }
 
+  Arrival { standing, matches } = @bring_in(offer, offer.quantity, canceled_before: 0)
+  if standing.waiting > 0 and offer.owner is some(owner) {
+    @owners().add_waiting(edit @pager, owner, offer.id)
+  }
+
+  :placed(standing, matches)
+}
+
+// What has become of an offer that has just come in, and the matches that it made.
+type Arrival { standing: Standing, matches: MatchRange }
+
+// Matches `quantity` of a new or repriced offer as far as its price allows, queues the rest and
+// indexes it. If it reaches an offer of its owner's, the rest is canceled instead.
+fn Book.bring_in(edit self, offer: Offer, quantity: Quantity, canceled_before: Amount) -> Arrival {
+  // What's recorded as matched, what's canceled and what waits add up to just that quantity.
+  claim Book.trade.calls.size <= 1
+  claim if succeeds {
+    last Book.trade(_, Offer { ..offer, quantity }) returned rest
+      and result.standing.waiting == rest.waiting
+      and result.standing.canceled == canceled_before + rest.canceled
+      and volume(@recorded) - volume(old @recorded) + rest.canceled + rest.waiting == quantity
+  }
+
+  // What it couldn't trade, and only that, then joins the queue at its own side and price, once.
+  claim before Ladder.join(ladder, _, price, lot) {
+    not Ladder.join called
+      and ladder == (if offer.side == :buy { old @buys } else { old @sells })
+      and price == offer.price
+      and last Book.trade returned rest
+      and lot.id == offer.id
+      and lot.owner == offer.owner
+      and lot.quantity == rest.waiting
+  }
+
+  claim if succeeds {
+    if result.standing.waiting == 0 { Ladder.join never called } else { Ladder.join returned _ }
+  }
+
+  // The index and the answer get its terms, and the index gets the page where it waits.
+  claim Tree<Placed>.put.calls.size <= 1
+  claim if succeeds {
+    result.standing.offer == offer
+      and last Tree<Placed>.put(@index, _, offer.id, placed) returned _
+      and describes(result.standing, offer.id, placed)
+      and if placed.page is some(page) {
+        Ladder.join returned page
+      } else {
+        result.standing.waiting == 0
+      }
+  }
+
   after = @match_count
-  Remainder { canceled, waiting } = @trade(offer)
-  var placed = Placed {
-    side: offer.side,
-    price: offer.price,
+  rest = @trade(Offer { ..offer, quantity })
+  Offer { id, side, price, owner, .. } = offer
+  var page: PageNumber? = none
+  if rest.waiting > 0 {
+    page = @ladder(side).join(edit @pager, price, Lot { id, quantity: rest.waiting, owner })
+  }
+
+  canceled = canceled_before + rest.canceled
+  @index.put(edit @pager, id, Placed {
+    side,
+    price,
     quantity: offer.quantity,
     canceled,
-    page: none,
-    owner: offer.owner,
-  }
+    page,
+    owner,
+  })
 
-  if waiting > 0 {
-    lot = Lot { id: offer.id, quantity: waiting, owner: offer.owner }
-    placed.page = @ladder(offer.side).join(edit @pager, offer.price, lot)
-    if offer.owner is some(owner) { @owners().add_waiting(edit @pager, owner, offer.id) }
+  matched = offer.quantity - canceled - rest.waiting
+  Arrival {
+    standing: Standing { offer, matched, canceled, waiting: rest.waiting },
+    matches: MatchRange { after, last: @match_count },
   }
-
-  @index.put(edit @pager, offer.id, placed)
-  standing = Standing { offer, matched: offer.quantity - canceled - waiting, canceled, waiting }
-  :placed(standing, MatchRange { after, last: @match_count })
 }
 
 // Nothing has been taken since the best level was last looked up.
@@ -372,8 +394,7 @@ fn Book.record_trades(edit self, incoming: Offer, price: Price, given: Lot) {
   }
 }
 
-// Takes what an offer has waiting out of its queue, and brings that in again at a new price, as an
-// incoming offer. So if it reaches an offer of its owner's, the rest is canceled.
+// Takes what an offer has waiting out of its queue, and brings that in again at a new price.
 fn Book.reprice(edit self, id: OfferId, price: Price) -> Outcome {
   // It moves if, and only if, it has another price and is found on the page that the index names.
   claim if succeeds {
@@ -389,73 +410,42 @@ fn Book.reprice(edit self, id: OfferId, price: Price) -> Outcome {
     }
   }
 
-  // It keeps its side, owner and offered quantity, in the index and in the answer. The index gets
-  // its new price and the page where it now waits.
+  // Just what left its old queue comes in again, once, so nothing is sold twice. It keeps its side,
+  // owner and offered quantity, and the move itself cancels nothing.
+  claim Ladder.take_out.calls.size <= 1 and Book.bring_in.calls.size <= 1
   claim Tree<Placed>.put.calls.size <= 1
-  claim if succeeds and result is :repriced(standing, _) {
-    last Tree<Placed>.get(@index, _, id) returned some(was)
-      and last Tree<Placed>.put(@index, _, id, now) returned _
-      and now == Placed { ..was, price, canceled: now.canceled, page: now.page }
-      and describes(standing, id, now)
-      and if now.page is some(page) { Ladder.join returned page } else { standing.waiting == 0 }
-  }
-
-  // Just what left its old queue is traded at the new price, so nothing is sold twice. The move
-  // itself cancels nothing.
-  claim Ladder.take_out.calls.size <= 1 and Book.trade.calls.size <= 1
-  claim if succeeds and result is :repriced(standing, _) {
+  claim never uses Book.trade except [Book.bring_in]
+  claim never uses Ladder.join except [Book.bring_in]
+  claim if succeeds and result is :repriced(standing, matches) {
     last Tree<Placed>.get(@index, _, id) returned some(was)
       and was.page is some(page)
       and last Ladder.take_out(own, _, was.price, page, id) returned moved
       and own == (if was.side == :buy { @buys } else { @sells })
-      and last Book.trade(_, Offer { ..standing.offer, quantity: moved }) returned rest
-      and standing.waiting == rest.waiting
-      and standing.canceled == was.canceled + rest.canceled
-      and volume(@recorded) - volume(old @recorded) + rest.canceled + rest.waiting == moved
+      and Book.bring_in(_, standing.offer, moved, was.canceled) returned Arrival {
+        standing,
+        matches,
+      }
+      and describes(standing, id, Placed { ..was, price, canceled: standing.canceled })
+      and volume(@recorded) - volume(old @recorded) + standing.canceled + standing.waiting
+        == was.canceled + moved
   }
 
-  // What's left joins the queue at the new price as any new offer does, and so goes to its back.
-  claim if succeeds and result is :repriced(standing, _) {
-    if standing.waiting == 0 {
-      Ladder.join never called
-    } else {
-      Ladder.join.calls.size == 1
-        and last Ladder.join(own, _, price, lot) returned _
-        and own == (if standing.offer.side == :buy { @buys } else { @sells })
-        and lot == Lot { id, quantity: standing.waiting, owner: standing.offer.owner }
-    }
-  }
-
-  // No earlier match or trade is written over, and the answer announces just the new matches.
+  // No earlier match or trade is written over.
   claim before Tree<Match>.put(_, _, number, _) { number > old @match_count }
   claim before Tree<Trade>.put(_, _, key, _) { key.number > old @match_count }
-  claim if succeeds and result is :repriced(_, range) {
-    range.after == old @match_count
-      and range.last == @match_count
-      and range.last - range.after == @recorded.size - (old @recorded).size
-  }
 
   was = @index.get(edit @pager, id) else return :unknown_id(id)
   earlier = @standing_of(id, was)
   if earlier.waiting == 0 or was.price == price { return :unchanged(earlier) }
 
   page = was.page else panic("an offer that's waiting has a page")
-  own = @ladder(was.side)
-  moved = own.take_out(edit @pager, was.price, page, id)
-  offer = Offer { ..earlier.offer, price }
-  after = @match_count
-  Remainder { canceled, waiting } = @trade(Offer { ..offer, quantity: moved })
-  var now = Placed { ..was, price, canceled: was.canceled + canceled, page: none }
-  if waiting > 0 {
-    now.page = own.join(edit @pager, price, Lot { id, quantity: waiting, owner: was.owner })
-  } else if was.owner is some(owner) {
+  moved = @ladder(was.side).take_out(edit @pager, was.price, page, id)
+  Arrival { standing, matches } = @bring_in(Offer { ..earlier.offer, price }, moved, was.canceled)
+  if standing.waiting == 0 and was.owner is some(owner) {
     @owners().remove_waiting(edit @pager, owner, id)
   }
 
-  @index.put(edit @pager, id, now)
-  matched = offer.quantity - now.canceled - waiting
-  standing = Standing { offer, matched, canceled: now.canceled, waiting }
-  :repriced(standing, MatchRange { after, last: @match_count })
+  :repriced(standing, matches)
 }
 
 // Cancels whatever an offer still has waiting.
