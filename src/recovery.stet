@@ -23,7 +23,8 @@ fn Store.recover(edit self) {
   claim before Book.finish_or_discard_checkpoint(_) { Store.verify_files returned _ }
   claim before Book.apply(_, _) { Book.finish_or_discard_checkpoint returned _ }
 
-  // A log is always replayed before it's given up.
+  // A log is always replayed, once, before it's given up.
+  claim Store.replay.calls.size <= 1
   claim if succeeds { log.Reader.open returned none or Store.replay returned _ }
   claim before Store.replay(_, _) { Book.finish_or_discard_checkpoint returned _ }
   claim before Store.checkpoint(_, _) { Store.replay returned _ }
@@ -43,10 +44,10 @@ fn Store.recover(edit self) {
 
 // Fails unless the pages and the log are intact, and belong together.
 fn Store.verify_files(edit self, left_log: log.Reader?) {
-  // Both are checked.
+  // Both are checked, and only a log that gives no origin gets the weaker checks of an old one.
   claim if succeeds { Book.verify_file returned _ }
   claim if succeeds and left_log is some(reader) {
-    if unsealed.is_old_log(reader) {
+    if reader.first is some(first) and first.origin is none {
       unsealed.verify_log returned _
     } else {
       log.Reader.verify returned _
@@ -68,7 +69,8 @@ fn Store.verify_files(edit self, left_log: log.Reader?) {
 
 // Applies the logged changes again. Each of them changed the book the first time.
 fn Store.replay(edit self, reader: log.Reader) {
-  // It takes those that follow the checkpoint that the pages are at.
+  // It takes those that follow the checkpoint that the pages are at, once.
+  claim log.Reader.each_change.calls.size <= 1
   claim if succeeds { log.Reader.each_change returned _ }
   claim before log.Reader.each_change(_, generation, _) { generation == (old @book).generation() }
   claim never uses files except [files.read, Book.apply]
