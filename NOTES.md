@@ -27,10 +27,9 @@ None.
 
 ### Offers
 - An id is taken for good, and the book never forgets an offer.
-- An offer that's sent again is `unchanged` only if its side, price, quantity and owner are the same.
-  Otherwise it's refused, even if the first has been filled or canceled. The price that counts is the
-  one that it has now, so after a reprice the line that first placed it is refused. A caller who then
-  posts it under a new id offers the same goods twice.
+- A resent offer's terms are its side, price, quantity and owner, and are compared even if the first has
+  been filled or canceled. The price that counts is the one that it has now, so after a reprice the line
+  that first placed it is refused. A caller who then posts it under a new id offers the same goods twice.
 - Canceling an offer that has nothing waiting is `unchanged`. Canceling or repricing an unknown id is
   refused and isn't remembered, so it doesn't affect a later offer with that id.
 - Only an offer's price can be changed. One that's moved away and back has lost its place, and a
@@ -50,9 +49,8 @@ None.
 - If its output is added to the file that it's reading, it refuses its own answers without end.
 
 ### The folder
-- One command has a book at a time, and `run` has it until its input ends. Another waits for up to
-  10 seconds, and then gives up. So a pipe from one command to another on the same book is a race. If
-  the first gives up, the pipeline still exits with 0.
+- `run` has its book until its input ends. Another command waits for up to 10 seconds, and then gives
+  up. If that one was piped into `run`, nothing is done, but the pipeline still exits with 0.
 - A command keeps to the book that it opened, even if the folder is renamed or a link to it is
   changed. BOOK may be a link, but the files in it may not be symbolic links.
 - A book takes every file in its folder that has one of its names for its own, so recovery deletes a

@@ -1,12 +1,17 @@
 # offers
 
-A durable book of buy and sell offers for one kind of goods. An incoming offer takes the best
-opposing ones, and whatever is left of it waits in the queue at its price. Nothing is printed until
-it's on the disk, and after a crash the next command recovers the book from its log.
+`offers` keeps a book of buy and sell offers for a marketplace, and matches them. A new offer takes
+the best opposing offers that its price allows, and the rest of it waits. Better prices match first,
+and at the same price the earlier offer does. Nothing is printed until it's on the disk, so a crash
+can't undo what you've been told.
 
-## Running it
+## Everyday use
 
 Build it with `stet release -o out/offers`, and put out/ on your PATH.
+
+A book is a folder, and is for one kind of goods. An offer has an id that you choose, a price and a
+quantity. Here two people sell bikes, and a third buys four. Each match is at the price of the offer
+that was waiting.
 
     $ offers bikes create
     $ offers bikes sell 1 120 5
@@ -19,233 +24,184 @@ Build it with `stet release -o out/offers`, and put out/ on your PATH.
     placed 3 buy price=125 offered=4 matched=4 canceled=0 waiting=0
     $ offers bikes levels
     level sell price=120 quantity=4
-    $ printf 'cancel 1\ncheck\n' | offers bikes run
-    canceled 1 sell price=120 offered=5 matched=1 canceled=4 waiting=0
-    total buy offered=4 matched=4 canceled=0 waiting=0
-    total sell offered=8 matched=4 canceled=4 waiting=0
 
 | `offers BOOK …` | What it does |
 |-|-|
-| `create` | Makes an empty book in the folder BOOK |
-| `buy ID PRICE QUANTITY [OWNER]`, `sell …` | Places an offer, under an id that you choose. A match is at the waiting offer's price |
-| `reprice ID PRICE` | Moves what the offer has waiting to a new price. It prints any matches, and then `repriced` |
-| `cancel ID` | Cancels what the offer has waiting |
-| `withdraw OWNER` | Cancels all that the owner has waiting, in one commit. It prints each `canceled` line, by rising id, and then `withdrawn` |
-| `show ID` | Prints what has become of an offer |
-| `waiting OWNER` | Prints each of the owner's offers that has something waiting, by rising id |
-| `trades OWNER [AFTER]` | Prints the owner's matches, or those after this number |
-| `levels` | Prints the quantity at each price: buys and then sells, each best first |
-| `matches [AFTER]` | Prints every match, or those after this number |
-| `check` | Verifies every page of the book, and prints its totals |
-| `run` | Takes the commands from `buy` to `check` on standard input, a line each. `waiting`, `trades`, `levels` and `matches` finish with `end` |
+| `create` | Makes an empty book. |
+| `buy ID PRICE QUANTITY [OWNER]`, `sell …` | Places an offer. |
+| `reprice ID PRICE` | Moves what an offer has waiting to a new price. |
+| `cancel ID` | Cancels what an offer has waiting. |
+| `withdraw OWNER` | Cancels all of an owner's waiting offers. It prints them by rising id, and then `withdrawn`. |
+| `show ID` | Prints what has become of an offer. |
+| `waiting OWNER` | Prints an owner's waiting offers, by rising id. |
+| `trades OWNER [AFTER]` | Prints an owner's matches, or those after this number. |
+| `levels` | Prints the quantity at each price, for buys and then sells, best first. |
+| `matches [AFTER]` | Prints every match, or those after this number. |
+| `check` | Verifies the whole book, and prints its totals. |
+| `run` | Reads the requests from `buy` to `check` on standard input, one on each line. It prints `end` after `waiting`, `trades`, `levels` and `matches`. |
 
-Ids, prices, quantities and owners are whole numbers up to 2^63 - 1, and a quantity is at least 1. A
-number is digits alone, with no sign, and may have leading zeros.
+Ids, prices, quantities and owners are whole numbers from 0 to 2^63 - 1, but a quantity is at least 1.
+Write them as digits with no sign. Leading zeros are fine.
 
-**Nobody trades with themselves.** When the next offer that an incoming one would take has the same
-owner, the incoming offer stops, and the rest of it is canceled. The waiting offer keeps its place.
-An offer without an owner belongs to nobody, as do all those in a book from before owners.
+The exit code is 1 if a request was `refused`, and 2 if the command line is wrong or the book is
+missing, already there or in use. It's 3 if a read or write failed, 4 if the book is damaged, and 141
+if the output pipe was closed.
 
-    $ offers bikes sell 4 100 2 8
-    placed 4 sell price=100 offered=2 matched=0 canceled=0 waiting=2 owner=8
-    $ offers bikes sell 5 100 3 7
-    placed 5 sell price=100 offered=3 matched=0 canceled=0 waiting=3 owner=7
-    $ offers bikes buy 6 110 9 7
-    match 3 buyer=6 seller=4 price=100 quantity=2
-    placed 6 buy price=110 offered=9 matched=2 canceled=7 waiting=0 owner=7
-    $ offers bikes trades 7
-    trade 3 buy offer=6 price=100 quantity=2 with=8
-    $ offers bikes withdraw 7
-    canceled 5 sell price=100 offered=3 matched=0 canceled=3 waiting=0 owner=7
-    withdrawn owner=7 offers=1
+**Nobody trades with themselves.** An offer may name its owner. If the next offer that it would take
+has the same owner, it stops, and the rest of it is canceled. The waiting offer keeps its place.
 
-**A repriced offer comes in again,** with just what it had waiting. It takes the opposing offers that
-its new price reaches, and the rest joins the back of the queue there. Like a new offer, it stops at
-one of its owner's, and then the rest is canceled. The amounts that it prints are for its whole life.
-If it already has that price, or has nothing waiting, it's `unchanged`.
+    $ offers bikes sell 4 100 3 7
+    placed 4 sell price=100 offered=3 matched=0 canceled=0 waiting=3 owner=7
+    $ offers bikes buy 5 110 9 7
+    placed 5 buy price=110 offered=9 matched=0 canceled=9 waiting=0 owner=7
 
-    $ offers bikes sell 7 120 5
-    placed 7 sell price=120 offered=5 matched=0 canceled=0 waiting=5
-    $ offers bikes buy 8 115 2
-    placed 8 buy price=115 offered=2 matched=0 canceled=0 waiting=2
-    $ offers bikes reprice 7 110
-    match 4 buyer=8 seller=7 price=115 quantity=2
-    repriced 7 sell price=110 offered=5 matched=2 canceled=0 waiting=3
+**A repriced offer comes in again** with just what it had waiting. Like a new offer, it takes what its
+price reaches, and stops at one of its owner's, which cancels the rest. Otherwise the rest joins the
+back of the queue at the new price. The amounts that it prints cover its whole life. If it already has
+that price, or has nothing waiting, it's `unchanged`.
 
-The exit code is 1 if a request was `refused`, 2 if the command line is wrong or the book is missing,
-already there or in use, 3 if a read or write failed, 4 if the book is damaged, and 141 if the
-output pipe was closed.
+To mark down all of an owner's lots, save the list in a file first. Only one command can have a book
+at a time, so piping `waiting` straight into `run` would be a race. This takes 10 off each price:
 
-**After a kill, or a code of 3 or 141,** a request that wasn't answered may or may not have taken
-effect.
-1. Read all that was printed, but ignore a last line that has no line end. A withdrawal is answered
-   only by its `withdrawn` line.
-2. Ask for `matches N`, where N is the last match that you saw.
-3. Send the unanswered requests again, in order, and before any new one. An offer, a reprice or a
-   cancel that had taken effect answers `unchanged`, and prints no match. Such a withdrawal answers
-   `offers=0`, and `show` tells what became of each offer.
+    $ offers bikes waiting 7 > lots
+    $ awk -F '[ =]' '$3 == "sell" { print "reprice", $2, $5 - 10 }' lots | offers bikes run
+    repriced 4 sell price=90 offered=3 matched=0 canceled=0 waiting=3 owner=7
 
-**If some output was lost unread,** as in a closed pipe, one rule says where step 3 starts: **send only
-what came after the last new offer or new price that the book has.** To find it, go backward through
-the unanswered requests. `show` the offer of each `buy` or `sell` with a new id, and of each `reprice` to
-a price that its offer hasn't had. Stop at the first id that the book has, or for a `reprice`, has at
-that price. That request and all before it are done. If there's none, send them all.
+## After a crash
 
-So after `cancel 9`, `sell 9 100 5` and `sell 10 100 1`, if the book has offer 9 but not 10, send just
-the last line. No rule can tell whether an offer was moved back to a price that it has had, and
-moving it again can trade it or cost it its place. If you might lose output, wait for the earlier
-answers before you send such a `reprice`.
+The next command recovers the book by itself, and prints nothing about it. But after a kill, or an exit
+code of 3 or 141, a request that wasn't answered may or may not have taken effect. Follow these steps.
 
-These steps rest on the order in which `run` answers. A cancel or a withdrawal takes whatever is
-waiting when it arrives, so `run` answers it before it commits a later offer with that id or owner.
-Likewise, a reprice moves an offer from whatever price it has by then, and a resent `buy` or `sell` is
-refused once its offer has another price. So when a reprice and another `reprice`, `buy` or `sell` name
-one id, `run` answers the earlier before it commits the later. Across commands, wait for those answers
-yourself.
+1. Read all that was printed, but ignore a last line that has no line end. A withdrawal counts as
+   answered only once you have its `withdrawn` line.
+2. Ask for `matches N`, where N is the number of the last match that you saw.
+3. Send the unanswered requests again, in order, and before any new one. Any that had taken effect
+   answers `unchanged`, and prints no match. Such a withdrawal answers `offers=0`, and `show` tells you
+   what became of each offer.
 
-## How it's stored
+Some requests would act differently if they were sent again after a later one. So `run` keeps these
+pairs apart, and answers the first before it saves the second. If you use separate commands, wait for
+that answer yourself.
+- One pair is a cancel or a withdrawal, and a later offer with that id or owner.
+- The other is a reprice, and another `reprice`, `buy` or `sell` of the same id, in either order.
 
-| File | Holds |
-|-|-|
-| `pages` | Pages of 4 KB with checksums: a B+ tree of price levels for each side, a linked queue of pages for each level, a B+ tree that indexes offers by id, and one of matches. With its first owned offer, a book gets two more, of each owner's waiting offers and trades. Its header has a seal: a digest of the other pages, and the random id of the last log that it took in |
-| `log` | The requests since the last checkpoint, with that checkpoint's seal. A match or a withdrawal of any size is one entry, so it commits with one sync |
-| `log_end` | How much of the log has been synced, so that a damaged log isn't taken for a torn one |
-| `staging` | Changed pages that have left the cache. A crash discards them |
-| `checkpoint` | `staging`, once it's complete and synced, while it's copied into `pages`. Until that's done, the first block of `pages` says that it's half copied |
+**If some output was lost unread,** as in a closed pipe, then in step 3 send only what came after the
+last new offer or new price that the book has. To find it, go backward through the unanswered requests.
+Use `show` on each `buy` or `sell` with a new id, and on each `reprice` to a price that its offer hasn't
+had. Stop at the first offer that the book has, or for a `reprice`, has at that price. That request and
+all before it are done. If you find none, send them all.
 
-A run that ends normally leaves only `pages`. Don't delete the others. **The folder is the book's
-alone,** so keep nothing else in it.
+For example, say that you sent `cancel 9`, `sell 9 100 5` and `sell 10 100 1`. If the book has offer 9
+but not offer 10, send just the last line.
 
-**A backup** is a real copy of the folder, never a hard link. Make it, or put it back, only while no
-command has the book. **If you want just the backup, empty the folder first.** Otherwise, a log or a
-checkpoint that a killed run left there is still recovered, if it follows from that backup. One from a
-later state, another history or another book is reported as damage.
-
-To read the code, start with src/book.stet for matching, and src/store.stet for commits and recovery.
-
-On a test machine, `run` took 2 million mixed requests in 1.5 s with rising ids, in 4.3 s with random
-ones, and in 3.4 s with rising ids and 1,000 owners. One offer consumed 2 million others in 0.6 s, and
-a million were withdrawn in 1.4 s. Two million were repriced in 3.9 s. Each stayed within 120 MB, since
-the cache has a fixed size, though `waiting` and `withdraw` also hold the ids that they print. `check`
-needs memory for every offer, up to 270 MB for those books. Recovery reads the whole book, which took
-0.2 s for 1.2 GB that the system had cached, or 3 s if the log was from before seals.
+You can't tell in this way whether an offer was moved back to a price that it had before, and moving it
+again can trade it or cost it its place. If you might lose output, wait for the earlier answers before
+you send such a `reprice`.
 
 ## What's proved, and what's only tested
 
-The proofs are about one step at a time: what it does with the levels, pages and blocks that it
-reads. That it reads back what earlier steps stored is only tested. So is the printing: an "answer"
-below is what the book works out, before it's put into words. A "level" is one price on one side, with
-its queue, and the "index" is the book's record of each offer, by id.
+Each proof is about one step, and what it does with the data that it reads. So a rule about an offer's
+whole life rests on tests as well. These things are proved:
 
-Proved, of priority:
-- A better price sorts first. Each page of a tree keeps its entries in order.
-- An incoming offer always takes from the front of the opposing tree's first level. It stops only when
-  it's filled, no level is left, that level is beyond its price, or the next offer has the same owner.
-- Within a queue page, earlier offers are taken first, a remainder stays at the front, and a cancel
-  removes just its own offer and keeps the others in order.
-- What's left of an offer joins the back of the last page at its own side and price. A new page is
-  linked behind the old last one. A page that offers have left is unlinked only if it's empty, and
-  its neighbors are then linked to each other.
+- **Priority.** Better prices sort first, and an incoming offer takes from the front of the first
+  opposing queue. It stops only when it's filled, no queue is left, that queue is beyond its price, or
+  the next offer has the same owner. What it has waiting joins the back of its own queue. Within one
+  stored page of a queue, a match or a cancel keeps the other offers in order.
+- **Prices.** An incoming offer never trades beyond its price. Each offer that it takes from gets one
+  match, for the quantity taken, at the price of the queue where it waited.
+- **Quantities.** What a new offer matches, queues and cancels adds up to what it offered. A cancel
+  counts just what it took out of the queue. The total at a price changes by just what joined or left.
+- **Repeats.** An offer is placed if, and only if, the book finds no record of its id. A request that's
+  refused or `unchanged` matches, queues and cancels nothing.
+- **Owners.** An incoming offer takes nothing that's queued under its own owner. A withdrawal cancels
+  just the offers that are listed for its owner. That they really are that owner's is checked on every
+  withdrawal.
+- **Reprices.** An offer moves if, and only if, it's found waiting at another price. Only what it had
+  waiting comes in again. It keeps its side, owner and offered quantity, and writes over no earlier
+  match.
+- **Saving.** Requests are applied in order. Those that changed the book are written to a log, once
+  each, and nothing is printed for them until that's on the disk. `run` never saves the two requests of
+  a pair above together. The book's main file is overwritten only once the new contents are on the disk
+  in another file, and the log is removed only after that.
+- **Recovery.** It applies no request and copies or removes no file until its checks have passed. It
+  then goes through the log once, in order, as far as it can be read. It skips what's older than the
+  main file, announces nothing, and fails if the log is shorter than was recorded. What its checks find,
+  and that it applies every request that it reads, are only tested.
 
-Of prices and quantities:
-- An incoming offer never trades beyond its price. Each offer that it takes from gets one match, which
-  names both, has the quantity that was taken, and is at the price of the level where it waited.
-- A new offer's matches, and the quantity that it queues or has canceled, add up to what it offered. Its
-  answer gives those amounts, and just its own matches.
-- A cancel counts as canceled just what it took out of the queue, in the index and in its answer.
-- A level's quantity changes by just what joined or left its queue. A level is removed when its only
-  page is emptied, and not before.
-- An offer is placed if, and only if, the index says that its id is new. A request that's refused or
-  `unchanged` doesn't match, queue, cancel or index anything.
+These things are only tested:
 
-Of owners:
-- An offer is queued and indexed under its owner. An incoming offer takes nothing that's queued under
-  its own owner, or behind that on the page. The rest of it is canceled only when such an offer is
-  next, and then none of it waits. That a waiting offer keeps its owner when part of it is taken is
-  only tested.
-- A withdrawal cancels each offer that's listed as waiting for its owner, and no other, and its answer
-  names just those. That each one really is that owner's is checked on every withdrawal.
+- The storage gives back what it was given, finds the best price and leaves the rest of the book alone.
+  Tests compare the book with a plain model, which covers priority, prices, owners and quantities over
+  each offer's whole life. `check` also verifies the quantities and the owners' lists in a real book.
+- An offer that's sent again is `unchanged` if its terms are the same, and is refused otherwise.
+- An owner's lists are complete, so a withdrawal misses nothing. A long past doesn't slow them.
+- Recovery finds the log, restores all that was announced, repeats no match, keeps each offer's place
+  and leaves no request half done. Tests simulate a kill, a power cut and a disk error at each file
+  operation of sample runs, and a script kills the real program. No real power cut has been tried.
+- A caller who follows the steps under "After a crash" sees each match exactly once.
+- Damaged or mismatched files are reported and left as they were, and older books still open.
+- Requests are read correctly, and their answers are printed correctly.
+- Two commands at once take turns, and each keeps to its book if the folder is renamed.
 
-Of repricing:
-- An offer moves if, and only if, the price is a different one and the offer is found waiting where the
-  index says. It keeps its side, owner and offered quantity, in the index and in its answer.
-- Only what it had waiting comes in at the new price, under the rules above for an incoming offer. Its
-  new matches, and what it then queues or has canceled, add up to that quantity.
-- What's left joins the back of the queue at its new price, once.
-- It writes over no earlier match or trade, and its answer has just the new matches.
+## How it's stored
 
-Of commits and recovery:
-- A commit applies its requests in order, once each. Those that changed the book, and no others, are
-  added to the log in that order, once each. Nothing is printed for them until the log is synced.
-- In `run`, an offer never shares a commit with an earlier withdrawal of its owner, or an earlier cancel
-  of its id. A reprice never shares one with a `buy`, a `sell` or another `reprice` of the same id.
-  Nothing that a commit prints is held back until the next.
-- Recovery replays the log's blocks in order, once each, up to the first that it can't read. It
-  fails if that's fewer than `log_end` counts. It applies none from before the last checkpoint, and
-  prints no answers.
-- Recovery copies no checkpoint, applies no request and removes no file until its checks of the pages
-  and the log have passed. What those checks find is only tested.
-- A checkpoint keeps its steps in order: it syncs `staging`, renames it, and marks `pages` as half
-  copied. It syncs that mark before it copies a page, syncs the other pages before it copies the
-  header, and syncs again. It removes the log only if those succeeded.
+The book is kept in **pages** of 4 KB, each with a checksum. They hold a tree of prices for each side, a
+linked queue at each price, an index of offers by id, the matches and each owner's lists.
 
-Only tested:
-- That the trees, the cache and the files keep what they're given, that a tree's first level has its
-  best price, and that a step leaves the rest of the book alone. So these rules, over an offer's whole
-  life, rest on comparisons with a plain book:
-  - Better prices and earlier offers match first, and a repriced offer comes after those that were
-    already at its new price.
-  - A waiting offer trades at its own price, and never with its own owner.
-  - What was matched, canceled and left waiting adds up to what was offered, and is what `show` prints.
-    `check` also verifies that sum for every offer in a real book.
-  - Earlier matches read back the same after a reprice.
-- That an offer that's sent again is `unchanged` if its terms are the same, and refused if they aren't.
-- That an owner's lists have just their waiting offers and their trades, and so that a withdrawal
-  misses none. `check` verifies both lists in a real book, and that no match has one owner on both
-  sides. A script tests that an owner's past doesn't slow `waiting`, `trades` or `withdraw`.
-- That a book from before owners opens, with full pages and after a kill, and its offers can be
-  repriced.
-- That recovery finds the log, that a block reads back as it was written, and that recovery applies
-  all of the requests in it.
-- That a checkpoint has every changed page, and copies each to its place.
-- That damage is reported, and that a refusal leaves the files as they were. Tests harm each block
-  after a kill at each step, and lose `checkpoint` after a kill or a power cut at each step.
-- That `pages`, a log and a checkpoint are recovered if they belong together, and refused if they
-  don't. Tests mix those of generated books and histories.
-- That books from before seals recover from a kill at each write of a checkpoint's copy, and are refused
-  if it was half copied and lost.
-- That a command keeps to its own book when the folder is renamed.
-- That recovery restores everything that was announced, repeats no match, keeps each offer's place
-  and leaves no withdrawal or reprice half done. Tests try a kill, a power cut and a disk error at each
-  file operation of sample runs. They also tear a commit of several blocks, and put generated histories
-  through series of power cuts and disk errors.
-- That a caller who follows the steps under "After a kill" sees each match exactly once. A script
-  kills the built program at random, follows them, and then compares the place of every waiting offer,
-  and each owner's offers and trades.
-- That the rule for output that was lost unread never has a cancel or a withdrawal meet a later offer,
-  and ends with the book of an unbroken run unless an offer was moved back. That's tested on a plain
-  book with generated requests, and on the program with a closed pipe.
-- That the command line and `run` take the same numbers.
-- Reading requests, passing each to a commit, printing every answer, and two commands at once.
+A change is first added to the **log**, where a match of any size is one entry. From time to time, and
+when a command ends, the changed pages are saved all at once and the log is removed. That's a
+**checkpoint**. Each checkpoint has a **seal**, which is a digest of its pages and the random id of the
+log that it took in. The seal tells whether files belong together.
 
-## Damage
+| File | What it holds |
+|-|-|
+| `pages` | The book as of its last checkpoint. |
+| `log` | The requests since that checkpoint, and its seal. |
+| `log_end` | How much of the log is known to be on the disk. |
+| `staging` | Changed pages that are waiting for a checkpoint. A crash discards them. |
+| `checkpoint` | A complete `staging`, while it's being copied into `pages`. |
 
-Recovery reads all of `pages`, `checkpoint` and the log before it changes a file. If it finds damage, it
-leaves them byte for byte as they were. So if `checkpoint` is damaged and its copy hadn't begun,
-removing it gives the whole book. If it's lost once the copy has begun, every request reports damage.
+A command that ends normally leaves only `pages`. Don't delete the others, and keep nothing else in the
+folder.
 
-Checksums are checked whenever a page or the log is read. A log that's damaged, cut short or missing
-after a kill is reported, with a code of 4, as long as `log_end` is intact. If both files are lost, the
-book goes back to its last checkpoint, with no message. And `log_end` isn't synced, so after a power
-cut it may not count the latest commits. Damage to those can then look like a torn write, which drops
-them from there on, also with no message. A log that's lost or whose first block can't be read has no
-id, so a `pages` from elsewhere that has had more checkpoints then opens as it is.
+**To back up a book,** make a real copy of its folder, and never a hard link. Make it, or put it back,
+only while no command has the book. If you want just the backup, empty the folder first. Otherwise, what
+a killed run left there is still recovered if it follows from that backup, and is reported as damage if
+it doesn't.
 
-**Files from earlier versions,** before seals, still open and recover, and a book gets its seal with its
-next change. But they carry no ids, so an old log, or an old checkpoint, is judged by what it and
-`pages` hold, with all that `check` verifies. That has two limits, with no message for either:
-- An old log or checkpoint can pass for one that follows an old `pages` from another book or history,
-  if both have had as many checkpoints. It can then give matches that nobody made. So empty the folder
-  before you put back an old backup.
-- An old `pages` that's half copied isn't refused if its log was lost along with `checkpoint`. `check`
+**Speed and memory.** On a test machine, `run` took 2 million requests in 1.5 to 4.3 seconds, and stayed
+within 120 MB. Its cache has a fixed size, though `waiting` and `withdraw` also hold the ids that they
+print. `check` needs memory for every offer, which came to 270 MB for those books. Recovery reads the
+whole book, which took 0.2 seconds for 1.2 GB that the system had cached.
+
+### Damage
+
+Checksums are verified whenever a page or the log is read. If recovery finds damage, it exits with 4 and
+leaves every file as it was. So if `checkpoint` is damaged and its copy hadn't begun, removing it gives
+you the whole book. If it's lost once the copy has begun, every request reports damage.
+
+A log that's damaged, cut short or missing after a kill is reported as long as `log_end` is intact. In
+these cases, though, you get no message:
+- If both `log` and `log_end` are lost, the book goes back to its last checkpoint.
+- After a power cut, `log_end` may be behind the log. Damage to the latest requests can then look like
+  an unfinished write, and they're dropped from there on, even if they were announced.
+- If the log is lost, or its start can't be read, it has no id. A `pages` from elsewhere that has had
+  more checkpoints then opens as it is.
+
+### Books from older versions
+
+Older books still open and recover. Offers from before there were owners belong to nobody, and a book
+from before there were seals gets one with its next change. Until then, its files are judged by what
+they hold, with all that `check` verifies. That's slower, at 3 seconds for the 1.2 GB book, and it can
+miss two things without a message:
+- An old log or checkpoint can be accepted with an old `pages` from another book or history, if both
+  have had as many checkpoints. It can then give matches that nobody made. So empty the folder before
+  you put back an old backup.
+- An old `pages` that's half copied isn't refused if both its log and `checkpoint` were lost. `check`
   will usually find it.
+
+## Reading the code
+
+Start with src/book.stet for matching, src/store.stet for saving and src/recovery.stet for recovery.
+src/unsealed.stet explains older books. The tests in src/scenes run whole commands, with a file for
+each subject, and the scripts in test/ try the built program. NOTES.md has the finer rules.
